@@ -1,0 +1,128 @@
+// One unprotected field, and the editing that the terminal does in it without asking the host.
+import ./charset { Glyph, blank }
+
+// A cell of the screen. Both numbers count from 0, and each travels in one byte.
+pub data Place { row: Coordinate, column: Coordinate }
+pub type Coordinate = Int where 0 <= it <= 255
+pub type Width = Int where 1 <= it <= 255
+
+pub type Kind = text | numeric
+
+// `cells` is what the field shows, padded with blanks, and `known` is what the host believes that
+// it shows. `caret` is where typing goes, and equals the width after the last cell has been typed.
+// Tab visits fields from the lowest `tab_rank` to the highest.
+pub type Field {
+  pub readonly place: Place,
+  pub readonly kind: Kind,
+  pub readonly tab_rank: u8,
+  pub readonly cells: List<Glyph>,
+  pub readonly known: List<Glyph>,
+  pub readonly caret: Size = 0,
+} where 1 <= cells.size <= 255, known.size == cells.size, caret <= cells.size
+
+pub type Edit =
+  | overwrite(List<Glyph>)
+  | insert(List<Glyph>)
+  | backspace
+  | delete
+  | erase_rest
+  | erase_all
+  | left
+  | right
+  | home
+  | end
+
+pub type Refusal = no_room | not_numeric
+
+pub fn Field.new(place: Place, width: Width, kind: Kind, tab_rank: u8) -> Field {
+  cells = List<Glyph>.filled(width, blank)
+  Field { place, kind, tab_rank, cells, known: cells }
+}
+
+pub fn Field.width(self) -> Int { @cells.size }
+
+// Returns the column just after the field.
+pub fn Field.end_column(self) -> Int { @place.column + @cells.size }
+
+pub fn Field.is_changed(self) -> Bool { @cells != @known }
+
+// Returns how many cells there are without the blanks at the end.
+pub fn Field.used(self) -> Int {
+  claim 0 <= result <= @cells.size
+  claim every i in result..@cells.size { @cells[i] == blank }
+  claim result == 0 or @cells[result - 1] != blank
+
+  if @cells.find_last_where(cell => cell != blank) is some(last) { last + 1 } else { 0 }
+}
+
+// Whether two fields are defined alike, whatever is typed in them.
+pub spec fn has_same_shape(a: Field, b: Field) -> Bool {
+  a.place == b.place
+    and a.cells.size == b.cells.size
+    and a.kind == b.kind
+    and a.tab_rank == b.tab_rank
+}
+
+// Makes the edit, or returns why it can't. Several glyphs are typed all together or not at all, so
+// that a pasted 1,250 can't become 1 or 125.
+pub fn Field.apply(edit self, change: Edit) -> Refusal? {
+  claim has_same_shape(self, old self) and @known == old @known
+  claim if result is not none { self == old self }
+
+  // Nothing but a digit, a point or a minus sign is added to a numeric field.
+  claim if @kind is :numeric {
+    every cell in @cells {
+      (old @cells).has(cell) or cell == ' ' or cell == '.' or cell == '-' or '0' <= cell <= '9'
+    }
+  }
+
+  match change {
+    :overwrite(glyphs) => return @type_in(glyphs, shifts: false)
+    :insert(glyphs) => return @type_in(glyphs, shifts: true)
+    :backspace => if @caret > 0 {
+      @caret -= 1
+      @delete_at_caret()
+    }
+    :delete => @delete_at_caret()
+    :erase_rest => @erase_from_caret()
+    :erase_all => {
+      @caret = 0
+      @erase_from_caret()
+    }
+    :left => if @caret > 0 { @caret -= 1 }
+    // Stopping at the end of the text keeps gaps out of numbers.
+    :right => if @caret < @used() { @caret += 1 }
+    :home => @caret = 0
+    :end => @caret = @used()
+  }
+
+  none
+}
+
+fn Kind.accepts(self, glyph: Glyph) -> Bool { self is :text or glyph is '0'..='9' | '.' | '-' }
+
+fn Field.type_in(edit self, glyphs: [Glyph], shifts: Bool) -> Refusal? {
+  if not glyphs.all(glyph => @kind.accepts(glyph)) { return :not_numeric }
+
+  // Inserting may push only blanks off the end.
+  occupied = if shifts { max(@used(), @caret) } else { @caret }
+  if glyphs.size > @width() - occupied { return :no_room }
+
+  after = if shifts {
+    @cells[@caret..@width() - glyphs.size]
+  } else {
+    @cells[@caret + glyphs.size..]
+  }
+
+  @cells = @cells[..@caret] + glyphs + after
+  @caret += glyphs.size
+  none
+}
+
+fn Field.delete_at_caret(edit self) {
+  if @caret < @width() { @cells = @cells[..@caret] + @cells[@caret + 1..] + [blank] }
+}
+
+fn Field.erase_from_caret(edit self) {
+  @cells = @cells[..@caret] + List<Glyph>.filled(@width() - @caret, blank)
+}

@@ -1,0 +1,54 @@
+fn glyphs(text: Str) -> List<Glyph> { charset.to_glyphs(text) else panic("it's Latin-1") }
+
+// Returns a field of five cells in which the text has been typed.
+fn typed(text: Str, kind: Kind = :text) -> Field {
+  var field = Field.new(Place { row: 0, column: 0 }, 5, kind, 0)
+  expect field.apply(:overwrite(glyphs(text))) is none
+  field
+}
+
+// Returns the cells after the edits, with a bar at the caret.
+fn after(text: Str, changes: [Edit]) -> Text {
+  var field = typed(text)
+  for change in changes { expect field.apply(change) is none }
+  "{charset.to_text(field.cells[..field.caret])}|{charset.to_text(field.cells[field.caret..])}"
+}
+
+test after {
+  "tutu", [:home, :overwrite(glyphs("Z"))]      => "Z|utu "
+  "tutu", [:home, :right, :insert(glyphs("r"))] => "tr|utu"
+  "tiara", [:backspace]                         => "tiar| "
+  "tiara", [:home, :backspace, :left]           => "|tiara"
+  "tiara", [:left, :left, :delete]              => "tia|a "
+  "tiara", [:delete, :right]                    => "tiara|"
+  "tiara", [:home, :right, :erase_rest]         => "t|    "
+  "tiara", [:left, :erase_all]                  => "|     "
+  "wig", [:right]                               => "wig|  "
+  "wig", [:home, :end]                          => "wig|  "
+}
+
+test "what doesn't fit is refused whole" {
+  var field = typed("tutu")
+  expect field.apply(each(Edit.overwrite(glyphs("es")), :insert(glyphs("es")))) == :no_room
+  expect field == typed("tutu")
+}
+
+test "inserting never pushes a character off the end" {
+  var field = typed("tiara")
+  _ = field.apply(:home)
+  expect field.apply(:insert(glyphs("a"))) == :no_room
+}
+
+test "a numeric field takes only numbers" {
+  var field = typed("-1.", :numeric)
+  expect field.apply(:overwrite(glyphs(each("x", " ", "1,", "²", "/", ":")))) == :not_numeric
+  expect field.apply(:overwrite(glyphs("09"))) is none
+  expect charset.to_text(field.cells) == "-1.09"
+}
+
+test "a field that's put back isn't changed" {
+  var field = typed("a")
+  expect field.is_changed()
+  _ = field.apply(:backspace)
+  expect not field.is_changed()
+}
