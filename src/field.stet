@@ -63,6 +63,21 @@ pub spec fn has_same_shape(a: Field, b: Field) -> Bool {
     and a.tab_rank == b.tab_rank
 }
 
+// Shows a glyph from the host, which isn't a change.
+pub fn Field.fill(edit self, offset: Size, glyph: Glyph) {
+  require offset < @cells.size
+  claim has_same_shape(self, old self)
+
+  @cells[offset] = glyph
+  @known[offset] = glyph
+}
+
+pub fn Field.set_caret(edit self, offset: Size) {
+  require offset <= @cells.size
+
+  @caret = offset
+}
+
 // Makes the edit, or returns why it can't. Several glyphs are typed all together or not at all, so
 // that a pasted 1,250 can't become 1 or 125.
 pub fn Field.apply(edit self, change: Edit) -> Refusal? {

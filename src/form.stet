@@ -1,0 +1,116 @@
+// The screen's contents: protected cells, and the fields that lie over them.
+import ./charset { Glyph, blank }
+import ./field { Edit, Field, Kind, Place, Width, has_same_shape }
+
+pub type Extent = Int where 1 <= it <= 256
+pub type Look = normal | bright | reverse
+pub data Cell { glyph: Glyph = blank, look: Look = :normal }
+
+// `protected` has a list of cells for each row. `focus` is where the field with the cursor begins.
+pub type Form {
+  pub readonly rows: Extent,
+  pub readonly columns: Extent,
+  pub readonly protected: List<List<Cell>>,
+  pub readonly fields: List<Field>,
+  pub readonly focus: Place?,
+} where protected.size == rows, protected.all(row => row.size == columns)
+  // The fields are in screen order, and no two share a cell.
+  claim every i in 0..@fields.size {
+    every j in i + 1..@fields.size { ends_before(@fields[i], @fields[j].place) }
+  }
+
+pub type Refusal = no_field | in_field(field.Refusal)
+
+pub spec fn ends_before(earlier: Field, place: Place) -> Bool {
+  earlier.place.row < place.row
+    or (earlier.place.row == place.row
+      and earlier.place.column + earlier.cells.size <= place.column)
+}
+
+// Whether nothing differs but the text of the fields, and where the cursor is.
+pub spec fn has_same_layout(a: Form, b: Form) -> Bool {
+  a.rows == b.rows
+    and a.columns == b.columns
+    and a.protected == b.protected
+    and a.fields.size == b.fields.size
+    and every i in 0..a.fields.size { has_same_shape(a.fields[i], b.fields[i]) }
+}
+
+pub fn Form.new(rows: Extent, columns: Extent) -> Form {
+  protected = List.filled(rows, List.filled(columns, Cell {}))
+  Form { rows, columns, protected, fields: [], focus: none }
+}
+
+pub fn Form.contains(self, place: Place) -> Bool { place.row < @rows and place.column < @columns }
+
+// Returns how many fields end before this cell.
+fn Form.fields_before(self, place: Place) -> Int {
+  @fields.partition_point(each_field => {
+    (each_field.place.row, each_field.end_column()) <= (place.row, place.column)
+  })
+}
+
+// Returns the index of the field that covers this cell.
+pub fn Form.field_at(self, place: Place) -> Int? {
+  index = @fields_before(place)
+  start = (try @fields.get(index)).place
+  if start.row == place.row and start.column <= place.column { index } else { none }
+}
+
+// Returns the index of the field that has the cursor.
+pub fn Form.focused(self) -> Int? { @field_at(try @focus) }
+
+// Adds an empty field, in place of any that it overlaps. It has to fit in its row.
+pub fn Form.define(edit self, place: Place, width: Width, kind: Kind, tab_rank: u8) {
+  require @contains(place), place.column + width <= @columns
+
+  end_column = place.column + width
+  for column in place.column..end_column { @protected[place.row][column] = Cell {} }
+
+  first = @fields_before(place)
+  end = @fields.partition_point(each_field => {
+    (each_field.place.row, each_field.place.column) < (place.row, end_column)
+  })
+
+  @fields.remove_range(first, end)
+  @fields.insert(first, Field.new(place, width, kind, tab_rank))
+}
+
+// Shows a character from the host, in a field or in a protected cell.
+pub fn Form.write(edit self, place: Place, cell: Cell) {
+  require @contains(place)
+
+  if @field_at(place) is some(index) {
+    @fields[index].fill(place.column - @fields[index].place.column, cell.glyph)
+  } else {
+    @protected[place.row][place.column] = cell
+  }
+}
+
+// Puts the cursor in this cell, or returns false if the cell is protected.
+pub fn Form.place_cursor(edit self, place: Place) -> Bool {
+  index = @field_at(place) else return false
+  @focus = @fields[index].place
+  @fields[index].set_caret(place.column - @fields[index].place.column)
+  true
+}
+
+// Edits the field that has the cursor, or returns why it can't.
+pub fn Form.apply(edit self, change: Edit) -> Refusal? {
+  // Typing never alters a protected cell, or moves the edge of a field.
+  claim has_same_layout(self, old self)
+
+  // Typing never spills into another field, and never takes the cursor to one.
+  claim @focus == old @focus
+  claim every i in 0..@fields.size {
+    @fields[i] == (old @fields)[i] or (@focus is some(place) and covers(@fields[i], place))
+  }
+
+  index = @focused() else return :no_field
+  :in_field(try @fields[index].apply(change))
+}
+
+pub spec fn covers(some_field: Field, place: Place) -> Bool {
+  start = some_field.place
+  start.row == place.row and start.column <= place.column < start.column + some_field.cells.size
+}
