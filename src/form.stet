@@ -19,6 +19,8 @@ pub type Form {
     every j in i + 1..@fields.size { ends_before(@fields[i], @fields[j].place) }
   }
 
+pub type Move = next | previous | up | down
+type Direction = Int where it == -1 or it == 1
 pub type Refusal = no_field | in_field(field.Refusal)
 
 pub spec fn ends_before(earlier: Field, place: Place) -> Bool {
@@ -93,6 +95,51 @@ pub fn Form.place_cursor(edit self, place: Place) -> Bool {
   @focus = @fields[index].place
   @fields[index].set_caret(place.column - @fields[index].place.column)
   true
+}
+
+// Takes the cursor to the start of another field. Tab order wraps around, and up and down don't.
+pub fn Form.move(edit self, to: Move) {
+  claim has_same_layout(self, old self)
+  claim every i in 0..@fields.size { @fields[i].cells == (old @fields)[i].cells }
+
+  from = @focused() else return
+  target = match to {
+    :next => @along_tab_order(from, toward: 1)
+    :previous => @along_tab_order(from, toward: -1)
+    :up => @nearest(from, toward: -1)
+    :down => @nearest(from, toward: 1)
+  }
+
+  if target is some(index) { @enter(index) }
+}
+
+// If no field has the cursor, gives it to the first in tab order.
+pub fn Form.ensure_focus(edit self) {
+  if @focused() is none and @fields.find_min_by(each_field => each_field.tab_rank) is some(first) {
+    @enter(first)
+  }
+}
+
+fn Form.enter(edit self, index: Int) {
+  @focus = @fields[index].place
+  @fields[index].set_caret(0)
+}
+
+// Fields of equal rank stay in screen order, since the sort is stable.
+fn Form.along_tab_order(self, from: Int, toward: Direction) -> Int {
+  order = List.filled_by(@fields.size, index => index).sorted_by(index => @fields[index].tab_rank)
+  position = order.find(from) else panic("every field is in the tab order")
+  order[(position + toward).floor_mod(order.size)]
+}
+
+// Returns the field that starts nearest to this one's column, in the next row that has any.
+fn Form.nearest(self, from: Int, toward: Direction) -> Int? {
+  here = @fields[from].place
+  distances = @fields.map(each_field => {
+    ((each_field.place.row - here.row) * toward, (each_field.place.column - here.column).abs())
+  })
+
+  distances.find(try distances.filter(((rows, _)) => rows > 0).min())
 }
 
 // Edits the field that has the cursor, or returns why it can't.

@@ -62,3 +62,60 @@ test "what the host writes in a field isn't a change" {
   form.write_text(at(0, 3), "123wig")
   expect not form.fields.any(each_field => each_field.is_changed())
 }
+
+// Returns the name of each field that the cursor visits, on this form. The numbers are tab ranks.
+//
+//     a2    b1
+//
+//     c2  d0    e2
+fn visits(moves: [Move]) -> Text {
+  var form = Form.new(3, 12)
+  for (name, place, rank) in [
+    ("e", at(2, 10), u8(2)),
+    ("a", at(0, 0), u8(2)),
+    ("b", at(0, 6), u8(1)),
+    ("d", at(2, 4), u8(0)),
+    ("c", at(2, 0), u8(2)),
+  ] {
+    form.define(place, 1, :text, rank)
+    form.write_text(place, name)
+  }
+
+  form.ensure_focus()
+  var names = form.focused_text()
+  for to in moves {
+    form.move(to)
+    names += form.focused_text()
+  }
+
+  names
+}
+
+fn Form.focused_text(self) -> Text {
+  charset.to_text(@fields[@focused() else panic("a field has the cursor")].cells)
+}
+
+test visits {
+  [:next, :next, :next, :next, :next]                     => "dbaced"
+  [:previous, :previous, :previous, :previous, :previous] => "decabd"
+  [:down, :up, :up, :down]                                => "ddbbd"
+  [:previous, :previous, :up, :down]                      => "decac"
+}
+
+test "the cursor stays where the host put it, unless that field has gone" {
+  var form = crowded()
+  expect form.place_cursor(at(0, 7))
+  form.define(at(0, 0), 1, :text, 0)
+  form.ensure_focus()
+  expect form.focus == at(0, 6)
+  form.define(at(0, 8), 2, :text, 0)
+  form.ensure_focus()
+  expect form.focus == at(0, 0)
+}
+
+test "a form with no fields has no cursor to move" {
+  var form = Form.new(2, 10)
+  form.ensure_focus()
+  form.move(each(Move.all))
+  expect form == Form.new(2, 10)
+}
