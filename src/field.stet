@@ -72,6 +72,9 @@ pub fn Field.fill(edit self, offset: Size, glyph: Glyph) {
   @known[offset] = glyph
 }
 
+// Records that the host has been sent what the field shows.
+pub fn Field.mark_sent(edit self) { @known = @cells }
+
 pub fn Field.set_caret(edit self, offset: Size) {
   require offset <= @cells.size
 

@@ -19,6 +19,9 @@ pub type Form {
     every j in i + 1..@fields.size { ends_before(@fields[i], @fields[j].place) }
   }
 
+// A field as it's sent: where it begins, and its text without the blanks at the end.
+pub data Entry { place: Place, text: List<Glyph> }
+
 pub type Move = next | previous | up | down
 type Direction = Int where it == -1 or it == 1
 pub type Refusal = no_field | in_field(field.Refusal)
@@ -160,4 +163,41 @@ pub fn Form.apply(edit self, change: Edit) -> Refusal? {
 pub spec fn covers(some_field: Field, place: Place) -> Bool {
   start = some_field.place
   start.row == place.row and start.column <= place.column < start.column + some_field.cells.size
+}
+
+// Returns the changed fields, which then count as unchanged.
+pub fn Form.take_changes(edit self) -> List<Entry> {
+  claim lists_changes(result, old self)
+  claim has_same_layout(self, old self)
+  claim every i in 0..@fields.size {
+    @fields[i].cells == (old @fields)[i].cells and @fields[i].known == @fields[i].cells
+  }
+
+  changed = @fields.filter(each_field => each_field.is_changed())
+  entries = changed.map(each_field => {
+    Entry { place: each_field.place, text: each_field.cells[..each_field.used()] }
+  })
+
+  for edit each_field in @fields { each_field.mark_sent() }
+  entries
+}
+
+// Whether there's one entry for each changed field and no other, from left to right and from top to
+// bottom.
+pub spec fn lists_changes(entries: [Entry], form: Form) -> Bool {
+  changed = form.fields.filter(each_field => each_field.cells != each_field.known)
+  entries.size == changed.size
+    and (every i in 0..entries.size { describes(entries[i], changed[i]) })
+    and every i in 1..entries.size { is_before(entries[i - 1].place, entries[i].place) }
+}
+
+pub spec fn describes(entry: Entry, sent: Field) -> Bool {
+  entry.place == sent.place
+    and entry.text.is_prefix_of(sent.cells)
+    and (every i in entry.text.size..sent.cells.size { sent.cells[i] == ' ' })
+    and (entry.text.size == 0 or entry.text[entry.text.size - 1] != ' ')
+}
+
+pub spec fn is_before(a: Place, b: Place) -> Bool {
+  a.row < b.row or (a.row == b.row and a.column < b.column)
 }

@@ -119,3 +119,34 @@ test "a form with no fields has no cursor to move" {
   form.move(each(Move.all))
   expect form == Form.new(2, 10)
 }
+
+fn Form.type_at(edit self, place: Place, text: Str) {
+  expect @place_cursor(place) and @apply(:overwrite(glyphs(text))) is none
+}
+
+fn entry(place: Place, text: Str) -> Entry { Entry { place, text: glyphs(text) } }
+
+test "changes are in screen order, whatever order they were defined and typed in" {
+  var form = crowded()
+  form.define(at(1, 0), 3, :text, 0)
+  form.type_at(at(1, 0), " a")
+  form.type_at(at(0, 3), "7")
+  expect form.take_changes() == [entry(at(0, 3), "7"), entry(at(1, 0), " a")]
+}
+
+test "an emptied field is sent, and one that was typed over with the same text isn't" {
+  var form = crowded()
+  form.write_text(at(0, 3), "123wig")
+  form.type_at(at(0, 3), "123")
+  form.type_at(at(0, 6), "   ")
+  expect form.take_changes() == [entry(at(0, 6), "")]
+}
+
+test "a change is sent once, and undoing it afterward is another change" {
+  var form = crowded()
+  form.type_at(at(0, 3), "7")
+  expect form.take_changes() == [entry(at(0, 3), "7")]
+  expect form.take_changes() == []
+  expect form.apply(:backspace) is none
+  expect form.take_changes() == [entry(at(0, 3), "")]
+}
