@@ -1,4 +1,4 @@
-fn glyphs(text: Str) -> List<Glyph> { charset.to_glyphs(text) else panic("it's Latin-1") }
+import ./helpers { glyphs }
 
 // Returns a field of five cells in which the text has been typed.
 fn typed(text: Str, kind: Kind = :text) -> Field {

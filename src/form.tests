@@ -1,21 +1,7 @@
-fn at(row: field.Coordinate, column: field.Coordinate) -> Place { Place { row, column } }
-
-fn glyphs(text: Str) -> List<Glyph> { charset.to_glyphs(text) else panic("it's Latin-1") }
+import ./helpers { at, entry, glyphs, picture }
 
 fn Form.write_text(edit self, start: Place, text: Str) {
   for offset, glyph in glyphs(text) { @write(at(start.row, start.column + offset), Cell { glyph }) }
-}
-
-// Returns one row, with a field's blank cells as underscores.
-fn Form.row_text(self, row: field.Coordinate) -> Text {
-  var cells = @protected[row].map(cell => cell.glyph)
-  for each_field in @fields.filter(each_field => each_field.place.row == row) {
-    for offset, glyph in each_field.cells {
-      cells[each_field.place.column + offset] = if glyph == blank { '_' } else { glyph }
-    }
-  }
-
-  charset.to_text(cells)
 }
 
 // Two fields that touch each other, between two labels that touch them.
@@ -32,14 +18,14 @@ test "typing stops at the end of its field" {
   expect form.place_cursor(at(0, 3))
   refusals = glyphs("1234").map(glyph => form.apply(:overwrite([glyph])))
   expect refusals == [none, none, none, :in_field(:no_room)]
-  expect form.row_text(0) == "No.123___!"
+  expect picture(form) == "No.123___!|          "
 }
 
 test "deleting pulls in nothing from outside the field" {
   var form = crowded()
   form.write_text(at(0, 3), "123wig")
   expect form.place_cursor(at(0, 4)) and form.apply(:delete) is none
-  expect form.row_text(0) == "No.13_wig!"
+  expect picture(form) == "No.13_wig!|          "
 }
 
 test "the cursor can't be put on a protected cell" {
@@ -52,9 +38,9 @@ test "a field replaces those that it overlaps, and no others" {
   var form = crowded()
   form.write_text(at(0, 3), "123wig")
   form.define(at(0, 4), 2, :text, 0)
-  expect form.row_text(0) == "No. __wig!"
+  expect picture(form) == "No. __wig!|          "
   form.define(at(0, 5), 2, :text, 0)
-  expect form.row_text(0) == "No.  __  !"
+  expect picture(form) == "No.  __  !|          "
 }
 
 test "what the host writes in a field isn't a change" {
@@ -123,8 +109,6 @@ test "a form with no fields has no cursor to move" {
 fn Form.type_at(edit self, place: Place, text: Str) {
   expect @place_cursor(place) and @apply(:overwrite(glyphs(text))) is none
 }
-
-fn entry(place: Place, text: Str) -> Entry { Entry { place, text: glyphs(text) } }
 
 test "changes are in screen order, whatever order they were defined and typed in" {
   var form = crowded()
