@@ -18,7 +18,7 @@ pub type Mistake = off_screen | field_too_wide | cursor_on_label
 
 // `place` may be off the screen. Nothing is drawn until it's back, so that the text that follows a
 // bad move doesn't land on something else.
-pub type Pen { place: Place = Place { row: 0, column: 0 }, look: Look = :normal }
+pub data Pen { place: Place = Place { row: 0, column: 0 }, look: Look = :normal }
 
 pub fn Pen.draw(edit self, edit form: Form, drawing: Drawing) -> Mistake? {
   place = @place
