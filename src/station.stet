@@ -26,7 +26,10 @@ pub type Turn = u64
 
 // When the host unlocks the keyboard, keys that were pressed earlier may still be on their way. So
 // the keyboard is only `opening` until the window confirms that it has shown this turn's form.
-pub type Keyboard = locked | opening(Turn) | open
+//
+// It's `paused` if the host locked it while it was open, and has drawn nothing since. Keys are then
+// held for the form that they were pressed on, and go when that state does.
+pub type Keyboard = locked | opening(Turn) | open | paused(held: List<Key>)
 
 // Something for the status line to explain.
 pub type Notice =
@@ -46,6 +49,9 @@ pub type Station {
   pen: Pen = Pen {},
   is_ringing: Bool = false,
 }
+  claim if @keyboard is :paused(held) {
+    every key in held { key is not :send | :function(_) }
+  }
 
 pub fn Station.new(rows: Extent, columns: Extent) -> Station {
   claim result.keyboard is :locked
@@ -63,9 +69,13 @@ pub fn Station.press(edit self, key: Key) -> Transmission? {
   }
 
   // Unless the keyboard is open, a key does nothing to the form, and sends nothing.
-  claim if old @keyboard is not :open {
-    @form == old @form and result is none and @keyboard == old @keyboard
-  }
+  claim if old @keyboard is not :open { @form == old @form and result is none }
+
+  // No key opens the keyboard, and none is held unless it was paused.
+  claim if old @keyboard is :locked | :opening(_) { @keyboard == old @keyboard }
+  claim if old @keyboard is :paused(_) { @keyboard is :paused(_) | :locked }
+  claim if old @keyboard is :open and result is none { @keyboard is :open }
+  claim @turn == old @turn
 
   // Send transmits the changed fields, and no other key transmits any.
   claim (result is some(:page(_))) == (key is :send and old @keyboard is :open)
@@ -83,7 +93,7 @@ pub fn Station.press(edit self, key: Key) -> Transmission? {
   }
 
   if @keyboard is not :open {
-    @complain(:dropped_keys)
+    @hold_or_drop(key)
     return none
   }
 
@@ -109,11 +119,20 @@ pub fn Station.press(edit self, key: Key) -> Transmission? {
 
 // Does what the host asks.
 pub fn Station.obey(edit self, command: Command) {
-  // The form changes only under lock.
+  // Whatever the host draws locks the keyboard, which drops any keys that were held.
   claim if command is :draw(_) { @keyboard is :locked }
+  claim if command is :lock { @keyboard is :locked | :paused(_) }
 
-  // The host can't open the keyboard by itself, or bring back an earlier turn.
-  claim if @keyboard is :open { old @keyboard is :open and @form == old @form }
+  // Keys are held only while the form stays as it was when the keyboard was last open.
+  claim if @keyboard is :paused(held) {
+    @form == old @form and (old @keyboard == @keyboard or (old @keyboard is :open and held == []))
+  }
+
+  // Held keys can't alter a protected cell either.
+  claim if command is not :draw(_) { has_same_layout(@form, old @form) }
+
+  // The host can't open a locked keyboard by itself, or bring back an earlier turn.
+  claim if @keyboard is :open { old @keyboard is :open | :paused(_) }
   claim if @keyboard is :opening(turn) and @keyboard != old @keyboard {
     turn == old @turn + 1 and @turn == turn
   }
@@ -122,15 +141,28 @@ pub fn Station.obey(edit self, command: Command) {
 
   match command {
     :draw(drawing) => {
+      if @keyboard is :paused(held) and not held.is_empty() { @complain(:dropped_keys) }
       @keyboard = :locked
       if drawing is :clear { @message = [] }
       if @pen.draw(edit @form, drawing) is some(mistake) { @notice = :mistake(mistake) }
     }
-    :lock => @keyboard = :locked
-    :unlock => if @keyboard is :locked {
-      @form.ensure_focus()
-      @turn += 1
-      @keyboard = :opening(@turn)
+    :lock => match @keyboard {
+      :open => @keyboard = :paused([])
+      :opening(_) => @keyboard = :locked
+      :locked | :paused(_) => {}
+    }
+    :unlock => match @keyboard {
+      :locked => {
+        @form.ensure_focus()
+        @turn += 1
+        @keyboard = :opening(@turn)
+      }
+      :paused(held) => {
+        keys = copy held
+        @keyboard = :open
+        for key in keys { _ = @press(key) }
+      }
+      :opening(_) | :open => {}
     }
     :bell => @is_ringing = true
     :message(glyphs) => @message = glyphs
@@ -149,6 +181,23 @@ pub fn Station.confirm(edit self, turn: Turn) {
 // Returns whether the bell has rung since the last call.
 pub fn Station.take_bell(edit self) -> Bool { replace(edit @is_ringing, false) }
 
+// A key that transmits is never held, since the host may have moved on by the time that it's sent.
+// The keys after it are meant for the next form, so it ends the holding.
+fn Station.hold_or_drop(edit self, key: Key) {
+  if edit @keyboard is :paused(held) {
+    if not key.transmits() {
+      held.push(key)
+      return
+    }
+
+    @keyboard = :locked
+  }
+
+  @complain(:dropped_keys)
+}
+
+fn Key.transmits(self) -> Bool { self is :send | :function(_) }
+
 fn Station.edit_field(edit self, change: Edit) {
   if @form.apply(change) is some(refusal) { @complain(:refused(refusal)) }
 }
@@ -161,4 +210,17 @@ fn Station.await_host(edit self) {
 fn Station.complain(edit self, take notice: Notice) {
   @notice = notice
   @is_ringing = true
+}
+
+// The harm that the lock is there to prevent: once the host has drawn anything, neither the form
+// nor the keyboard shows whether a key was pressed while it was locked.
+pub fn locked_key_leaves_no_trace(station: Station, key: Key, drawing: Drawing) -> Bool {
+  require station.keyboard is not :open
+  claim result
+
+  var pressed = copy station, untouched = copy station
+  sent = pressed.press(key)
+  pressed.obey(:draw(drawing))
+  untouched.obey(:draw(drawing))
+  sent is none and pressed.form == untouched.form and pressed.keyboard == untouched.keyboard
 }

@@ -82,3 +82,59 @@ test "a message doesn't lock the keyboard, and lasts until Send or the next form
   if each(true, false) { _ = station.press(:send) } else { station.show_form('B') }
   expect station.message == []
 }
+
+test "keys wait out a lock in which the host draws nothing" {
+  var station = ready()
+  station.obey(:lock)
+  station.type_text("wi")
+  station.obey(:message(glyphs("Printing labels")))
+  expect picture(station.form) == "A___ "
+  station.obey(:unlock)
+  station.type_text("g")
+  expect picture(station.form) == "Awig "
+}
+
+test "held keys are dropped if the host rewrites even one label" {
+  var station = ready()
+  station.obey(:lock)
+  station.type_text("wig")
+  for drawing in [Drawing.carriage_return, :glyph('B')] { station.obey(:draw(drawing)) }
+  station.obey(:unlock)
+  station.confirm(station.turn)
+  expect picture(station.form) == "B___ " and station.notice == :dropped_keys
+}
+
+test "a key that transmits is never held, and nor is anything around it" {
+  var station = ready()
+  station.obey(:lock)
+  station.type_text("a")
+  expect station.press(each(Key.send, :function([1]))) is none
+  station.type_text("b")
+  station.obey(:unlock)
+  station.confirm(station.turn)
+  expect picture(station.form) == "A___ " and station.keyboard is :open
+}
+
+type Step = type_letter | send | lock | unlock | next_form | confirm
+
+// The user always types the label of the form that's showing, and nothing else.
+test "in any order of events, a form gets only the keys that were pressed on it" (
+  steps: List<Step>,
+) {
+  var station = ready(), label: Glyph = 'A'
+  for step in steps {
+    match step {
+      :type_letter => station.type_text("{Char(label)}")
+      :send => _ = station.press(:send)
+      :lock => station.obey(:lock)
+      :unlock => station.obey(:unlock)
+      :next_form => {
+        label = if label == 'Z' { 'A' } else { label + 1 }
+        station.show_form(label)
+      }
+      :confirm => station.confirm(station.turn)
+    }
+
+    expect station.form.fields[0].cells.all(cell => cell == label or cell == ' ')
+  }
+}
