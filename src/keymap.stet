@@ -1,0 +1,41 @@
+// Which key of the old terminal each key of a modern keyboard stands for.
+import extra/tui
+import ./charset
+import ./model { Model }
+import ./station { Key }
+
+// Returns none for an event that means nothing to the old terminal.
+pub fn to_key(model: Model, event: tui.Event) -> Key? {
+  match event {
+    :key(:char(character), :plain) => typed("{character}")
+    // A spreadsheet ends a copied cell with a line break. No other one is accepted, so a paste
+    // never presses Send.
+    :paste(text) => typed(text.trim_suffix("\n").trim_suffix("\r"))
+    :key(:function(number), :plain) => {
+      if model.function_keys.get(number) is some(code) { :function(code) } else { :missing }
+    }
+    :key(key, mods) => named_key(key, mods)
+    else => none
+  }
+}
+
+fn typed(text: Str) -> Key { :text(charset.to_glyphs(text) else return :missing) }
+
+table named_key(key: tui.Key, mods: tui.Mods) -> Key? {
+  :enter     | :plain => :send
+  :tab       | :plain => :move(:next)
+  :tab       | :shift => :move(:previous)
+  :up        | :plain => :move(:up)
+  :down      | :plain => :move(:down)
+  :left      | :plain => :change(:left)
+  :right     | :plain => :change(:right)
+  :home      | :plain => :change(:home)
+  :end       | :plain => :change(:end)
+  :backspace | :plain => :change(:backspace)
+  :char('h') | :ctrl  => :change(:backspace)
+  :delete    | :plain => :change(:delete)
+  :char('k') | :ctrl  => :change(:erase_rest)
+  :char('u') | :ctrl  => :change(:erase_all)
+  :insert    | :plain => :toggle_insert
+  _          | _      => none
+}
