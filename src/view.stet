@@ -1,0 +1,111 @@
+// Draws the old terminal in the window: its form, then the host's message, then a status line.
+import codec
+import extra/tui { Frame, Style }
+import ./charset
+import ./form { Form, Look }
+import ./station { Notice, Station }
+
+const lines_below_form = 2
+const help = "Tab: next field   Enter: Send   Ctrl-Q: hang up"
+
+const field_style = Style { color: :cyan, underline: true }
+const focused_style = Style { color: :white, background: :blue, underline: true, bold: true }
+
+// `size` is the window's columns and rows. If the form doesn't fit, it's shifted to keep the cursor
+// in sight.
+pub fn draw(station: Station, size: (Int, Int)) -> Frame {
+  (columns, rows) = size
+  form_rows = min(station.form.rows, max(rows - lines_below_form, 0))
+  cursor = cursor_of(station.form)
+  (left, top) = if cursor is some((column, row)) {
+    (max(column + 1 - columns, 0), max(row + 1 - form_rows, 0))
+  } else {
+    (0, 0)
+  }
+
+  var frame = Frame.new(size)
+  frame.put_frame(0, 0, draw_form(station.form, (columns, form_rows), left, top))
+  frame.put(0, form_rows, charset.to_text(station.message), Style { color: :yellow, bold: true })
+
+  is_cut_off = columns < station.form.columns or form_rows < station.form.rows
+  status = status_line(station, is_cut_off).pad_end(columns)
+  frame.put(0, form_rows + 1, status, Style { reverse: true })
+
+  if is_ready(station) {
+    frame.cursor = cursor.map(((column, row)) => (column - left, row - top))
+  }
+
+  frame
+}
+
+// Returns the cursor's column and row. After a field's last cell has been typed, it's shown just
+// past the field, unless that's off the screen.
+fn cursor_of(form: Form) -> (Int, Int)? {
+  field = form.fields[try form.focused()]
+  (min(field.place.column + field.caret, form.columns - 1), field.place.row)
+}
+
+fn draw_form(form: Form, size: (Int, Int), left: Int, top: Int) -> Frame {
+  var frame = Frame.new(size)
+  for row, cells in form.protected {
+    for column, cell in cells {
+      frame.put(column - left, row - top, "{Char(cell.glyph)}", style_of(cell.look))
+    }
+  }
+
+  focused = form.focused()
+  for index, field in form.fields {
+    style = if focused == index { focused_style } else { field_style }
+    for offset, glyph in field.cells {
+      frame.put(field.place.column + offset - left, field.place.row - top, "{Char(glyph)}", style)
+    }
+  }
+
+  frame
+}
+
+table style_of(look: Look) -> Style {
+  :normal  => Style {}
+  :bright  => Style { bold: true }
+  :reverse => Style { reverse: true }
+}
+
+// An opening keyboard is shown as ready, since it will be open for any key that's pressed once the
+// window has this frame.
+fn is_ready(station: Station) -> Bool { station.keyboard is :open | :opening(_) }
+
+fn status_line(station: Station, is_cut_off: Bool) -> Text {
+  form = station.form
+  var parts: List<Text> = [if is_ready(station) { "READY" } else { "LOCKED" }]
+  if station.is_inserting { parts.push("INS") }
+  if form.focused() is some(index) and form.fields[index].kind is :numeric { parts.push("NUM") }
+
+  changed = form.fields.count(field => field.is_changed())
+  if changed > 0 { parts.push("{changed} changed") }
+
+  parts.push(
+    if station.notice is some(notice) {
+      explain(notice)
+    } else if is_cut_off {
+      "Enlarge the window to {form.columns}x{form.rows + lines_below_form}"
+    } else {
+      help
+    }
+  )
+
+  " {parts.join(" | ")}"
+}
+
+fn explain(notice: Notice) -> Text {
+  match notice {
+    :refused(:no_field) => "This form has no fields"
+    :refused(:in_field(:no_room)) => "That doesn't fit in this field"
+    :refused(:in_field(:not_numeric)) => "This field takes only numbers"
+    :missing_key => "This terminal has no such key or character"
+    :dropped_keys => "Keys pressed while locked were dropped"
+    :mistake(:off_screen) => "The host drew off the screen"
+    :mistake(:field_too_wide) => "The host made a field too wide for its row"
+    :mistake(:cursor_on_label) => "The host put the cursor outside any field"
+    :unknown_code(bytes) => "The host sent an unknown code: {codec.hex(bytes)}"
+  }
+}
