@@ -1,0 +1,135 @@
+import tasks
+import ./helpers { picture }
+
+// A session in a simulated window. `line` has the bytes that the window has sent, and that the
+// session hasn't read yet, so a test chooses how late they are.
+type Desk { session: Session, window: tui.Pane, line: List<u8> = [] }
+
+fn Desk.new() -> Desk {
+  small = Model { ..model.built_in(), rows: 1, columns: 8 }
+  Desk { session: Session.new(small, tui.Modes {}), window: tui.Pane.new(60, 3, 0) }
+}
+
+fn Desk.render(edit self) {
+  @line.extend(@window.push(@session.render((60, 3), Clock.monotonic())))
+}
+
+fn Desk.host_sends(edit self, bytes: Str) {
+  @session.hear_host(bytes)
+  @render()
+}
+
+fn Desk.press(edit self, keys: Str) { @line.extend(keys) }
+
+fn Desk.deliver(edit self, count: Size) {
+  rest = @line.split_off(min(count, @line.size))
+  @session.hear_window(replace(edit @line, rest), Clock.monotonic())
+  @render()
+}
+
+fn Desk.deliver_all(edit self) { @deliver(@line.size) }
+
+fn Desk.wait(edit self, time: Duration) {
+  _ = tasks.sleep(time)
+  @session.hear_nothing(Clock.monotonic())
+  @render()
+}
+
+fn Desk.form(self) -> Text { picture(@session.station.form) }
+
+fn form_labeled(label: Str) -> Text { "\x0c{label}\x1bT' \x1bU" }
+
+test "a form is filled in and sent" {
+  var desk = Desk()
+  desk.host_sends(form_labeled("A"))
+  desk.press("wig\r")
+  desk.deliver_all()
+  expect desk.session.take_outbox() == "\x02\x1f !wig\x03" and desk.session.take_outbox() == ""
+  expect desk.window.frame(0).text().contains("LOCKED")
+}
+
+test "keys that are still on their way when the next form is drawn don't reach it" {
+  var desk = Desk()
+  desk.host_sends(form_labeled("A"))
+  desk.press("\r")
+  desk.deliver_all()
+  _ = desk.session.take_outbox()
+
+  desk.press(each("a", "\r", "\x1bOP", "\x1b[200~a\x1b[201~"))
+  desk.deliver(each(0..3))
+  desk.host_sends(form_labeled("B"))
+  desk.press("b")
+  desk.deliver_all()
+  expect desk.form() == "Bb______" and desk.session.take_outbox() == ""
+}
+
+test "an answer that's lost in a paste is asked for again" {
+  var desk = Desk()
+  desk.press("\x1b[200~a")
+  desk.host_sends(form_labeled("A"))
+  desk.press("a\x1b[201~a")
+  desk.deliver_all()
+  expect desk.session.deadline() == Clock.monotonic() + 1s
+
+  desk.wait(1s)
+  desk.press("b")
+  desk.deliver_all()
+  expect desk.form() == "Ab______" and desk.session.deadline() is none
+}
+
+test "the keyboard opens even if every answer takes three seconds" {
+  var desk = Desk(), in_flight = List<Size>()
+  desk.host_sends(form_labeled("A"))
+  for _ in 0..8 {
+    in_flight.push(desk.line.size - in_flight.sum())
+    desk.wait(1s)
+    if in_flight.size == 3 { desk.deliver(in_flight.remove(0)) }
+  }
+
+  expect desk.session.station.keyboard is :open
+}
+
+test "Esc by itself doesn't swallow a later key" {
+  var desk = Desk()
+  desk.host_sends(form_labeled("A"))
+  desk.press("\x1b")
+  desk.deliver_all()
+  desk.wait(100ms)
+  desk.press("a")
+  desk.deliver_all()
+  expect desk.form() == "Aa______"
+}
+
+test "Ctrl-Q hangs up even under lock, and nothing after it is sent" {
+  var desk = Desk()
+  desk.host_sends(each("", form_labeled("A")))
+  desk.press("\x11\r")
+  desk.deliver_all()
+  expect desk.session.wants_to_hang_up and desk.session.take_outbox() == ""
+}
+
+type Step = type_label | send | lock | unlock | next_form | deliver(u8) | wait
+
+// The user reads the form's label off the window, and types that letter.
+test "however late keys arrive, a form gets only those that were pressed on it" (
+  steps: List<Step>,
+) {
+  var desk = Desk(), label: u8 = 'A'
+  desk.host_sends(form_labeled("A"))
+  for step in steps {
+    match step {
+      :type_label => desk.press(desk.window.frame(0).text().first_bytes(1))
+      :send => desk.press("\r")
+      :lock => desk.host_sends("\x1bL")
+      :unlock => desk.host_sends("\x1bU")
+      :next_form => {
+        label = if label == 'Z' { 'A' } else { label + 1 }
+        desk.host_sends(form_labeled("{Char(label)}"))
+      }
+      :deliver(count) => desk.deliver(count)
+      :wait => desk.wait(1s)
+    }
+
+    expect desk.form().bytes.all(cell => cell == label or cell == '_')
+  }
+}
