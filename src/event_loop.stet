@@ -1,0 +1,51 @@
+// Carries bytes between the host, the session and the window, until one of them ends.
+import exec
+import tasks
+import terminal { Screen }
+import ./host { Host }
+import ./session { Session }
+
+pub type Ending = host_ended(exec.ExitStatus) | hung_up | window_lost
+
+const read_size = 4096
+
+pub fn run(screen: Screen, edit session: Session, edit host: Host) -> Ending {
+  while not session.wants_to_hang_up and not tasks.is_canceled() {
+    if not show(session.render(screen.size(), Clock.monotonic())) { return :window_lost }
+
+    timeout = session.deadline().map(time => time - Clock.monotonic()) else forever
+    (_, input, was_resized, _) = tasks.race(
+      () => host.wait(),
+      () => Stdin.read(read_size),
+      () => screen.wait_for_resize(),
+      () => tasks.sleep(timeout),
+    )
+
+    // The host goes first, so that no page is sent for a form that it has already replaced.
+    while host.next() is some(news) {
+      match news {
+        :output(bytes) => session.hear_host(bytes)
+        :ended(status) => return :host_ended(status)
+      }
+    }
+
+    match input {
+      :ok(bytes) => session.hear_window(bytes, Clock.monotonic())
+      :timed_out | :canceled => session.hear_nothing(Clock.monotonic())
+      :closed | :failed(_) | :malformed => return :window_lost
+    }
+
+    if was_resized { session.repaint() }
+
+    outbox = session.take_outbox()
+    if not outbox.is_empty() { host.send(outbox) }
+  }
+
+  :hung_up
+}
+
+// Returns false if the window has gone.
+pub fn show(output: Str) -> Bool {
+  Stdout.write(output)
+  Stdout.flush() is :done
+}

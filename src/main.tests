@@ -1,0 +1,114 @@
+// These tests run the real main on a simulated machine, with a scripted host.
+import exec { Script, ScriptStep }
+import server/scenarios { CommandResult, HostProcess, run_command, start_command, wait }
+
+with scenarios
+
+const count_form = "\x0cTutus \x1bN# 12\x1bU"
+
+const other_table = """
+  name other
+  rows 2
+  columns 20
+  offset 48
+  text-field SO
+  unlock SI
+  page-start DC1
+  page-field HT
+  page-end CR
+  """
+
+fn with_host(steps: List<ScriptStep>, exit_code: Int, scene: fn()) {
+  files: [(Str, [u8])] = [("other.table", other_table), ("bad.table", "\nbeep BEL")]
+  scenarios.run(main, autostart: false, files: files, () => {
+    Exec.only_scripts = true
+    Exec.register("stock", Script { steps, code: exit_code })
+    scene()
+  })
+}
+
+// The program in a window that answers its queries. `shown` counts the bytes that it has drawn.
+type Window { process: HostProcess, pane: tui.Pane, shown: Size = 0 }
+
+fn Window.open(arguments: Str) -> Window {
+  process = start_command(arguments, has_terminal: true)
+  var window = Window { process, pane: tui.Pane.new(80, 24, 0) }
+  window.run_for(100ms)
+  window
+}
+
+fn Window.run_for(edit self, time: Duration) {
+  for _ in 0..5 {
+    wait(time / 5)
+    output = @process.terminal_output()
+    answers = @pane.push(output.bytes[@shown..])
+    @shown = output.size
+    if not answers.is_empty() { @process.type_text(answers) }
+  }
+}
+
+fn Window.press(edit self, keys: Str) {
+  @process.type_text(keys)
+  @run_for(100ms)
+}
+
+fn Window.shows(self, text: Str) -> Bool { @pane.frame(0).text().contains(text) }
+
+test "a form is edited locally, and the host gets one page" {
+  with_host([:stdout(count_form), :read_until("\x03"), :sleep(1s)], 0, () => {
+    var window = Window.open("stock --all")
+    window.press("3")
+    expect window.shows("Tutus 32") and Exec.stdin_of(0) == ""
+
+    window.press("\r9\r")
+    expect window.shows("LOCKED") and Exec.stdin_of(0) == "\x02\x1f &32\x03"
+    expect window.process.wait_for_exit(5s) == 0
+    expect Exec.calls == [["stock", "--all"]]
+  })
+}
+
+test "another model's table is followed" {
+  with_host([:stdout("Wig \x0e50\x0f"), :read_until("\r"), :sleep(1s)], 0, () => {
+    var window = Window.open("--model other.table stock")
+    window.press("red\r")
+    expect Exec.stdin_of(0) == "\x11\t04red\r"
+  })
+}
+
+test "Ctrl-Q hangs up on the host" {
+  with_host([:sleep(1h)], 9, () => {
+    var window = Window.open("stock")
+    window.press("\x11")
+    expect window.process.wait_for_exit(5s) == 0 and Exec.signals.first() == :hup
+  })
+}
+
+test "a resize redraws the form" {
+  with_host([:stdout(count_form), :sleep(1h)], 0, () => {
+    var window = Window.open("stock")
+    window.pane.resize(60, 10)
+    window.process.resize(60, 10)
+    window.run_for(100ms)
+    expect window.shows("Tutus 12") and window.shows("Enlarge the window to 80x24")
+  })
+}
+
+test "the exit code is the host's, or says why there's none" {
+  with_host([], 7, () => {
+    expect Window.open("stock").process.wait_for_exit(5s) == 7
+
+    missing = Window.open("nothing").process
+    expect missing.wait_for_exit(5s) == 127
+    expect missing.terminal_output().contains("understudy: nothing wasn't found")
+  })
+}
+
+test "a bad table or no window stops it before the host starts" {
+  with_host([], 0, () => {
+    stderr = "understudy: bad.table:2: there's no setting or code called beep\n"
+    expect run_command("--model bad.table stock") == CommandResult { exit_code: 2, stderr }
+    expect run_command("--model none.table stock").exit_code == 2
+    expect run_command("stock").stderr.contains("can't use the window")
+    expect Exec.calls == []
+  })
+}
