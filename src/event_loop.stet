@@ -8,6 +8,7 @@ import ./session { Session }
 pub type Ending = host_ended(exec.ExitStatus) | hung_up | window_lost
 
 const read_size = 4096
+const time_to_leave = 1s
 
 pub fn run(screen: Screen, edit session: Session, edit host: Host) -> Ending {
   while not session.wants_to_hang_up and not tasks.is_canceled() {
@@ -44,8 +45,22 @@ pub fn run(screen: Screen, edit session: Session, edit host: Host) -> Ending {
   :hung_up
 }
 
+// Reads and drops what the window has sent so far, and turns its modes off. Otherwise the shell
+// would get the keys that were meant for the host, and any answer that's still on its way.
+pub fn leave_window(edit session: Session) {
+  if show(session.begin_leaving()) {
+    tasks.limit_waits(time_to_leave, () => {
+      while not session.has_left() and Stdin.read(read_size) is :ok(bytes) {
+        session.hear_window(bytes, Clock.monotonic())
+      }
+    })
+  }
+
+  _ = show(session.restore_window())
+}
+
 // Returns false if the window has gone.
-pub fn show(output: Str) -> Bool {
+fn show(output: Str) -> Bool {
   Stdout.write(output)
   Stdout.flush() is :done
 }

@@ -11,6 +11,7 @@ import ./event_loop { Ending }
 import ./host { Host }
 import ./model { Model }
 import ./session { Session }
+import ./view
 
 // Runs a program that was written for a form-filling terminal.
 data Options {
@@ -41,7 +42,7 @@ fn run(options: Options) -> u8 {
     var running = Host.start(command, chosen)
     outcome = event_loop.run(screen, edit session, edit running)
     running.hang_up()
-    _ = event_loop.show(session.restore_window())
+    event_loop.leave_window(edit session)
     outcome
   }) catch e {
     fail Failure { exit_code: 2, message: "can't use the window: {e}" }
@@ -49,6 +50,10 @@ fn run(options: Options) -> u8 {
 
   // This takes effect when main returns.
   if signal is some(received) { Signals.exit_with_signal(received) }
+
+  // The host's last words, such as why it crashed, would otherwise go with the full screen.
+  last_screen = view.plain_text(session.station)
+  if ending is :host_ended(_) and not last_screen.is_empty() { Console.print(last_screen) }
 
   exit_code_of(ending, options.program.text())
 }

@@ -112,3 +112,13 @@ test "a bad table or no window stops it before the host starts" {
     expect Exec.calls == []
   })
 }
+
+test "the host's last screen stays in the window" {
+  with_host([:stdout("\x0cNo stock file\n  in /costumes\n\x1bM#Bye")], 1, () => {
+    window = Window.open("stock")
+    expect window.process.wait_for_exit(5s) == 1
+    expect window.process.terminal_output()
+      .replace("\r", "")
+      .ends_with("No stock file\n  in /costumes\nBye\n")
+  })
+}

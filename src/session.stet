@@ -27,6 +27,7 @@ pub type Session {
   flush_at: MonotonicTime? = none,
   display: tui.Display,
   probe: Probe? = none,
+  last_receipt: tui.Receipt? = none,
   outbox: List<u8> = [],
 }
 
@@ -74,6 +75,8 @@ fn Session.handle_events(edit self) {
 }
 
 fn Session.handle_answer(edit self, event: tui.Event) {
+  if edit @last_receipt is some(receipt) { receipt.handle_event(event) }
+
   edit probe = @probe else return
   probe.receipt.handle_event(event)
   if probe.receipt.is_confirmed() {
@@ -120,6 +123,19 @@ fn Session.request_confirmation(edit self, now: MonotonicTime) -> Text {
 // Returns when there's next something to do, even if nothing arrives.
 pub fn Session.deadline(self) -> MonotonicTime? {
   [@flush_at, @probe?.retry_at].filter_map(time => time).min()
+}
+
+// Stops taking keys, and returns a request for one last answer from the window.
+pub fn Session.begin_leaving(edit self) -> Text {
+  @wants_to_hang_up = true
+  @probe = none
+  @last_receipt = @display.request_receipt()
+  @last_receipt?.request else ""
+}
+
+// Whether all that the window sent before that request has been read.
+pub fn Session.has_left(self) -> Bool {
+  if @last_receipt is some(receipt) { receipt.is_confirmed() } else { true }
 }
 
 // Returns what to write to give the window back.

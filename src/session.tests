@@ -133,3 +133,15 @@ test "however late keys arrive, a form gets only those that were pressed on it" 
     expect desk.form().bytes.all(cell => cell == label or cell == '_')
   }
 }
+
+test "leaving waits for the keys and answers that are on their way, and uses none of them" {
+  var desk = Desk()
+  desk.host_sends(form_labeled("A"))
+  desk.press("rm\r")
+  desk.line.extend(desk.window.push(desk.session.begin_leaving()))
+  while not desk.session.has_left() {
+    desk.session.hear_window([desk.line.remove(0)], Clock.monotonic())
+  }
+
+  expect desk.line.is_empty() and desk.form() == "A_______" and desk.session.take_outbox() == ""
+}

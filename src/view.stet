@@ -38,6 +38,14 @@ pub fn draw(station: Station, size: (Int, Int)) -> Frame {
   frame
 }
 
+// Returns the form and the message as plain lines, without the blank ones at the end.
+pub fn plain_text(station: Station) -> Text {
+  form = station.form
+  rows = draw_form(form, (form.columns, form.rows), 0, 0).text()
+  text = rows.lines().map(line => line.trim_end()).join("\n")
+  "{text.trim_end()}\n{charset.to_text(station.message)}".trim_end()
+}
+
 // Returns the cursor's column and row. After a field's last cell has been typed, it's shown just
 // past the field, unless that's off the screen.
 fn cursor_of(form: Form) -> (Int, Int)? {
