@@ -1,0 +1,173 @@
+#!/usr/bin/env python3
+"""Runs the built program, $PROGRAM, between real pseudo-terminals, and plays its window."""
+import fcntl
+import os
+import pty
+import random
+import re
+import select
+import signal
+import struct
+import subprocess
+import termios
+import time
+
+TIME_LIMIT = 60
+FORM = r"\fName \033T* \033U"
+
+
+class Window:
+    """Records what's drawn, and says where the cursor is when it's asked, as a terminal does."""
+
+    def __init__(self, *arguments):
+        self.master, self.slave = pty.openpty()
+        fcntl.ioctl(self.slave, termios.TIOCSWINSZ, struct.pack("4H", 24, 80, 0, 0))
+        self.process = subprocess.Popen(
+            ["setsid", "--ctty", os.environ["PROGRAM"], *arguments],
+            stdin=self.slave, stdout=self.slave, stderr=self.slave,
+            env={**os.environ, "TERM": "xterm"},
+        )
+        self.drawn, self.scanned, self.cursor = b"", 0, (1, 1)
+
+    def pump(self):
+        if not select.select([self.master], [], [], 0.02)[0]:
+            return False
+        self.drawn += os.read(self.master, 65536)
+        for found in re.compile(rb"\x1b\[(?:(\d+);(\d+)H|6n)").finditer(self.drawn, self.scanned):
+            self.scanned = found.end()
+            if found[1]:
+                self.cursor = (min(int(found[1]), 24), min(int(found[2]), 80))
+            else:
+                self.press(b"\x1b[%d;%dR" % self.cursor)
+        return True
+
+    def press(self, keys):
+        os.write(self.master, keys)
+
+    def wait_until(self, condition):
+        wait_until(condition, self.pump)
+
+    def wait_for_unlock(self):
+        """Waits until the next request to confirm a frame, which has two queries, is answered."""
+        start = self.scanned
+        self.wait_until(lambda: self.drawn.count(b"\x1b[6n", start) >= 2)
+
+    def exit_code(self):
+        self.wait_until(lambda: self.process.poll() is not None)
+        while self.pump():
+            pass
+        assert termios.tcgetattr(self.slave)[3] & termios.ICANON, "the window was left raw"
+        return self.process.returncode
+
+
+def wait_until(condition, meanwhile=lambda: time.sleep(0.02)):
+    deadline = time.monotonic() + TIME_LIMIT
+    while not condition():
+        assert time.monotonic() < deadline, "timed out"
+        meanwhile()
+
+
+def read(name):
+    with open(name, "rb") as file:
+        return file.read()
+
+
+def write(name, contents):
+    with open(name, "wb") as file:
+        file.write(contents)
+
+
+def test_the_inventory():
+    window = Window(os.path.join(os.environ["BIN"], "wardrobe"))
+    window.wait_for_unlock()
+    window.press(b"\t\t\t\t9\r")
+    window.wait_for_unlock()
+    assert b"We don't own that many" in window.drawn
+    window.press(b"\x1bOR")
+    assert window.exit_code() == 0 and window.drawn.endswith(b"The wardrobe is closed.\r\n")
+
+
+def test_keys_that_arrive_after_the_next_form():
+    script = f"printf '{FORM}'; head -c 2 > /dev/null; printf '{FORM}'; : > next; head -c 8 > page"
+    window = Window("sh", "-c", script)
+    window.wait_for_unlock()
+    window.press(b"\r")
+
+    # The window draws nothing for now, so its user still sees the old form.
+    wait_until(lambda: os.path.exists("next"))
+    time.sleep(0.3)
+    window.press(b"old\r")
+    window.wait_for_unlock()
+    window.press(b"new\r")
+    assert window.exit_code() == 0 and read("page") == b"\x02\x1f %new\x03"
+
+
+def test_the_largest_form():
+    """Every cell is a field. With no offset, the addresses also use every byte, both ways."""
+    write("large.table", b"name large\nrows 256\ncolumns 256\noffset 0\nmove DC1\ntext-field DC2\n"
+          b"unlock DC3\npage-start STX\npage-field US\npage-end ETX\n")
+    cells = [(row, column) for row in range(256) for column in range(256)]
+    write("form", b"".join(bytes([0x11, row, column, 0x12, 1, row != column])
+                           for row, column in reversed(cells)) + b"\x13")
+    page = b"\x02" + b"".join(bytes([0x1F, n, n, ord("x")]) for n in range(256)) + b"\x03"
+
+    script = f"echo $TERM $(stty size) > seen; cat form; head -c {len(page)} > page"
+    window = Window("--model", "large.table", "sh", "-c", script)
+    window.wait_for_unlock()
+    window.press(b"xy\t" * 256 + b"\r")
+    assert window.exit_code() == 0 and read("page") == page
+    assert read("seen") == b"large 256 256\n"
+
+
+def test_a_host_that_sends_noise():
+    hostile = b"\x1b]52;c;ZXZpbA==\x07\x9b2J"
+    write("noise", random.Random(1).randbytes(2_000_000) + hostile)
+    window = Window("cat", "noise")
+    assert window.exit_code() == 0
+    assert b"\x1b]52" not in window.drawn and "\x9b" not in window.drawn.decode()
+
+
+def test_hanging_up_on_a_host_that_never_stops_talking():
+    window = Window("yes", "pirouette")
+    window.wait_until(lambda: b"pirouette" in window.drawn)
+    window.press(b"\x11")
+    assert window.exit_code() == 0
+
+
+def test_the_host_hears_of_every_kind_of_hang_up():
+    for how in ["key", "signal", "closed"]:
+        script = f"trap ': > {how}; exit' HUP; printf '{FORM}'; sleep {TIME_LIMIT} & wait"
+        window = Window("sh", "-c", script)
+        window.wait_for_unlock()
+        if how == "key":
+            window.press(b"\r\x11")
+            assert window.exit_code() == 0
+        elif how == "signal":
+            window.process.terminate()
+            assert window.exit_code() == -signal.SIGTERM
+        else:
+            os.close(window.master)
+            assert window.process.wait(TIME_LIMIT) == -signal.SIGHUP
+        assert os.path.exists(how), how
+
+
+def test_a_host_that_ignores_a_hang_up_is_killed():
+    window = Window("sh", "-c", f"trap '' HUP; echo $$ > pid; printf '{FORM}'; exec sleep 100")
+    window.wait_for_unlock()
+    window.press(b"\x11")
+    assert window.exit_code() == 0 and not os.path.exists(f"/proc/{int(read('pid'))}")
+
+
+def test_exit_codes():
+    write("plain", b"not a program")
+    assert Window("sh", "-c", "exit 7").exit_code() == 7
+    assert Window("sh", "-c", "kill -9 $$").exit_code() == 137
+    assert Window("./plain").exit_code() == 126
+    assert Window("./missing").exit_code() == 127
+
+
+for name, test in list(globals().items()):
+    if name.startswith("test_"):
+        started = time.monotonic()
+        test()
+        print(f"{name}: {time.monotonic() - started:.1f} s", flush=True)
