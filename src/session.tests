@@ -48,6 +48,35 @@ test "a form is filled in and sent" {
   expect desk.window.frame(0).text().contains("LOCKED")
 }
 
+test "Tab follows the host's order, and Send follows the screen's" {
+  var desk = Desk()
+  desk.host_sends("\x0c\x1bT\"!\x1b= \"\x1bT\"\"\x1b= $\x1bT\" \x1bU")
+  desk.press("a\tb\r")
+  desk.deliver_all()
+  expect desk.form() == "b___a_  "
+  expect desk.session.take_outbox() == "\x02\x1f  b\x1f $a\x03"
+}
+
+test "a function key sends its code, if the model has one" {
+  var desk = Desk()
+  desk.host_sends(form_labeled("A"))
+  desk.press("\x1b[24~")
+  desk.deliver_all()
+  expect desk.window.frame(0).text().contains("no such key")
+  desk.press("\x1bOR")
+  desk.deliver_all()
+  expect desk.session.take_outbox() == "\x013"
+}
+
+test "Ctrl-L mends a window that something else has written on" {
+  var desk = Desk()
+  desk.host_sends(form_labeled("A"))
+  _ = desk.window.push("\x1b[Hjunk")
+  desk.press("\x0c")
+  desk.deliver_all()
+  expect desk.window.frame(0).text().lines()[0].trim_end() == "A"
+}
+
 test "keys that are still on their way when the next form is drawn don't reach it" {
   var desk = Desk()
   desk.host_sends(form_labeled("A"))

@@ -1,3 +1,4 @@
+import ./field
 import ./helpers { at, entry, glyphs, picture }
 
 // Has the host draw a label of one letter and a field, and unlock the keyboard.
@@ -136,5 +137,99 @@ test "in any order of events, a form gets only the keys that were pressed on it"
     }
 
     expect station.form.fields[0].cells.all(cell => cell == label or cell == ' ')
+  }
+}
+
+// A plain version of the terminal, as a flat grid of 2 by 6 cells. `owners` has, for each cell, the
+// cell at which its field begins, or none if it's protected.
+type Grid {
+  cells: List<u8> = List.filled(12, u8(' ')),
+  known: List<u8> = List.filled(12, u8(' ')),
+  owners: List<Int?> = List<Int?>.filled(12, none),
+  numeric: List<Bool> = List.filled(12, false),
+}
+
+type Spot = Int where 0 <= it < 12
+type Span = Int where 1 <= it <= 4
+type Letter = u8 where it == ' ' or it == 'a' or it == '1'
+type Action = define(Spot, Span, Bool) | write(Spot, Letter) | type_at(Spot, List<Letter>) | send
+
+fn Grid.define(edit self, start: Spot, width: Span, is_numeric: Bool) {
+  if start % 6 + width > 6 { return }
+  replaced = copy @owners[start..start + width]
+  for spot in 0..12 {
+    is_inside = start <= spot < start + width
+    if is_inside or (@owners[spot] is not none and replaced.has(@owners[spot])) {
+      (@cells[spot], @known[spot], @numeric[spot]) = (' ', ' ', is_numeric)
+      @owners[spot] = if is_inside { start } else { none }
+    }
+  }
+}
+
+// Types one key after another, from a cell in a field.
+fn Grid.type_at(edit self, start: Spot, letters: [Letter]) {
+  var spot: Int = start
+  for letter in letters {
+    if spot < 12 and @owners[spot] == @owners[start] and (letter == '1' or not @numeric[spot]) {
+      @cells[spot] = letter
+      spot += 1
+    }
+  }
+}
+
+fn Grid.send(edit self) -> List<Entry> {
+  var entries = List<Entry>()
+  for start in 0..12 {
+    end = start + @owners.count(owner => owner == start)
+    if @cells[start..end] != @known[start..end] {
+      entries.push(entry(place_of(start), @cells[start..end].utf8_lossy().trim_end()))
+    }
+  }
+
+  @known = @cells
+  entries
+}
+
+fn Grid.picture(self) -> Text {
+  shown = List.filled_by(12, spot => {
+    if @owners[spot] is not none and @cells[spot] == ' ' { u8('_') } else { @cells[spot] }
+  })
+
+  "{shown[..6].utf8_lossy()}|{shown[6..].utf8_lossy()}"
+}
+
+fn place_of(spot: Spot) -> field.Place { at(spot / 6, spot % 6) }
+
+fn Station.draw_at(edit self, spot: Spot, drawing: Drawing) {
+  for command in [Command.draw(:move(place_of(spot))), :draw(drawing), :unlock] { @obey(command) }
+  @confirm(@turn)
+}
+
+test "the screen and the pages agree with a plain grid" (actions: List<Action>) {
+  var station = Station.new(2, 6), grid = Grid {}
+  start: List<Action> = [:define(7, 3, false), :define(1, 2, true), :define(3, 3, false)]
+  for action in start + actions + [Action.send] {
+    match action {
+      :define(spot, width, is_numeric) => {
+        station.draw_at(spot, :field(if is_numeric { :numeric } else { :text }, width, 0))
+        grid.define(spot, width, is_numeric)
+      }
+      :write(spot, letter) => {
+        station.draw_at(spot, :glyph(letter))
+        (grid.cells[spot], grid.known[spot]) = (letter, letter)
+      }
+      :type_at(spot, letters) => if grid.owners[spot] is not none {
+        station.draw_at(spot, :cursor)
+        for letter in letters { _ = station.press(:text([letter])) }
+        grid.type_at(spot, letters)
+      }
+      :send => {
+        expect station.press(:send) == :page(grid.send())
+        station.obey(:unlock)
+        station.confirm(station.turn)
+      }
+    }
+
+    expect picture(station.form) == grid.picture()
   }
 }
