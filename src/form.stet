@@ -123,20 +123,24 @@ pub fn Form.ensure_focus(edit self) {
   }
 }
 
-fn Form.enter(edit self, index: Int) {
+fn Form.enter(edit self, index: Size) {
+  require index < @fields.size
+
   @focus = @fields[index].place
   @fields[index].set_caret(0)
 }
 
 // Fields of equal rank stay in screen order, since the sort is stable.
-fn Form.along_tab_order(self, from: Int, toward: Direction) -> Int {
+fn Form.along_tab_order(self, from: Size, toward: Direction) -> Int {
   order = List.filled_by(@fields.size, index => index).sorted_by(index => @fields[index].tab_rank)
   position = order.find(from) else panic("every field is in the tab order")
   order[(position + toward).floor_mod(order.size)]
 }
 
 // Returns the field that starts nearest to this one's column, in the next row that has any.
-fn Form.nearest(self, from: Int, toward: Direction) -> Int? {
+fn Form.nearest(self, from: Size, toward: Direction) -> Int? {
+  require from < @fields.size
+
   here = @fields[from].place
   distances = @fields.map(each_field => {
     ((each_field.place.row - here.row) * toward, (each_field.place.column - here.column).abs())

@@ -1,6 +1,8 @@
 // understudy [--model FILE] PROGRAM [ARGUMENT...]
 //
 // Plays a form-filling terminal for PROGRAM, in the window that it's started in.
+must only panic explicitly
+
 import cli
 import exec
 import io
@@ -61,8 +63,11 @@ fn run(options: Options) -> u8 {
 fn exit_code_of(ending: Ending, program: Str) -> u8 {
   (exit_code, problem): (u8, Text) = match ending {
     :hung_up => return 0
-    :host_ended(:exited(code)) => return u8(code)
-    :host_ended(:killed(signal)) => (u8(128 + signal), "was killed by signal {signal}")
+    :host_ended(:exited(code)) => return u8.of(code) else panic("an exit code is one byte")
+    :host_ended(:killed(signal)) => {
+      if not (0 < signal < 128) { panic("a signal's number is seven bits") }
+      (u8(128 + signal), "was killed by signal {signal}")
+    }
     :host_ended(:failed(:missing)) => (127, "wasn't found")
     :host_ended(:failed(reason)) => (126, "can't be run: {reason}")
     :host_ended(:not_runnable) => (126, "isn't a program, or has no #! line")

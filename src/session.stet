@@ -95,7 +95,7 @@ pub fn Session.repaint(edit self) {
 }
 
 // Returns what to write to a window of this many columns and rows, to bring it up to date.
-pub fn Session.render(edit self, size: (Int, Int), now: MonotonicTime) -> Text {
+pub fn Session.render(edit self, size: (Size, Size), now: MonotonicTime) -> Text {
   var output = @display.draw(view.draw(@station, size))
   if @station.take_bell() { output += "\x07" }
   output + @request_confirmation(now)

@@ -13,7 +13,7 @@ const focused_style = Style { color: :white, background: :blue, underline: true,
 
 // `size` is the window's columns and rows. If the form doesn't fit, it's shifted to keep the cursor
 // in sight.
-pub fn draw(station: Station, size: (Int, Int)) -> Frame {
+pub fn draw(station: Station, size: (Size, Size)) -> Frame {
   (columns, rows) = size
   form_rows = min(station.form.rows, max(rows - lines_below_form, 0))
   cursor = cursor_of(station.form)
@@ -53,7 +53,7 @@ fn cursor_of(form: Form) -> (Int, Int)? {
   (min(field.place.column + field.caret, form.columns - 1), field.place.row)
 }
 
-fn draw_form(form: Form, size: (Int, Int), left: Int, top: Int) -> Frame {
+fn draw_form(form: Form, size: (Size, Size), left: Size, top: Size) -> Frame {
   var frame = Frame.new(size)
   for row, cells in form.protected {
     for column, cell in cells {

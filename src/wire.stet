@@ -104,14 +104,18 @@ pub fn encode(model: Model, transmission: Transmission) -> List<u8> {
       var bytes: List<u8> = model.page_start
       for entry in entries {
         bytes.extend(model.page_field)
-        bytes.push(u8(entry.place.row + model.offset))
-        bytes.push(u8(entry.place.column + model.offset))
+        bytes.push(address_byte(model, entry.place.row))
+        bytes.push(address_byte(model, entry.place.column))
         for glyph in entry.text { bytes.push(glyph) }
       }
 
       bytes + model.page_end
     }
   }
+}
+
+fn address_byte(model: Model, coordinate: Coordinate) -> u8 {
+  u8.of(coordinate + model.offset) else panic("a table's rows and columns all have an address")
 }
 
 pub spec fn entry_bytes(model: Model, entry: Entry) -> [u8] {
