@@ -67,6 +67,8 @@ pub spec fn has_same_shape(a: Field, b: Field) -> Bool {
 pub fn Field.fill(edit self, offset: Size, glyph: Glyph) {
   require offset < @cells.size
   claim has_same_shape(self, old self)
+  claim @cells == (old @cells).with_item_at(offset, glyph)
+  claim @known == (old @known).with_item_at(offset, glyph)
 
   @cells[offset] = glyph
   @known[offset] = glyph
@@ -86,6 +88,23 @@ pub fn Field.set_caret(edit self, offset: Size) {
 pub fn Field.apply(edit self, change: Edit) -> Refusal? {
   claim has_same_shape(self, old self) and @known == old @known
   claim if result is not none { self == old self }
+
+  // Typing over a field works whenever it fits and is allowed there, and replaces just those cells.
+  claim if change is :overwrite(glyphs) {
+    is_allowed = @kind is :text
+      or every glyph in glyphs { glyph == '.' or glyph == '-' or '0' <= glyph <= '9' }
+    (result is none) == (is_allowed and old @caret + glyphs.size <= @cells.size)
+  }
+
+  claim if change is :overwrite(glyphs) and result is none {
+    @cells == (old @cells)[..old @caret] + glyphs + (old @cells)[old @caret + glyphs.size..]
+  }
+
+  // Inserting never loses a character: only blanks fall off the end.
+  claim if change is :insert(glyphs) and result is none {
+    longer = (old @cells)[..old @caret] + glyphs + (old @cells)[old @caret..]
+    @cells.is_prefix_of(longer) and every i in @cells.size..longer.size { longer[i] == ' ' }
+  }
 
   // Nothing but a digit, a point or a minus sign is added to a numeric field.
   claim if @kind is :numeric {
