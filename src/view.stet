@@ -6,7 +6,7 @@ import ./form { Form, Look }
 import ./station { Notice, Station }
 
 const lines_below_form = 2
-const help = "Tab: next field   Enter: Send   Ctrl-Q: hang up"
+const help = "Tab: next field | Enter: Send"
 
 const field_style = Style { color: :cyan, underline: true }
 const focused_style = Style { color: :white, background: :blue, underline: true, bold: true }
@@ -101,6 +101,8 @@ fn status_line(station: Station, is_cut_off: Bool) -> Text {
     }
   )
 
+  // This stays beside a notice, since it's the only way out when the host has stopped answering.
+  parts.push("Ctrl-Q: hang up")
   " {parts.join(" | ")}"
 }
 

@@ -18,7 +18,8 @@ fn lines(frame: Frame) -> List<Text> { frame.text().lines().map(line => "{line.t
 
 test "the form comes first, then the message, then the status" {
   frame = draw(after(count_form), (80, 5))
-  expect lines(frame) == ["Tutus", "", "          Count 12", "Hello", " READY | NUM | {help}"]
+  status = " READY | NUM | Tab: next field | Enter: Send | Ctrl-Q: hang up"
+  expect lines(frame) == ["Tutus", "", "          Count 12", "Hello", status]
   expect frame.cursor == (16, 2)
   expect frame.runs()[0][0].style.bold
   expect frame.runs()[2].any(run => run.text == "12  " and run.style == focused_style)
@@ -29,19 +30,20 @@ test "the status line counts the changes, and says why a key was refused" {
   for key in [Key.toggle_insert, :text(glyphs("7")), :text(glyphs("x"))] { _ = station.press(key) }
 
   expect lines(draw(station, (80, 5)))[4]
-    == " READY | INS | NUM | 1 changed | This field takes only numbers"
+    == " READY | INS | NUM | 1 changed | This field takes only numbers | Ctrl-Q: hang up"
 }
 
 test "a locked keyboard says so, and hides the cursor" {
   frame = draw(after("{count_form}\x1bL\x1b["), (80, 5))
-  expect lines(frame)[4] == " LOCKED | NUM | The host sent an unknown code: 1b5b"
+  expect lines(frame)[4] == " LOCKED | NUM | The host sent an unknown code: 1b5b | Ctrl-Q: hang up"
   expect frame.cursor is none
 }
 
 test "a small window follows the cursor" {
   frame = draw(after(count_form), (8, 3))
   expect lines(frame) == [" Count 1", "Hello", " READY |"] and frame.cursor == (7, 0)
-  expect lines(draw(after(count_form), (80, 4)))[3] == " READY | NUM | Enlarge the window to 20x5"
+  expect lines(draw(after(count_form), (80, 4)))[3]
+    == " READY | NUM | Enlarge the window to 20x5 | Ctrl-Q: hang up"
 }
 
 test "whatever the host sends, the window is only drawn on" (
