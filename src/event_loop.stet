@@ -1,5 +1,6 @@
 // Carries bytes between the host, the session and the window, until one of them ends.
 import exec
+import io
 import tasks
 import terminal { Screen }
 import ./host { Host }
@@ -12,7 +13,9 @@ const time_to_leave = 1s
 
 pub fn run(screen: Screen, edit session: Session, edit host: Host) -> Ending {
   while not session.wants_to_hang_up and not tasks.is_canceled() {
-    if not show(session.render(screen.size(), Clock.monotonic())) { return :window_lost }
+    if not show(session.render(screen.size(), Clock.monotonic())) {
+      return if tasks.is_canceled() { :hung_up } else { :window_lost }
+    }
 
     timeout = session.deadline().map(time => time - Clock.monotonic()) else forever
     (_, input, was_resized, _) = tasks.race(
@@ -59,8 +62,11 @@ pub fn leave_window(edit session: Session) {
   _ = show(session.restore_window())
 }
 
-// Returns false if the window has gone.
+// Returns false if the window has gone, or if a signal came while waiting for a slow one.
 fn show(output: Str) -> Bool {
-  Stdout.write(output)
-  Stdout.flush() is :done
+  if not output.is_empty() {
+    io.write_stdout(output) catch _ { return false }
+  }
+
+  true
 }

@@ -57,6 +57,7 @@ class Window:
         while self.pump():
             pass
         assert termios.tcgetattr(self.slave)[3] & termios.ICANON, "the window was left raw"
+        assert self.drawn.rfind(b"[?2004l") >= self.drawn.rfind(b"[?2004h"), "paste mode was left on"
         return self.process.returncode
 
 
@@ -132,6 +133,21 @@ def test_hanging_up_on_a_host_that_never_stops_talking():
     window.wait_until(lambda: b"pirouette" in window.drawn)
     window.press(b"\x11")
     assert window.exit_code() == 0
+
+
+def test_a_window_that_stalls_is_waited_for():
+    window = Window("seq", "1000000")
+    time.sleep(7)
+    assert window.exit_code() == 0 and b"\r\n1000000" in window.drawn
+
+
+def test_a_signal_is_noticed_while_the_window_is_stalled():
+    window = Window("sh", "-c", "trap ': > stalled; exit' HUP; seq 1000000000 & : > began; wait")
+    wait_until(lambda: os.path.exists("began"))
+    time.sleep(2)
+    window.process.terminate()
+    wait_until(lambda: os.path.exists("stalled"))
+    assert window.exit_code() == -signal.SIGTERM
 
 
 def test_the_host_hears_of_every_kind_of_hang_up():
