@@ -13,3 +13,22 @@
 4. A key that I press while the keyboard is locked is never applied to a different form.
 5. I can't type anything but digits, a point or a minus sign into a numeric field.
 6. Nothing that the host sends can crash the stand-in or take control of my window.
+
+## Other rules
+- The keyboard starts out locked, and only the host can unlock it. There's no Reset key, since it could send a page for a form that the host has replaced.
+- After an unlock, keys are dropped until the window has answered a request for its cursor position. It's asked again after 1 s, 2 s, 4 s and so on. In a window that never answers, or has only one row, only Ctrl-Q and Ctrl-L work.
+- Send and the function keys are never held. Pressing one under lock also drops the keys that were being held.
+- A key that's dropped or refused rings the bell, and the status line says why until the next key is used.
+- The cursor is always in a field, if there is one. It doesn't skip ahead when a field is full. A new form starts in the field of lowest tab rank, and fields of equal rank go in screen order.
+- A paste goes into one field, whole or not at all. One line break at its end is left out, and a paste with any other, or with a tab, is refused.
+- The character set is Latin-1, both ways. Other characters can't be typed.
+- A numeric field checks each character, and not the whole number, so the host has to refuse `1-2`. The host may write any text there.
+- Send with no changes transmits an empty page. An emptied field is sent with no text. A change is sent once, so a host that refuses a page has to remember it.
+- A function key leaves the changes unsent. They're lost if the host then clears the form, as they are at Ctrl-Q.
+- A new field replaces the whole of any field that it overlaps. The host's text wraps at the end of a row, and from the bottom to the top. Nothing scrolls.
+- An unknown code, a field that doesn't fit in its row, and anything drawn off the screen are left out, and the status line says so.
+- The host's message stays until the next one, or until Send, a function key or a clear.
+- The window needs two more rows than the model has. A smaller one follows the cursor.
+- The host's line starts out raw, with the model's size, and the host's errors go to it too.
+- At Ctrl-Q, at a signal or when the window closes, the host gets SIGHUP at once, and is killed 2 s later. It may not have read a page that it hasn't answered.
+- When the host ends by itself, its last screen is printed. Keys that are still on their way are dropped, for up to 1 s, so that the shell doesn't get them.
