@@ -30,10 +30,10 @@ It exits with the host's code, with 0 after Ctrl-Q, with 2 for a bad table or no
 - Typing over a field works whenever it fits and is allowed there, and inserting pushes only blanks off its end. An edit that's refused changes nothing. A numeric field gains nothing but digits, points, minus signs and the blanks that erasing leaves.
 - Send lists exactly the fields that differ from the terminal's record of what the host knows, each with its text, in screen order. The bytes of a page are that list and nothing else. No other key sends a page or changes that record.
 - A key that arrives while the keyboard is locked changes nothing on the form, and sends nothing. If it's held for later, it's gone as soon as the host draws anything. After the host has drawn, the keyboard opens only when that same form is confirmed.
-- No index, sum or conversion in the stand-in's own code can fail, short of a counter reaching 2^64. What it assumes instead is in its five `panic` calls, which are checked as it runs.
+- No index, sum or conversion in the stand-in's own code can fail, short of a counter reaching 2^64. What it assumes instead is in its few `panic` calls, and is checked as it runs.
 
 ## What's only tested
 - That the window's confirmation comes after every key that was pressed before it showed the form. That is how a key that's pressed under lock, but arrives late, is kept from the next form. It relies on the window answering cursor position requests in order with its keys, as VT100-style terminals do.
 - Reading the table, decoding the host's bytes, and where the host's text and fields land.
 - Which key does what, tab order, deleting, and drawing the form in the window, where the host's bytes can't act as escape sequences.
-- Carrying bytes over the pseudo-terminal, hanging up, signals and exit codes. test/real_terminals.py tries those on the built program.
+- Passing keys and pages between those proved parts, carrying bytes over the pseudo-terminal, hanging up, signals and exit codes. test/real_terminals.py tries those on the built program.

@@ -107,6 +107,10 @@ pub fn Field.apply(edit self, change: Edit) -> Refusal? {
   }
 
   // Nothing but a digit, a point or a minus sign is added to a numeric field.
+  claim if @kind is :numeric and change is :insert(glyphs) and result is none {
+    every glyph in glyphs { glyph == '.' or glyph == '-' or '0' <= glyph <= '9' }
+  }
+
   claim if @kind is :numeric {
     every cell in @cells {
       (old @cells).has(cell) or cell == ' ' or cell == '.' or cell == '-' or '0' <= cell <= '9'
