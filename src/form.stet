@@ -41,6 +41,13 @@ pub spec fn has_same_layout(a: Form, b: Form) -> Bool {
     and every i in 0..a.fields.size { has_same_shape(a.fields[i], b.fields[i]) }
 }
 
+// Whether nothing differs but where the cursor is, so that Send would transmit the same for both.
+pub spec fn has_same_contents(a: Form, b: Form) -> Bool {
+  has_same_layout(a, b) and every i in 0..a.fields.size {
+    a.fields[i].cells == b.fields[i].cells and a.fields[i].known == b.fields[i].known
+  }
+}
+
 pub fn Form.new(rows: Extent, columns: Extent) -> Form {
   protected = List.filled(rows, List.filled(columns, Cell {}))
   Form { rows, columns, protected, fields: [], focus: none }
@@ -57,6 +64,9 @@ fn Form.fields_before(self, place: Place) -> Int {
 
 // Returns the index of the field that covers this cell.
 pub fn Form.field_at(self, place: Place) -> Int? {
+  claim if result is some(index) { 0 <= index < @fields.size }
+  claim every i in 0..@fields.size { covers(@fields[i], place) == (result == i) }
+
   index = @fields_before(place)
   start = (try @fields.get(index)).place
   if start.row == place.row and start.column <= place.column { index } else { none }
@@ -68,6 +78,7 @@ pub fn Form.focused(self) -> Int? { @field_at(try @focus) }
 // Adds an empty field, in place of any that it overlaps. It has to fit in its row.
 pub fn Form.define(edit self, place: Place, width: Width, kind: Kind, tab_rank: u8) {
   require @contains(place), place.column + width <= @columns
+  claim has_new_field(self, old self, place, width, kind)
 
   end_column = place.column + width
   for column in place.column..end_column { @protected[place.row][column] = Cell {} }
@@ -81,9 +92,33 @@ pub fn Form.define(edit self, place: Place, width: Width, kind: Kind, tab_rank: 
   @fields.insert(first, Field.new(place, width, kind, tab_rank))
 }
 
+// Whether `form` has the fields that `before` had, apart from those under a new and unchanged one.
+pub spec fn has_new_field(form: Form, before: Form, place: Place, width: Int, kind: Kind) -> Bool {
+  (every kept in before.fields { form.fields.has(kept) or overlaps(kept, place, width) })
+    and (any added in form.fields { is_new(added, place, width, kind) })
+    and every shown in form.fields {
+      before.fields.has(shown) or is_new(shown, place, width, kind)
+    }
+}
+
+pub spec fn is_new(added: Field, place: Place, width: Int, kind: Kind) -> Bool {
+  added.place == place
+    and added.cells.size == width
+    and added.kind == kind
+    and added.cells == added.known
+}
+
+pub spec fn overlaps(some_field: Field, place: Place, width: Int) -> Bool {
+  start = some_field.place
+  start.row == place.row
+    and start.column < place.column + width
+    and place.column < start.column + some_field.cells.size
+}
+
 // Shows a character from the host, in a field or in a protected cell.
 pub fn Form.write(edit self, place: Place, cell: Cell) {
   require @contains(place)
+  claim has_host_glyph(self, old self, place, cell.glyph)
 
   if @field_at(place) is some(index) {
     @fields[index].fill(place.column - @fields[index].place.column, cell.glyph)
@@ -92,8 +127,26 @@ pub fn Form.write(edit self, place: Place, cell: Cell) {
   }
 }
 
+// Whether `form` has the fields that `before` had, but for one cell that the host knows about.
+pub spec fn has_host_glyph(form: Form, before: Form, place: Place, glyph: Glyph) -> Bool {
+  form.fields.size == before.fields.size and every i in 0..form.fields.size {
+    now = form.fields[i]
+    was = before.fields[i]
+    if covers(was, place) {
+      offset = place.column - was.place.column
+      has_same_shape(now, was)
+        and now.cells == was.cells.with_item_at(offset, glyph)
+        and now.known == was.known.with_item_at(offset, glyph)
+    } else {
+      now == was
+    }
+  }
+}
+
 // Puts the cursor in this cell, or returns false if the cell is protected.
 pub fn Form.place_cursor(edit self, place: Place) -> Bool {
+  claim has_same_contents(self, old self)
+
   index = @field_at(place) else return false
   @focus = @fields[index].place
   @fields[index].set_caret(place.column - @fields[index].place.column)
@@ -102,8 +155,7 @@ pub fn Form.place_cursor(edit self, place: Place) -> Bool {
 
 // Takes the cursor to the start of another field. Tab order wraps around, and up and down don't.
 pub fn Form.move(edit self, to: Move) {
-  claim has_same_layout(self, old self)
-  claim every i in 0..@fields.size { @fields[i].cells == (old @fields)[i].cells }
+  claim has_same_contents(self, old self)
 
   from = @focused() else return
   target = match to {
@@ -118,6 +170,8 @@ pub fn Form.move(edit self, to: Move) {
 
 // If no field has the cursor, gives it to the first in tab order.
 pub fn Form.ensure_focus(edit self) {
+  claim has_same_contents(self, old self)
+
   if @focused() is none and @fields.find_min_by(each_field => each_field.tab_rank) is some(first) {
     @enter(first)
   }

@@ -1,7 +1,7 @@
 // Draws what the host asks for. The host has a pen of its own, apart from the user's cursor.
 import ./charset { Glyph }
 import ./field { Kind, Place, Width }
-import ./form { Cell, Form, Look }
+import ./form { Cell, Form, Look, has_host_glyph, has_new_field, has_same_contents }
 
 pub type Drawing =
   | clear
@@ -21,6 +21,8 @@ pub type Mistake = off_screen | field_too_wide | cursor_on_label
 pub data Pen { place: Place = Place { row: 0, column: 0 }, look: Look = :normal }
 
 pub fn Pen.draw(edit self, edit form: Form, drawing: Drawing) -> Mistake? {
+  claim has_drawn(form, old form, old @place, drawing)
+
   place = @place
   match drawing {
     :clear => {
@@ -49,6 +51,20 @@ pub fn Pen.draw(edit self, edit form: Form, drawing: Drawing) -> Mistake? {
   }
 
   none
+}
+
+// Whether a drawing with the pen at `place` has done this to the fields, and nothing more. So it
+// loses only the typing that it draws over, and what it writes never counts as the user's change.
+pub spec fn has_drawn(form: Form, before: Form, place: Place, drawing: Drawing) -> Bool {
+  is_on_screen = place.row < before.rows and place.column < before.columns
+  match drawing {
+    :clear => form.fields.size == 0
+    :glyph(glyph) if is_on_screen => has_host_glyph(form, before, place, glyph)
+    :field(kind, width, _) if is_on_screen and place.column + width <= before.columns => {
+      has_new_field(form, before, place, width, kind)
+    }
+    else => has_same_contents(form, before)
+  }
 }
 
 // A form never scrolls, so the top row follows the bottom one.

@@ -2,7 +2,7 @@
 // knows nothing of bytes, windows or processes.
 import ./charset { Glyph }
 import ./field { Edit }
-import ./form { Entry, Extent, Form, Move, has_same_layout, lists_changes }
+import ./form { Entry, Extent, Form, Move, has_same_contents, has_same_layout, lists_changes }
 import ./pen { Drawing, Mistake, Pen }
 
 // What the host can ask for. `unknown` holds bytes that aren't any code of the model's.
@@ -130,6 +130,17 @@ pub fn Station.obey(edit self, command: Command) {
 
   // Held keys can't alter a protected cell either.
   claim if command is not :draw(_) { has_same_layout(@form, old @form) }
+
+  // No command forgets a change or makes one up. Only a drawing alters the record of what the host
+  // knows, and only a drawing or a held key alters a field's text.
+  claim if command is :draw(drawing) { pen.has_drawn(@form, old @form, (old @pen).place, drawing) }
+  claim if command is not :draw(_) {
+    every i in 0..@form.fields.size { @form.fields[i].known == (old @form).fields[i].known }
+  }
+
+  claim if command is not :draw(_) and not (command is :unlock and old @keyboard is :paused(_)) {
+    has_same_contents(@form, old @form)
+  }
 
   // The host can't open a locked keyboard by itself, or bring back an earlier turn.
   claim if @keyboard is :open { old @keyboard is :open | :paused(_) }

@@ -34,6 +34,17 @@ test "a function key sends only its code, and the changes wait for the next Send
   expect station.press(:send) == :page([entry(at(0, 1), "a")])
 }
 
+test "a change outlasts any command from the host that doesn't draw over it" {
+  var station = ready()
+  station.type_text("wig")
+  if each(false, true) { station.obey(:lock) }
+  station.obey(:message(glyphs("Printing labels")))
+  station.obey(each(Command.bell, :unknown([2]), :draw(:move(at(0, 4))), :draw(:cursor)))
+  station.obey(:unlock)
+  station.confirm(station.turn)
+  expect station.press(:send) == :page([entry(at(0, 1), "wig")])
+}
+
 test "keys that are pressed after Send don't reach the next form, however late they arrive" {
   var station = ready()
   _ = station.press(:send)
