@@ -209,13 +209,17 @@ pub fn Form.apply(edit self, change: Edit) -> Refusal? {
   claim has_same_layout(self, old self)
 
   // Typing never spills into another field, and never takes the cursor to one.
-  claim @focus == old @focus
-  claim every i in 0..@fields.size {
-    @fields[i] == (old @fields)[i] or (@focus is some(place) and covers(@fields[i], place))
-  }
+  claim differs_only_at_cursor(self, old self)
 
   index = @focused() else return :no_field
   :in_field(try @fields[index].apply(change))
+}
+
+// Whether the cursor is in the same field in both, and every other field is the same.
+pub spec fn differs_only_at_cursor(a: Form, b: Form) -> Bool {
+  has_same_layout(a, b) and a.focus == b.focus and every i in 0..a.fields.size {
+    a.fields[i] == b.fields[i] or (b.focus is some(place) and covers(b.fields[i], place))
+  }
 }
 
 pub spec fn covers(some_field: Field, place: Place) -> Bool {

@@ -2,7 +2,10 @@
 // knows nothing of bytes, windows or processes.
 import ./charset { Glyph }
 import ./field { Edit }
-import ./form { Entry, Extent, Form, Move, has_same_contents, has_same_layout, lists_changes }
+import ./form {
+  Entry, Extent, Form, Move, differs_only_at_cursor, has_same_contents, has_same_layout,
+  lists_changes,
+}
 import ./pen { Drawing, Mistake, Pen }
 
 // What the host can ask for. `unknown` holds bytes that aren't any code of the model's.
@@ -68,12 +71,24 @@ pub fn Station.press(edit self, key: Key) -> Transmission? {
       or ((old @form).focus is some(place) and form.covers((old @form).fields[i], place))
   }
 
+  claim if key is not :move(_) | :send { differs_only_at_cursor(@form, old @form) }
+
   // Unless the keyboard is open, a key does nothing to the form, and sends nothing.
   claim if old @keyboard is not :open { @form == old @form and result is none }
 
+  // In a pause, a key waits behind those before it, unless it would transmit.
+  claim if old @keyboard is :paused(held) {
+    if key is :send | :function(_) {
+      @keyboard is :locked
+    } else {
+      @keyboard is :paused(longer)
+        and longer == held + [key]
+        and self == Station { ..old self, keyboard: @keyboard }
+    }
+  }
+
   // No key opens the keyboard, and none is held unless it was paused.
   claim if old @keyboard is :locked | :opening(_) { @keyboard == old @keyboard }
-  claim if old @keyboard is :paused(_) { @keyboard is :paused(_) | :locked }
   claim if old @keyboard is :open and result is none { @keyboard is :open }
   claim @turn == old @turn
 
@@ -128,8 +143,22 @@ pub fn Station.obey(edit self, command: Command) {
     @form == old @form and (old @keyboard == @keyboard or (old @keyboard is :open and held == []))
   }
 
-  // Held keys can't alter a protected cell either.
+  // Short of drawing, the host can't make a pause lose its keys.
+  claim if command is :lock and old @keyboard is :open { @keyboard is :paused(_) }
+  claim if old @keyboard is :paused(_) and command is not :draw(_) | :unlock {
+    @keyboard == old @keyboard
+  }
+
+  // Held keys do just what they would have done on an open keyboard: all of them, in order.
+  claim if command is :unlock and old @keyboard is :paused(held) {
+    @keyboard is :open and after_keys(Station { ..old self, keyboard: :open }, held) == self
+  }
+
+  // They can't alter a protected cell, or reach another field unless one of them moves there.
   claim if command is not :draw(_) { has_same_layout(@form, old @form) }
+  claim if command is :unlock and old @keyboard is :paused(held) {
+    held.any(key => key is :move(_)) or differs_only_at_cursor(@form, old @form)
+  }
 
   // No command forgets a change or makes one up. Only a drawing alters the record of what the host
   // knows, and only a drawing or a held key alters a field's text.
@@ -171,7 +200,14 @@ pub fn Station.obey(edit self, command: Command) {
       :paused(held) => {
         keys = copy held
         @keyboard = :open
-        for key in keys { _ = @press(key) }
+        spec opened = self
+        for at, key in keys {
+          invariant @keyboard is :open and after_keys(opened, keys[..at]) == self
+          invariant keys[..at].any(done => done is :move(_))
+            or differs_only_at_cursor(@form, old @form)
+
+          _ = @press(key)
+        }
       }
       :opening(_) | :open => {}
     }
@@ -179,6 +215,19 @@ pub fn Station.obey(edit self, command: Command) {
     :message(glyphs) => @message = glyphs
     :unknown(bytes) => @notice = :unknown_code(bytes)
   }
+}
+
+// What the station would be after each of these keys in turn. To a proof, it's none only if a call
+// doesn't return.
+pub spec fn after_keys(station: Station, keys: [Key]) -> Station? {
+  last = keys.last() else return station
+  after_key(try after_keys(station, keys[..keys.size - 1]), last)
+}
+
+pub fn after_key(station: Station, key: Key) -> Station? {
+  var next = copy station
+  _ = next.press(key)
+  next
 }
 
 // Call this when the window has shown that turn's form, and every key from before then has arrived.

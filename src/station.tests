@@ -106,6 +106,23 @@ test "keys wait out a lock in which the host draws nothing" {
   expect picture(station.form) == "Awig "
 }
 
+test "a long run of held keys lands where it would have on an open keyboard" {
+  var station = Station.new(2, 6)
+  for spot in [0, 3, 6] { station.draw_at(spot, :field(:text, 3, 0)) }
+  if each(false, true) { station.obey(:lock) }
+  for _ in 0..100 {
+    for text in ["wig", "hat", "fan"] {
+      _ = station.press(:change(:erase_all))
+      station.type_text(text)
+      _ = station.press(:move(:next))
+    }
+  }
+
+  station.type_text("b")
+  station.obey(:unlock)
+  expect picture(station.form) == "bighat|fan   "
+}
+
 test "held keys are dropped if the host rewrites even one label" {
   var station = ready()
   station.obey(:lock)
