@@ -111,10 +111,28 @@ pub fn Field.apply(edit self, change: Edit) -> Refusal? {
     every glyph in glyphs { glyph == '.' or glyph == '-' or '0' <= glyph <= '9' }
   }
 
-  claim if @kind is :numeric {
-    every cell in @cells {
-      (old @cells).has(cell) or cell == ' ' or cell == '.' or cell == '-' or '0' <= cell <= '9'
+  claim gains_only_numbers(self, old self)
+
+  // Deleting takes just the cells that it's meant to, and moving the caret takes none.
+  claim if change is :backspace and old @caret > 0 {
+    @cells == (old @cells).without(old @caret - 1) + [' ']
+  }
+
+  claim if change is :delete and old @caret < @cells.size {
+    @cells == (old @cells).without(old @caret) + [' ']
+  }
+
+  claim if change is :erase_rest | :erase_all {
+    kept = if change is :erase_rest { old @caret } else { 0 }
+    every i in 0..@cells.size {
+      @cells[i] == if i < kept { (old @cells)[i] } else { ' ' }
     }
+  }
+
+  claim if change is :left | :right | :home | :end
+      or (change is :backspace and old @caret == 0)
+      or (change is :delete and old @caret == @cells.size) {
+    @cells == old @cells
   }
 
   match change {
@@ -138,6 +156,20 @@ pub fn Field.apply(edit self, change: Edit) -> Refusal? {
   }
 
   none
+}
+
+// Whether a numeric field has gained nothing but digits, points, minus signs and blanks.
+pub spec fn gains_only_numbers(now: Field, was: Field) -> Bool {
+  was.kind is :text or every cell in now.cells {
+    was.cells.has(cell) or cell == ' ' or cell == '.' or cell == '-' or '0' <= cell <= '9'
+  }
+}
+
+// What a field would be after an edit, for claims about the code that passes one on.
+pub fn after_edit(field: Field, change: Edit) -> Field? {
+  var next = copy field
+  _ = next.apply(change)
+  next
 }
 
 fn Kind.accepts(self, glyph: Glyph) -> Bool { self is :text or glyph is '0'..='9' | '.' | '-' }

@@ -211,6 +211,9 @@ pub fn Form.apply(edit self, change: Edit) -> Refusal? {
   // Typing never spills into another field, and never takes the cursor to one.
   claim differs_only_at_cursor(self, old self)
 
+  // The field that has the cursor does get the edit.
+  claim has_edit(self, old self, change)
+
   index = @focused() else return :no_field
   :in_field(try @fields[index].apply(change))
 }
@@ -219,6 +222,15 @@ pub fn Form.apply(edit self, change: Edit) -> Refusal? {
 pub spec fn differs_only_at_cursor(a: Form, b: Form) -> Bool {
   has_same_layout(a, b) and a.focus == b.focus and every i in 0..a.fields.size {
     a.fields[i] == b.fields[i] or (b.focus is some(place) and covers(b.fields[i], place))
+  }
+}
+
+// Whether the field that had the cursor is as this edit would leave it.
+pub spec fn has_edit(form: Form, before: Form, change: Edit) -> Bool {
+  form.fields.size == before.fields.size and every i in 0..form.fields.size {
+    if before.focus is some(place) and covers(before.fields[i], place) {
+      field.after_edit(before.fields[i], change) == form.fields[i]
+    }
   }
 }
 

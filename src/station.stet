@@ -73,6 +73,20 @@ pub fn Station.press(edit self, key: Key) -> Transmission? {
 
   claim if key is not :move(_) | :send { differs_only_at_cursor(@form, old @form) }
 
+  // On an open keyboard, an edit reaches that field, and no other key alters any text.
+  claim if old @keyboard is :open {
+    match key {
+      :text(glyphs) if old @is_inserting => form.has_edit(@form, old @form, :insert(glyphs))
+      :text(glyphs) => form.has_edit(@form, old @form, :overwrite(glyphs))
+      :change(change) => form.has_edit(@form, old @form, change)
+      else => every i in 0..@form.fields.size {
+        @form.fields[i].cells == (old @form).fields[i].cells
+      }
+    }
+  }
+
+  claim gains_only_numbers(@form, old @form)
+
   // Unless the keyboard is open, a key does nothing to the form, and sends nothing.
   claim if old @keyboard is not :open { @form == old @form and result is none }
 
@@ -160,6 +174,9 @@ pub fn Station.obey(edit self, command: Command) {
     held.any(key => key is :move(_)) or differs_only_at_cursor(@form, old @form)
   }
 
+  // Nor can they put a letter in a numeric field.
+  claim if command is not :draw(_) { gains_only_numbers(@form, old @form) }
+
   // No command forgets a change or makes one up. Only a drawing alters the record of what the host
   // knows, and only a drawing or a held key alters a field's text.
   claim if command is :draw(drawing) { pen.has_drawn(@form, old @form, (old @pen).place, drawing) }
@@ -215,6 +232,11 @@ pub fn Station.obey(edit self, command: Command) {
     :message(glyphs) => @message = glyphs
     :unknown(bytes) => @notice = :unknown_code(bytes)
   }
+}
+
+pub spec fn gains_only_numbers(now: Form, was: Form) -> Bool {
+  now.fields.size == was.fields.size
+    and every i in 0..now.fields.size { field.gains_only_numbers(now.fields[i], was.fields[i]) }
 }
 
 // What the station would be after each of these keys in turn. To a proof, it's none only if a call
