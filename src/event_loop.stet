@@ -12,6 +12,20 @@ const read_size = 4096
 const time_to_leave = 1s
 
 pub fn run(screen: Screen, edit session: Session, edit host: Host) -> Ending {
+  // No key is used until the session has heard all that has been read from the host.
+  claim before Session.hear_window { has_heard_host() }
+  claim before Session.hear_nothing { has_heard_host() }
+
+  // The host gets what the session has for it, and nothing else, before the next wait.
+  claim before Host.send(_, bytes) { last Session.take_outbox returned outbox and outbox == bytes }
+  claim before Host.wait {
+    after Session.take_outbox returned outbox { outbox.is_empty() or Host.send(_, outbox) called }
+  }
+
+  claim before Host.wait {
+    after Session.hear_window returned _ { Session.take_outbox called }
+  }
+
   while not session.wants_to_hang_up and not tasks.is_canceled() {
     if not show(session.render(screen.size(), Clock.monotonic())) {
       return if tasks.is_canceled() { :hung_up } else { :window_lost }
@@ -46,6 +60,13 @@ pub fn run(screen: Screen, edit session: Session, edit host: Host) -> Ending {
   }
 
   :hung_up
+}
+
+// Whether the host's news has been passed on, to the last item, since it was last waited for.
+spec fn has_heard_host() -> Bool {
+  (last Host.next returned none)
+    and (after Host.wait returned _ { Host.next called })
+    and after Host.next returned some(:output(bytes)) { Session.hear_host(_, bytes) called }
 }
 
 // Reads and drops what the window has sent so far, and turns its modes off. Otherwise the shell

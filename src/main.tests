@@ -67,6 +67,20 @@ test "a form is edited locally, and the host gets one page" {
   })
 }
 
+test "Enter that's waiting beside the next form sends no page for the old one" {
+  next_form = "\x0cWigs \x1bN# 40\x1bU"
+  with_host([:stdout(count_form), :sleep(1s), :stdout(next_form), :sleep(1h)], 0, () => {
+    var window = Window.open("stock")
+    window.press("3")
+    window.process.signal(:stop)
+    wait(2s)
+    window.process.type_text("\r")
+    window.process.signal(:cont)
+    window.run_for(100ms)
+    expect window.shows("Wigs 40") and window.shows("dropped") and Exec.stdin_of(0) == ""
+  })
+}
+
 test "another model's table is followed" {
   with_host([:stdout("Wig \x0e50\x0f"), :read_until("\r"), :sleep(1s)], 0, () => {
     var window = Window.open("--model other.table stock")

@@ -103,6 +103,28 @@ def test_keys_that_arrive_after_the_next_form():
     assert window.exit_code() == 0 and read("page") == b"\x02\x1f %new\x03"
 
 
+def test_enter_that_is_waiting_beside_the_next_form():
+    script = (f"printf '{FORM}'; until [ -e stopped ]; do sleep 0.05; done; "
+              f"printf '{FORM}'; : > replaced; head -c 8 > page")
+    window = Window("sh", "-c", script)
+    window.wait_for_unlock()
+    window.press(b"old")
+    window.wait_until(lambda: b"old" in window.drawn)
+
+    # The stand-in finds both when it wakes. The pause lets the kernel pass them on.
+    window.process.send_signal(signal.SIGSTOP)
+    os.waitpid(window.process.pid, os.WUNTRACED)
+    window.press(b"\r")
+    write("stopped", b"")
+    wait_until(lambda: os.path.exists("replaced"))
+    time.sleep(0.5)
+    window.process.send_signal(signal.SIGCONT)
+
+    window.wait_for_unlock()
+    window.press(b"new\r")
+    assert window.exit_code() == 0 and read("page") == b"\x02\x1f %new\x03"
+
+
 def test_the_largest_form():
     """Every cell is a field. With no offset, the addresses also use every byte, both ways."""
     write("large.table", b"name large\nrows 256\ncolumns 256\noffset 0\nmove DC1\ntext-field DC2\n"
