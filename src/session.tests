@@ -2,16 +2,29 @@ import tasks
 import ./helpers { picture }
 
 // A session in a simulated window. `line` has the bytes that the window has sent, and that the
-// session hasn't read yet, so a test chooses how late they are.
-type Desk { session: Session, window: tui.Pane, line: List<u8> = [] }
+// session hasn't read yet, and `unshown` has those that go the other way. So a test chooses how
+// late they are.
+type Desk { session: Session, window: tui.Pane, line: List<u8> = [], unshown: List<u8> = [] }
 
 fn Desk.new() -> Desk {
   small = Model { ..model.built_in(), rows: 1, columns: 8 }
   Desk { session: Session.new(small, tui.Modes {}), window: tui.Pane.new(60, 3, 0) }
 }
 
+fn Desk.write_frame(edit self) { @unshown.extend(@session.render((60, 3), Clock.monotonic())) }
+
+fn Desk.show(edit self, count: Size) {
+  @line.extend(@window.push(take_first(edit @unshown, count)))
+}
+
 fn Desk.render(edit self) {
-  @line.extend(@window.push(@session.render((60, 3), Clock.monotonic())))
+  @write_frame()
+  @show(@unshown.size)
+}
+
+fn take_first(edit bytes: List<u8>, count: Size) -> List<u8> {
+  rest = bytes.split_off(min(count, bytes.size))
+  replace(edit bytes, rest)
 }
 
 fn Desk.host_sends(edit self, bytes: Str) {
@@ -21,9 +34,15 @@ fn Desk.host_sends(edit self, bytes: Str) {
 
 fn Desk.press(edit self, keys: Str) { @line.extend(keys) }
 
+// The user reads the form's label off the window, and types that letter.
+fn Desk.type_label(edit self) { @press(@window.frame(0).text().first_bytes(1).trim()) }
+
+fn Desk.read_line(edit self, count: Size) {
+  @session.hear_window(take_first(edit @line, count), Clock.monotonic())
+}
+
 fn Desk.deliver(edit self, count: Size) {
-  rest = @line.split_off(min(count, @line.size))
-  @session.hear_window(replace(edit @line, rest), Clock.monotonic())
+  @read_line(count)
   @render()
 }
 
@@ -92,6 +111,32 @@ test "keys that are still on their way when the next form is drawn don't reach i
   expect desk.form() == "Bb______" and desk.session.take_outbox() == ""
 }
 
+test "the answer for one form doesn't open the next, even with no frame between them" {
+  var desk = Desk()
+  desk.host_sends(form_labeled("A"))
+  desk.press("a\r")
+  desk.session.hear_host(form_labeled("B"))
+  desk.deliver_all()
+  desk.press("b")
+  desk.deliver_all()
+  expect desk.form() == "Bb______" and desk.session.take_outbox() == ""
+}
+
+test "keys that are pressed while the next form trickles into the window don't reach it" {
+  var desk = Desk()
+  desk.host_sends(form_labeled("A"))
+  desk.session.hear_host(form_labeled("B"))
+  desk.write_frame()
+  while not desk.unshown.is_empty() {
+    if not desk.window.frame(0).text().contains("B") { desk.press("a") }
+    desk.show(1)
+  }
+
+  desk.press("b")
+  desk.deliver_all()
+  expect desk.form() == "Bb______"
+}
+
 test "an answer that's lost in a paste is asked for again" {
   var desk = Desk()
   desk.press("\x1b[200~a")
@@ -139,7 +184,6 @@ test "Ctrl-Q hangs up even under lock, and nothing after it is sent" {
 
 type Step = type_label | send | lock | unlock | next_form | deliver(u8) | wait
 
-// The user reads the form's label off the window, and types that letter.
 test "however late keys arrive, a form gets only those that were pressed on it" (
   steps: List<Step>,
 ) {
@@ -147,7 +191,7 @@ test "however late keys arrive, a form gets only those that were pressed on it" 
   desk.host_sends(form_labeled("A"))
   for step in steps {
     match step {
-      :type_label => desk.press(desk.window.frame(0).text().first_bytes(1))
+      :type_label => desk.type_label()
       :send => desk.press("\r")
       :lock => desk.host_sends("\x1bL")
       :unlock => desk.host_sends("\x1bU")
@@ -161,6 +205,64 @@ test "however late keys arrive, a form gets only those that were pressed on it" 
 
     expect desk.form().bytes.all(cell => cell == label or cell == '_')
   }
+}
+
+type Lag = caught_up | bytes(u8) | stalled
+
+// A turn of the event loop, which may hear both the host and the window before its one frame.
+// Meanwhile the window catches up a little, and the user presses keys.
+data Round { news: List<News>, reading: Lag, showing: Lag, keys: List<Stroke>, is_slow: Bool }
+type News = lock | unlock | message | next_form | next_label
+type Stroke = label | send | redraw
+
+table bytes_passed(lag: Lag) -> Size {
+  :caught_up    => 1_000_000
+  :bytes(count) => count
+  :stalled      => 0
+}
+
+test "with lag both ways, only keys pressed on a form reach it or its page, and typing resumes" (
+  rounds: List<Round>,
+) {
+  var desk = Desk(), label: u8 = 'A'
+  desk.host_sends(form_labeled("A"))
+  for round in rounds {
+    for news in round.news {
+      if news is :next_form | :next_label {
+        label = if label == 'Z' { 'A' } else { label + 1 }
+      }
+
+      desk.session.hear_host(match news {
+        :lock => "\x1bL"
+        :unlock => "\x1bU"
+        :message => "\x1bM\"Hi"
+        :next_form => form_labeled("{Char(label)}")
+        :next_label => "\r{Char(label)}       \x1bU"
+      })
+    }
+
+    desk.read_line(bytes_passed(round.reading))
+    expect desk.form().bytes.all(cell => cell == label or cell == '_')
+    expect desk.session.take_outbox().all(byte => byte == label or not byte.is_letter())
+
+    if round.is_slow { _ = tasks.sleep(1s) }
+    desk.write_frame()
+    desk.show(bytes_passed(round.showing))
+    for stroke in round.keys {
+      match stroke {
+        :label => desk.type_label()
+        :send => desk.press("\r")
+        :redraw => desk.press("\x0c")
+      }
+    }
+  }
+
+  desk.deliver_all()
+  desk.host_sends(form_labeled("a"))
+  desk.deliver_all()
+  desk.type_label()
+  desk.deliver_all()
+  expect desk.form() == "aa______"
 }
 
 test "leaving waits for the keys and answers that are on their way, and uses none of them" {
