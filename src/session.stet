@@ -13,9 +13,19 @@ const first_patience = 1s
 // A request that the window confirm the frame for a turn. The window answers in line with its keys,
 // so every key that was pressed before it had that frame arrives before the answer.
 //
-// An answer can be lost, as in the middle of a paste, so the request is made again at `retry_at`.
-// `patience` doubles each time, so that even a slow link's answer comes in time.
-type Probe { turn: Turn, receipt: tui.Receipt, patience: Duration, retry_at: MonotonicTime }
+// `size` is the frame's. `unanswered` counts this probe and those that it has replaced, whose
+// answers may still come. `retry` is none if the request is to go with the next frame.
+type Probe {
+  turn: Turn,
+  receipt: tui.Receipt,
+  size: (Size, Size),
+  unanswered: u64,
+  retry: Retry? = none,
+}
+
+// An answer can be lost, as in the middle of a paste, so the request is made again. `patience`
+// doubles each time, so that a window that never answers is seldom asked.
+type Retry { at: MonotonicTime, patience: Duration }
 
 // `flush_at` is when to stop waiting for the rest of a key's bytes.
 pub type Session {
@@ -91,38 +101,53 @@ pub fn Session.take_outbox(edit self) -> List<u8> { replace(edit @outbox, []) }
 // Has the next `render` start afresh, as it must after a resize.
 pub fn Session.repaint(edit self) {
   @display.invalidate()
-  @probe = none
+  if edit @probe is some(probe) { probe.retry = none }
 }
 
 // Returns what to write to a window of this many columns and rows, to bring it up to date.
 pub fn Session.render(edit self, size: (Size, Size), now: MonotonicTime) -> Text {
   var output = @display.draw(view.draw(@station, size))
   if @station.take_bell() { output += "\x07" }
-  output + @request_confirmation(now)
+  output + @request_confirmation(size, now)
 }
 
-fn Session.request_confirmation(edit self, now: MonotonicTime) -> Text {
-  :opening(turn) = @station.keyboard else {
-    @probe = none
-    return ""
+fn Session.request_confirmation(edit self, size: (Size, Size), now: MonotonicTime) -> Text {
+  :opening(turn) = @station.keyboard else return ""
+  if @probe is not some(kept) or kept.should_be_replaced(turn, size) {
+    // A window of one row can't answer, so the keyboard opens only after a resize.
+    receipt = @display.request_receipt() else {
+      @probe = none
+      return ""
+    }
+
+    var probe = Probe { turn, receipt, size, unanswered: @probe?.unanswered else 0 }
+    probe.unanswered += 1
+    @probe = probe
   }
 
-  var patience = first_patience
-  if @probe is some(probe) and probe.turn == turn {
-    if now < probe.retry_at { return "" }
-    patience = probe.patience * 2
-  }
+  if edit @probe is some(probe) { probe.request_if_due(now) } else { "" }
+}
 
-  // A window of one row can't answer, so the keyboard opens only after a resize.
-  @probe = @display.request_receipt()
-    .map(receipt => { Probe { turn, receipt, patience, retry_at: now + patience } })
+// An answer is told from earlier ones only by its position, which is one of the cells below the top
+// row. If those came round again, an old answer would confirm a new form. So once half of them are
+// unanswered, the next turn waits for the window to catch up.
+fn Probe.should_be_replaced(self, turn: Turn, size: (Size, Size)) -> Bool {
+  (columns, rows) = size
+  @size != size or (@turn != turn and i128(@unanswered) < i128(columns) * (rows - 1) / 2)
+}
 
-  if @probe is some(probe) { probe.receipt.request } else { "" }
+fn Probe.request_if_due(edit self, now: MonotonicTime) -> Text {
+  if @retry is some(retry) and now < retry.at { return "" }
+
+  patience = @retry.map(retry => retry.patience * 2) else first_patience
+  @retry = Retry { at: now + patience, patience }
+  @receipt.request
 }
 
 // Returns when there's next something to do, even if nothing arrives.
 pub fn Session.deadline(self) -> MonotonicTime? {
-  [@flush_at, @probe?.retry_at].filter_map(time => time).min()
+  retry_at = if @station.keyboard is :opening(_) { @probe?.retry?.at } else { none }
+  [@flush_at, retry_at].filter_map(time => time).min()
 }
 
 // Stops taking keys, and returns a request for one last answer from the window.

@@ -137,6 +137,27 @@ test "keys that are pressed while the next form trickles into the window don't r
   expect desk.form() == "Bb______"
 }
 
+// A window of 60 by 3 has 120 positions to ask about, and then they repeat.
+test "however many forms go by before it arrives, an old answer doesn't open the latest" {
+  var desk = Desk()
+  desk.host_sends(form_labeled("A"))
+  for _ in 0..each(59, 60, 61, 119, 120, 121, 240) {
+    desk.type_label()
+    desk.session.hear_host(form_labeled("A"))
+    desk.render()
+  }
+
+  desk.type_label()
+  desk.host_sends(form_labeled("B"))
+  desk.deliver_all()
+  expect desk.form() == "B_______"
+
+  desk.deliver_all()
+  desk.press("b")
+  desk.deliver_all()
+  expect desk.form() == "Bb______"
+}
+
 test "an answer that's lost in a paste is asked for again" {
   var desk = Desk()
   desk.press("\x1b[200~a")
@@ -149,6 +170,46 @@ test "an answer that's lost in a paste is asked for again" {
   desk.press("b")
   desk.deliver_all()
   expect desk.form() == "Ab______" and desk.session.deadline() is none
+}
+
+test "the keyboard opens even if the answers for very many forms are lost" {
+  var desk = Desk()
+  for _ in 0..200 { desk.host_sends(form_labeled("A")) }
+  desk.line.clear()
+  desk.wait(1s)
+  desk.deliver_all()
+  desk.deliver_all()
+  expect desk.session.station.keyboard is :open
+}
+
+test "a window that doesn't answer is asked less and less often, and at once after Ctrl-L" {
+  var desk = Desk()
+  desk.host_sends(form_labeled("A"))
+  for patience in [1s, 2s, 4s] {
+    desk.line.clear()
+    expect desk.session.deadline() == Clock.monotonic() + patience
+    desk.wait(patience / 2)
+    expect desk.line.is_empty()
+    desk.wait(patience / 2)
+    expect not desk.line.is_empty()
+  }
+
+  desk.line.clear()
+  desk.press("\x0c")
+  desk.deliver_all()
+  expect not desk.line.is_empty() and desk.session.deadline() == Clock.monotonic() + 1s
+
+  desk.host_sends("\x1bL")
+  expect desk.session.deadline() is none
+}
+
+test "a window that's resized before it answers is asked about its new size" {
+  var desk = Desk()
+  desk.session.hear_host(form_labeled("A"))
+  desk.unshown.extend(desk.session.render(each((80, 24), (60, 1)), Clock.monotonic()))
+  desk.render()
+  desk.deliver_all()
+  expect desk.session.station.keyboard is :open
 }
 
 test "the keyboard opens even if every answer takes three seconds" {
