@@ -13,7 +13,11 @@ import ./event_loop { Ending }
 import ./host { Host }
 import ./model { Model }
 import ./session { Session }
+import ./station
 import ./view
+
+// Only the window's answer opens a locked keyboard.
+claim never uses station.Station.confirm except [Session.handle_answer]
 
 // Runs a program that was written for a form-filling terminal.
 data Options {

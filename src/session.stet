@@ -2,6 +2,7 @@
 // does the reading and the writing, and passes the time.
 import system
 import extra/tui
+import ./form { Form }
 import ./keymap
 import ./model { Model }
 import ./station { Station, Turn }
@@ -13,10 +14,12 @@ const first_patience = 1s
 // A request that the window confirm the frame for a turn. The window answers in line with its keys,
 // so every key that was pressed before it had that frame arrives before the answer.
 //
-// `size` is the frame's. `unanswered` counts this probe and those that it has replaced, whose
-// answers may still come. `retry` is none if the request is to go with the next frame.
+// `shown` and `size` are the frame's form and size. `unanswered` counts this probe and those that
+// it has replaced, whose answers may still come. `retry` is none if the request is to go with the
+// next frame.
 type Probe {
   turn: Turn,
+  shown: ProofOnly<Form>,
   receipt: tui.Receipt,
   size: (Size, Size),
   unanswered: u64,
@@ -40,6 +43,11 @@ pub type Session {
   last_receipt: tui.Receipt? = none,
   outbox: List<u8> = [],
 }
+  // For as long as a probe can open the keyboard, the form is the one that it asked about.
+  claim if @probe is some(probe) {
+    probe.turn <= @station.turn
+      and if @station.keyboard == :opening(probe.turn) { @station.form == probe.shown }
+  }
 
 pub fn Session.new(model: Model, modes: tui.Modes) -> Session {
   Session {
@@ -52,6 +60,10 @@ pub fn Session.new(model: Model, modes: tui.Modes) -> Session {
 }
 
 pub fn Session.hear_host(edit self, bytes: [u8]) {
+  // The host can't open a locked keyboard, pass for the window's answer, or cause a page.
+  claim if @station.keyboard is :open | :paused(_) { old @station.keyboard is :open | :paused(_) }
+  claim @probe == old @probe and @outbox == old @outbox
+
   for command in @decoder.push(@model, bytes) { @station.obey(command) }
 }
 
@@ -85,6 +97,16 @@ fn Session.handle_events(edit self) {
 }
 
 fn Session.handle_answer(edit self, event: tui.Event) {
+  // An answer opens the keyboard only for the form that the window was shown and asked about.
+  claim if @station != old @station {
+    old @probe is some(probe)
+      and old @station.keyboard == :opening(probe.turn)
+      and @station.form == probe.shown
+      and confirms(event, probe.receipt)
+  }
+
+  claim @station.form == old @station.form and @outbox == old @outbox
+
   if edit @last_receipt is some(receipt) { receipt.handle_event(event) }
 
   edit probe = @probe else return
@@ -93,6 +115,12 @@ fn Session.handle_answer(edit self, event: tui.Event) {
     @station.confirm(probe.turn)
     @probe = none
   }
+}
+
+fn confirms(event: tui.Event, receipt: tui.Receipt) -> Bool {
+  var answered = copy receipt
+  answered.handle_event(event)
+  answered.is_confirmed()
 }
 
 // Returns the bytes for the host that haven't been taken yet.
@@ -106,6 +134,17 @@ pub fn Session.repaint(edit self) {
 
 // Returns what to write to a window of this many columns and rows, to bring it up to date.
 pub fn Session.render(edit self, size: (Size, Size), now: MonotonicTime) -> Text {
+  // A new probe is about the form that's being drawn.
+  claim before view.draw(drawn, _) { drawn == old @station }
+  claim before Session.request_confirmation { tui.Display.draw returned _ }
+  claim if @probe is some(probe) {
+    probe.shown == old @station.form
+      or (old @probe is some(kept) and (kept.turn, kept.shown) == (probe.turn, probe.shown))
+  }
+
+  claim @station.keyboard == old @station.keyboard and @station.form == old @station.form
+  claim @outbox == old @outbox
+
   var output = @display.draw(view.draw(@station, size))
   if @station.take_bell() { output += "\x07" }
   output + @request_confirmation(size, now)
@@ -120,7 +159,14 @@ fn Session.request_confirmation(edit self, size: (Size, Size), now: MonotonicTim
       return ""
     }
 
-    var probe = Probe { turn, receipt, size, unanswered: @probe?.unanswered else 0 }
+    var probe = Probe {
+      turn,
+      shown: proof_only(@station.form),
+      receipt,
+      size,
+      unanswered: @probe?.unanswered else 0,
+    }
+
     probe.unanswered += 1
     @probe = probe
   }

@@ -55,6 +55,7 @@ pub type Station {
   claim if @keyboard is :paused(held) {
     every key in held { key is not :send | :function(_) }
   }
+  claim if @keyboard is :opening(turn) { turn == @turn }
 
 pub fn Station.new(rows: Extent, columns: Extent) -> Station {
   claim result.keyboard is :locked
@@ -195,6 +196,14 @@ pub fn Station.obey(edit self, command: Command) {
   }
 
   claim @turn >= old @turn
+
+  // A turn stands for one form, so confirming the turn confirms the form.
+  claim if @keyboard is :opening(_) and @turn == old @turn {
+    old @keyboard == @keyboard and @form == old @form
+  }
+
+  // An unlock is never ignored.
+  claim if command is :unlock { @keyboard is :opening(_) | :open }
 
   match command {
     :draw(drawing) => {
