@@ -10,14 +10,20 @@ import system
 import terminal
 import extra/tui
 import ./event_loop { Ending }
+import ./form
 import ./host { Host }
 import ./model { Model }
+import ./pen
 import ./session { Session }
 import ./station
 import ./view
 
 // Only the window's answer opens a locked keyboard.
 claim never uses station.Station.confirm except [Session.handle_answer]
+
+// Only Send marks a change as sent, and only the host writes outside the cursor's field.
+claim never uses form.Form.take_changes except [station.Station.press]
+claim never uses pen.Pen.draw except [Session.hear_host]
 
 // Runs a program that was written for a form-filling terminal.
 data Options {

@@ -5,7 +5,7 @@ import extra/tui
 import ./form { Form }
 import ./keymap
 import ./model { Model }
-import ./station { Station, Turn }
+import ./station { Key, Station, Turn }
 import ./view
 import ./wire
 
@@ -48,6 +48,8 @@ pub type Session {
     probe.turn <= @station.turn
       and if @station.keyboard == :opening(probe.turn) { @station.form == probe.shown }
   }
+  // A page stays in the outbox until it's taken.
+  claim every method except [take_outbox] { (old @outbox).is_prefix_of(@outbox) }
 
 pub fn Session.new(model: Model, modes: tui.Modes) -> Session {
   Session {
@@ -83,17 +85,33 @@ pub fn Session.hear_nothing(edit self, now: MonotonicTime) {
 }
 
 fn Session.handle_events(edit self) {
-  while @parser.next() is some(event) {
-    match event {
-      :answer(..) => @handle_answer(event)
-      _ if @wants_to_hang_up => {}
-      :key(:char('q'), :ctrl) => @wants_to_hang_up = true
-      :key(:char('l'), :ctrl) => @repaint()
-      else => if keymap.to_key(@model, event) is some(key) and @station.press(key) is some(sent) {
-        @outbox.append(wire.encode(@model, sent))
-      }
+  while @parser.next() is some(event) { @handle_event(event) }
+}
+
+fn Session.handle_event(edit self, event: tui.Event) {
+  // A key is pressed once, and what that transmits goes behind what's waiting for the host.
+  claim if not old @wants_to_hang_up and keymap.to_key(@model, event) is some(key) {
+    station.after_key(old @station, key) == @station
+      and @outbox == old @outbox + bytes_sent(@model, old @station, key)
+  } else {
+    @station.form == old @station.form and @outbox == old @outbox
+  }
+
+  match event {
+    :answer(..) => @handle_answer(event)
+    _ if @wants_to_hang_up => {}
+    :key(:char('q'), :ctrl) => @wants_to_hang_up = true
+    :key(:char('l'), :ctrl) => @repaint()
+    else => if keymap.to_key(@model, event) is some(key) and @station.press(key) is some(sent) {
+      @outbox.append(wire.encode(@model, sent))
     }
   }
+}
+
+// What a key would transmit, for the claim above.
+fn bytes_sent(model: Model, station: Station, key: Key) -> List<u8> {
+  var pressed = copy station
+  if pressed.press(key) is some(sent) { wire.encode(model, sent) } else { [] }
 }
 
 fn Session.handle_answer(edit self, event: tui.Event) {
@@ -124,7 +142,11 @@ fn confirms(event: tui.Event, receipt: tui.Receipt) -> Bool {
 }
 
 // Returns the bytes for the host that haven't been taken yet.
-pub fn Session.take_outbox(edit self) -> List<u8> { replace(edit @outbox, []) }
+pub fn Session.take_outbox(edit self) -> List<u8> {
+  claim result == old @outbox and @outbox == [] and @station == old @station
+
+  replace(edit @outbox, [])
+}
 
 // Has the next `render` start afresh, as it must after a resize.
 pub fn Session.repaint(edit self) {

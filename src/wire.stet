@@ -92,6 +92,8 @@ fn read_message(length: Int, bytes: [u8]) -> Reading {
 }
 
 pub fn encode(model: Model, transmission: Transmission) -> List<u8> {
+  claim if transmission is :function(code) { result == code }
+
   // A page has each entry in turn, and nothing else.
   claim if transmission is :page(entries) {
     result
