@@ -18,6 +18,10 @@ pub type Form {
   claim every i in 0..@fields.size {
     every j in i + 1..@fields.size { ends_before(@fields[i], @fields[j].place) }
   }
+  // Each is on the screen, so it can be seen and has an address.
+  claim every each_field in @fields {
+    each_field.place.row < @rows and each_field.place.column + each_field.cells.size <= @columns
+  }
 
 // A field as it's sent: where it begins, and its text without the blanks at the end.
 pub data Entry { place: Place, text: List<Glyph> }
@@ -73,7 +77,11 @@ pub fn Form.field_at(self, place: Place) -> Int? {
 }
 
 // Returns the index of the field that has the cursor.
-pub fn Form.focused(self) -> Int? { @field_at(try @focus) }
+pub fn Form.focused(self) -> Int? {
+  claim if result is some(index) { 0 <= index < @fields.size }
+
+  @field_at(try @focus)
+}
 
 // Adds an empty field, in place of any that it overlaps. It has to fit in its row.
 pub fn Form.define(edit self, place: Place, width: Width, kind: Kind, tab_rank: u8) {
@@ -88,8 +96,12 @@ pub fn Form.define(edit self, place: Place, width: Width, kind: Kind, tab_rank: 
     (each_field.place.row, each_field.place.column) < (place.row, end_column)
   })
 
+  prove every i in first..end { overlaps(@fields[i], place, width) }
   @fields.remove_range(first, end)
   @fields.insert(first, Field.new(place, width, kind, tab_rank))
+  prove every i in 0..first { @fields[i] == (old @fields)[i] }
+  prove every i in end..(old @fields).size { @fields[i - end + first + 1] == (old @fields)[i] }
+  prove is_new(@fields[first], place, width, kind)
 }
 
 // Whether `form` has the fields that `before` had, apart from those under a new and unchanged one.
@@ -155,6 +167,7 @@ pub fn Form.place_cursor(edit self, place: Place) -> Bool {
 
 // Takes the cursor to the start of another field. Tab order wraps around, and up and down don't.
 pub fn Form.move(edit self, to: Move) {
+  claim never panics
   claim has_same_contents(self, old self)
 
   from = @focused() else return
@@ -186,7 +199,13 @@ fn Form.enter(edit self, index: Size) {
 
 // Fields of equal rank stay in screen order, since the sort is stable.
 fn Form.along_tab_order(self, from: Size, toward: Direction) -> Int {
-  order = List.filled_by(@fields.size, index => index).sorted_by(index => @fields[index].tab_rank)
+  require from < @fields.size
+  claim never panics
+  claim 0 <= result < @fields.size
+
+  indexes = List.filled_by(@fields.size, index => index)
+  prove indexes[from] == from and indexes.has(from)
+  order = indexes.sorted_by(index => @fields[index].tab_rank)
   position = order.find(from) else panic("every field is in the tab order")
   order[(position + toward).floor_mod(order.size)]
 }
@@ -194,6 +213,7 @@ fn Form.along_tab_order(self, from: Size, toward: Direction) -> Int {
 // Returns the field that starts nearest to this one's column, in the next row that has any.
 fn Form.nearest(self, from: Size, toward: Direction) -> Int? {
   require from < @fields.size
+  claim if result is some(index) { 0 <= index < @fields.size }
 
   here = @fields[from].place
   distances = @fields.map(each_field => {

@@ -37,7 +37,7 @@ pub data Model {
   page_field: Code,
   page_end: Code,
   function_keys: Map<Int, Code>,
-}
+} where rows + offset <= 256, columns + offset <= 256
 
 pub data TableError { line: Int?, problem: Text }
 

@@ -48,6 +48,7 @@ pub type Session {
     probe.turn <= @station.turn
       and if @station.keyboard == :opening(probe.turn) { @station.form == probe.shown }
   }
+  claim @station.form.rows == @model.rows and @station.form.columns == @model.columns
   // A page stays in the outbox until it's taken.
   claim every method except [take_outbox] { (old @outbox).is_prefix_of(@outbox) }
 
@@ -62,6 +63,8 @@ pub fn Session.new(model: Model, modes: tui.Modes) -> Session {
 }
 
 pub fn Session.hear_host(edit self, bytes: [u8]) {
+  claim never panics except [station.next_turn]
+
   // The host can't open a locked keyboard, pass for the window's answer, or cause a page.
   claim if @station.keyboard is :open | :paused(_) { old @station.keyboard is :open | :paused(_) }
   claim @probe == old @probe and @outbox == old @outbox
@@ -110,6 +113,8 @@ fn Session.handle_event(edit self, event: tui.Event) {
 
 // What a key would transmit, for the claim above.
 fn bytes_sent(model: Model, station: Station, key: Key) -> List<u8> {
+  require station.form.rows == model.rows, station.form.columns == model.columns
+
   var pressed = copy station
   if pressed.press(key) is some(sent) { wire.encode(model, sent) } else { [] }
 }

@@ -220,7 +220,7 @@ pub fn Station.obey(edit self, command: Command) {
     :unlock => match @keyboard {
       :locked => {
         @form.ensure_focus()
-        @turn += 1
+        @turn = next_turn(@turn)
         @keyboard = :opening(@turn)
       }
       :paused(held) => {
@@ -241,6 +241,10 @@ pub fn Station.obey(edit self, command: Command) {
     :message(glyphs) => @message = glyphs
     :unknown(bytes) => @notice = :unknown_code(bytes)
   }
+}
+
+pub fn next_turn(turn: Turn) -> Turn {
+  turn.checked_add(1) else panic("the host unlocks fewer than 2^64 times")
 }
 
 pub spec fn gains_only_numbers(now: Form, was: Form) -> Bool {

@@ -14,6 +14,8 @@ const focused_style = Style { color: :white, background: :blue, underline: true,
 // `size` is the window's columns and rows. If the form doesn't fit, it's shifted to keep the cursor
 // in sight.
 pub fn draw(station: Station, size: (Size, Size)) -> Frame {
+  claim never panics
+
   (columns, rows) = size
   form_rows = min(station.form.rows, max(rows - lines_below_form, 0))
   cursor = cursor_of(station.form)

@@ -14,6 +14,8 @@ pub fn Decoder.new() -> Decoder { Decoder { pending: [] } }
 
 // Returns the commands that these bytes finish. The host's output may be split anywhere.
 pub fn Decoder.push(edit self, model: Model, bytes: [u8]) -> List<Command> {
+  claim never panics
+
   var commands = List<Command>()
   for byte in bytes {
     @pending.push(byte)
@@ -92,6 +94,13 @@ fn read_message(length: Int, bytes: [u8]) -> Reading {
 }
 
 pub fn encode(model: Model, transmission: Transmission) -> List<u8> {
+  proved require if transmission is :page(entries) {
+    every entry in entries {
+      entry.place.row < model.rows and entry.place.column < model.columns
+    }
+  }
+
+  claim never panics
   claim if transmission is :function(code) { result == code }
 
   // A page has each entry in turn, and nothing else.
