@@ -26,6 +26,10 @@ pub fn run(screen: Screen, edit session: Session, edit host: Host) -> Ending {
     after Session.hear_window returned _ { Session.take_outbox called }
   }
 
+  // The window gets what the session renders, and nothing else.
+  claim before show(output) { last Session.render returned rendered and rendered == output }
+  claim never uses Stdout except [show, Screen.wait_for_resize]
+
   while not session.wants_to_hang_up and not tasks.is_canceled() {
     if not show(session.render(screen.size(), Clock.monotonic())) {
       return if tasks.is_canceled() { :hung_up } else { :window_lost }

@@ -161,6 +161,12 @@ pub fn Session.repaint(edit self) {
 
 // Returns what to write to a window of this many columns and rows, to bring it up to date.
 pub fn Session.render(edit self, size: (Size, Size), now: MonotonicTime) -> Text {
+  // The window gets a frame, perhaps a bell, and then any request. The host's bytes are only ever
+  // in the frame, where the display doesn't let them act as escape sequences.
+  claim last tui.Display.draw returned frame
+    and last Session.request_confirmation returned request
+    and (result == frame + request or result == frame + "\x07" + request)
+
   // A new probe is about the form that's being drawn.
   claim before view.draw(drawn, _) { drawn == old @station }
   claim before Session.request_confirmation { tui.Display.draw returned _ }
@@ -178,6 +184,8 @@ pub fn Session.render(edit self, size: (Size, Size), now: MonotonicTime) -> Text
 }
 
 fn Session.request_confirmation(edit self, size: (Size, Size), now: MonotonicTime) -> Text {
+  claim result == "" or (@probe is some(probe) and result == probe.receipt.request)
+
   :opening(turn) = @station.keyboard else return ""
   if @probe is not some(kept) or kept.should_be_replaced(turn, size) {
     // A window of one row can't answer, so the keyboard opens only after a resize.

@@ -326,6 +326,53 @@ test "with lag both ways, only keys pressed on a form reach it or its page, and 
   expect desk.form() == "aa______"
 }
 
+// Codes of the model's, whole and broken, and sequences that a modern window would act on.
+table Fragment | bytes: Str {
+  escape       | "\x1b"
+  message      | "\x1bM*"
+  field        | "\x1bT# "
+  move         | "\x1b= "
+  unlock       | "\x1bU"
+  bell         | "\x07"
+  clipboard    | "\x1b]52;c;ZXZpbA=="
+  reset        | "\x1bc"
+  text         | "[?1049l"
+}
+
+type Noise = fragment(Fragment) | byte(u8)
+
+test "whatever the host sends, the window is only drawn on, now and at the end" (
+  noise: List<Noise>,
+) {
+  var desk = Desk()
+  desk.render()
+  for piece in noise {
+    match piece {
+      :fragment(fragment) => desk.session.hear_host(fragment.bytes)
+      :byte(byte) => desk.session.hear_host([byte])
+    }
+
+    output = desk.session.render((60, 3), Clock.monotonic())
+    expect tui.is_drawing_only(output.replace("\x07", "").replace("\x1b[6n", ""))
+
+    last_screen = view.plain_text(desk.session.station)
+    expect last_screen.chars.all(character => Int(character) is 10 | 0x20..=0x7e | 0xa0..=0xff)
+  }
+}
+
+test "the bell rings once, for the host or for a key that's dropped" {
+  var desk = Desk()
+  desk.render()
+  if each(true, false) {
+    desk.session.hear_host("\x07\x07")
+  } else {
+    desk.session.hear_window("a", Clock.monotonic())
+  }
+
+  expect desk.session.render((60, 3), Clock.monotonic()).count("\x07") == 1
+  expect desk.session.render((60, 3), Clock.monotonic()) == ""
+}
+
 test "leaving waits for the keys and answers that are on their way, and uses none of them" {
   var desk = Desk()
   desk.host_sends(form_labeled("A"))
