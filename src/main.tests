@@ -89,6 +89,42 @@ test "another model's table is followed" {
   })
 }
 
+test "a page of full rows reaches the host whole" {
+  rows = List.filled_by(22, row => "{Char(u8(row + 32))}")
+  fields = rows.map(row => "\x1b={row} \x1bTp ").join("")
+  with_host([:stdout("{fields}\x1bU"), :read_until("\x03"), :sleep(1s)], 0, () => {
+    var window = Window.open("stock")
+    window.press("{"x".repeat(80)}\t".repeat(22) + "\r")
+    expect Exec.stdin_of(0) == "\x02{rows.map(row => "\x1f{row} {"x".repeat(80)}").join("")}\x03"
+  })
+}
+
+test "with nothing else happening, a lost answer is asked for again, and Esc times out" {
+  with_host([:sleep(1s), :stdout(count_form), :sleep(1h)], 0, () => {
+    var window = Window.open("stock")
+    window.press("\x1b[200~")
+    window.run_for(1200ms)
+    window.press("\x1b[201~")
+    window.run_for(1s)
+    window.press("\x1b")
+    window.press("3")
+    expect window.shows("Tutus 32")
+  })
+}
+
+test "a window that's resized and put back is drawn afresh" {
+  with_host([:stdout(count_form), :sleep(1h)], 0, () => {
+    var window = Window.open("stock")
+    for (columns, rows) in [(3, 3), (80, 24)] {
+      window.pane.resize(columns, rows)
+      window.process.resize(columns, rows)
+    }
+
+    window.run_for(100ms)
+    expect window.shows("Tutus 12") and window.shows("READY")
+  })
+}
+
 test "Ctrl-Q hangs up on the host" {
   with_host([:sleep(1h)], 9, () => {
     var window = Window.open("stock")

@@ -141,10 +141,12 @@ test "keys that are pressed while the next form trickles into the window don't r
 test "however many forms go by before it arrives, an old answer doesn't open the latest" {
   var desk = Desk()
   desk.host_sends(form_labeled("A"))
+  (locks, repaints) = each((false, false), (true, false), (false, true))
   for _ in 0..each(59, 60, 61, 119, 120, 121, 240) {
     desk.type_label()
-    desk.session.hear_host(form_labeled("A"))
-    desk.render()
+    if locks { desk.host_sends("\x1bL") }
+    if repaints { desk.session.repaint() }
+    desk.host_sends(form_labeled("A"))
   }
 
   desk.type_label()
@@ -222,6 +224,49 @@ test "the keyboard opens even if every answer takes three seconds" {
   }
 
   expect desk.session.station.keyboard is :open
+}
+
+test "a code from the host may be split anywhere, whatever happens in between" {
+  var desk = Desk()
+  for byte in form_labeled("A").bytes {
+    desk.session.hear_host([byte])
+    desk.press("\x0c")
+    desk.deliver_all()
+  }
+
+  desk.press("a")
+  desk.deliver_all()
+  expect desk.form() == "Aa______"
+}
+
+test "a key whose bytes arrive apart isn't typed as text" {
+  var desk = Desk()
+  desk.host_sends(form_labeled("A"))
+  desk.press("ab\x1b[")
+  desk.deliver_all()
+  desk.wait(10ms)
+  desk.press("Dc")
+  desk.deliver_all()
+  expect desk.form() == "Aac_____"
+}
+
+test "the end of a long read is heard, from the host and from the window" {
+  var desk = Desk()
+  desk.host_sends(form_labeled("A").repeat(1000) + form_labeled("B"))
+  desk.press("x\x7f".repeat(2100) + "b\r")
+  desk.deliver_all()
+  expect desk.form() == "Bb______" and desk.session.take_outbox() == "\x02\x1f !b\x03"
+}
+
+test "a paste that's too long is refused whole, however it's split" {
+  var desk = Desk()
+  desk.host_sends(form_labeled("A"))
+  desk.press("\x1b[200~{"a".repeat(each(8, 65, 10_000))}")
+  while not desk.line.is_empty() { desk.deliver(1000) }
+  desk.press("b\x1b[201~")
+  desk.deliver_all()
+  expect desk.form() == "A_______"
+  expect desk.session.station.notice == :refused(:in_field(:no_room))
 }
 
 test "Esc by itself doesn't swallow a later key" {

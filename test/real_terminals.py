@@ -11,9 +11,12 @@ import struct
 import subprocess
 import termios
 import time
+import tty
 
 TIME_LIMIT = 60
 FORM = r"\fName \033T* \033U"
+LARGE_TABLE = (b"name large\nrows 256\ncolumns 256\noffset 0\nmove DC1\ntext-field DC2\n"
+               b"unlock DC3\npage-start STX\npage-field US\npage-end ETX\n")
 
 
 class Window:
@@ -127,8 +130,7 @@ def test_enter_that_is_waiting_beside_the_next_form():
 
 def test_the_largest_form():
     """Every cell is a field. With no offset, the addresses also use every byte, both ways."""
-    write("large.table", b"name large\nrows 256\ncolumns 256\noffset 0\nmove DC1\ntext-field DC2\n"
-          b"unlock DC3\npage-start STX\npage-field US\npage-end ETX\n")
+    write("large.table", LARGE_TABLE)
     cells = [(row, column) for row in range(256) for column in range(256)]
     write("form", b"".join(bytes([0x11, row, column, 0x12, 1, row != column])
                            for row, column in reversed(cells)) + b"\x13")
@@ -140,6 +142,50 @@ def test_the_largest_form():
     window.press(b"xy\t" * 256 + b"\r")
     assert window.exit_code() == 0 and read("page") == page
     assert read("seen") == b"large 256 256\n"
+
+
+def test_the_largest_page():
+    """Every row is one full field, so the page is larger than the line's buffer."""
+    write("large.table", LARGE_TABLE)
+    write("form", b"".join(bytes([0x11, row, 0, 0x12, 255, 0]) for row in range(256)) + b"\x13")
+    texts = [(b"%03d" % row) * 85 for row in range(256)]
+    page = b"\x02" + b"".join(bytes([0x1F, row, 0]) + texts[row] for row in range(256)) + b"\x03"
+
+    window = Window("--model", "large.table", "sh", "-c", f"cat form; head -c {len(page)} > page")
+    window.wait_for_unlock()
+    for text in texts:
+        window.press(text + b"\t")
+        window.pump()
+    window.press(b"\r")
+    assert window.exit_code() == 0 and read("page") == page
+
+
+def test_the_host_has_no_way_round_to_the_window():
+    title = r"\033]0;mine\007"
+    script = f"for to in 1 2; do printf '{title}' >&$to; done; printf '{title}' > /dev/tty; " \
+             "readlink /proc/$$/fd/* > open; true"
+    window = Window("sh", "-c", script)
+    assert window.exit_code() == 0 and b"\x1b]0" not in window.drawn
+    terminals = {name for name in read("open").decode().split() if name.startswith("/dev/pts/")}
+    assert len(terminals) == 1 and os.ttyname(window.slave) not in terminals
+
+
+def test_the_shell_gets_no_keys_that_were_meant_for_the_host():
+    window = Window("sh", "-c", f"printf '{FORM}'; head -c 2 > /dev/null")
+    window.wait_for_unlock()
+    window.press(b"\r")
+
+    # These are sent once the host has ended, and ahead of the window's last answer.
+    answer = window.press
+
+    def press_keys_first(keys):
+        window.press = answer
+        answer(b"rm costumes\r" + keys)
+
+    window.press = press_keys_first
+    assert window.exit_code() == 0 and window.press == answer
+    tty.setcbreak(window.slave, termios.TCSANOW)
+    assert not select.select([window.slave], [], [], 0.2)[0]
 
 
 def test_a_host_that_sends_noise():
