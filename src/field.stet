@@ -35,6 +35,10 @@ pub type Edit =
 pub type Refusal = no_room | not_numeric
 
 pub fn Field.new(place: Place, width: Width, kind: Kind, tab_rank: u8) -> Field {
+  claim (result.place, result.cells.size, result.kind, result.tab_rank)
+    == (place, width, kind, tab_rank)
+  claim result.known == result.cells and every cell in result.cells { cell == ' ' }
+
   cells = List<Glyph>.filled(width, blank)
   Field { place, kind, tab_rank, cells, known: cells }
 }

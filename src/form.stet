@@ -86,7 +86,7 @@ pub fn Form.focused(self) -> Int? {
 // Adds an empty field, in place of any that it overlaps. It has to fit in its row.
 pub fn Form.define(edit self, place: Place, width: Width, kind: Kind, tab_rank: u8) {
   require @contains(place), place.column + width <= @columns
-  claim has_new_field(self, old self, place, width, kind)
+  claim has_new_field(self, old self, Field.new(place, width, kind, tab_rank))
 
   end_column = place.column + width
   for column in place.column..end_column { @protected[place.row][column] = Cell {} }
@@ -96,35 +96,25 @@ pub fn Form.define(edit self, place: Place, width: Width, kind: Kind, tab_rank: 
     (each_field.place.row, each_field.place.column) < (place.row, end_column)
   })
 
-  prove every i in first..end { overlaps(@fields[i], place, width) }
+  added = Field.new(place, width, kind, tab_rank)
+  prove every i in first..end { overlaps(@fields[i], added) }
   @fields.remove_range(first, end)
-  @fields.insert(first, Field.new(place, width, kind, tab_rank))
+  @fields.insert(first, added)
   prove every i in 0..first { @fields[i] == (old @fields)[i] }
   prove every i in end..(old @fields).size { @fields[i - end + first + 1] == (old @fields)[i] }
-  prove is_new(@fields[first], place, width, kind)
 }
 
-// Whether `form` has the fields that `before` had, apart from those under a new and unchanged one.
-pub spec fn has_new_field(form: Form, before: Form, place: Place, width: Int, kind: Kind) -> Bool {
-  (every kept in before.fields { form.fields.has(kept) or overlaps(kept, place, width) })
-    and (any added in form.fields { is_new(added, place, width, kind) })
-    and every shown in form.fields {
-      before.fields.has(shown) or is_new(shown, place, width, kind)
-    }
+// Whether `form` has the fields that `before` had, apart from those under the one that's added.
+pub spec fn has_new_field(form: Form, before: Form, added: Field) -> Bool {
+  form.fields.has(added)
+    and (every kept in before.fields { form.fields.has(kept) or overlaps(kept, added) })
+    and every shown in form.fields { before.fields.has(shown) or shown == added }
 }
 
-pub spec fn is_new(added: Field, place: Place, width: Int, kind: Kind) -> Bool {
-  added.place == place
-    and added.cells.size == width
-    and added.kind == kind
-    and added.cells == added.known
-}
-
-pub spec fn overlaps(some_field: Field, place: Place, width: Int) -> Bool {
-  start = some_field.place
-  start.row == place.row
-    and start.column < place.column + width
-    and place.column < start.column + some_field.cells.size
+pub spec fn overlaps(a: Field, b: Field) -> Bool {
+  a.place.row == b.place.row
+    and a.place.column < b.place.column + b.cells.size
+    and b.place.column < a.place.column + a.cells.size
 }
 
 // Shows a character from the host, in a field or in a protected cell.

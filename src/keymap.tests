@@ -32,4 +32,7 @@ test key_for {
   "\x03"                        => none
   "\x1b[200~tutu\r\n\x1b[201~"  => :text(glyphs("tutu"))
   "\x1b[200~tutu\rwig\x1b[201~" => :missing
+  "\x1b[200~tutu\twig\x1b[201~" => :missing
+  "\x1b[200~tutu\n\n\x1b[201~"  => :missing
+  "\x1b[200~tutu \x1b[201~"     => :text(glyphs("tutu "))
 }

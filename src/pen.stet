@@ -1,6 +1,6 @@
 // Draws what the host asks for. The host has a pen of its own, apart from the user's cursor.
 import ./charset { Glyph }
-import ./field { Kind, Place, Width }
+import ./field { Field, Kind, Place, Width }
 import ./form { Cell, Form, Look, has_host_glyph, has_new_field, has_same_contents }
 
 pub type Drawing =
@@ -60,8 +60,8 @@ pub spec fn has_drawn(form: Form, before: Form, place: Place, drawing: Drawing) 
   match drawing {
     :clear => form.fields.size == 0
     :glyph(glyph) if is_on_screen => has_host_glyph(form, before, place, glyph)
-    :field(kind, width, _) if is_on_screen and place.column + width <= before.columns => {
-      has_new_field(form, before, place, width, kind)
+    :field(kind, width, tab_rank) if is_on_screen and place.column + width <= before.columns => {
+      has_new_field(form, before, Field.new(place, width, kind, tab_rank))
     }
     else => has_same_contents(form, before)
   }

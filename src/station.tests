@@ -87,11 +87,16 @@ test "Insert switches between overwriting and inserting" {
   expect picture(station.form) == "Awag "
 }
 
-test "a message doesn't lock the keyboard, and lasts until Send or the next form" {
+test "a message doesn't lock the keyboard, and lasts until the next transmission or form" {
   var station = ready()
   station.obey(:message(glyphs("Saved")))
   expect station.keyboard is :open and station.message == glyphs("Saved")
-  if each(true, false) { _ = station.press(:send) } else { station.show_form('B') }
+  if each(true, false) {
+    _ = station.press(each(Key.send, :function([1])))
+  } else {
+    station.show_form('B')
+  }
+
   expect station.message == []
 }
 

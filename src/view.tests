@@ -39,6 +39,23 @@ test "a locked keyboard says so, and hides the cursor" {
   expect frame.cursor is none
 }
 
+test "only the field that takes the next key is highlighted, and the cursor is where it'll go" {
+  var station = after("\x1bT\" ab\x1bT\" cd\x1bU")
+  for key in [Key.move(:next), :change(:right)] { _ = station.press(key) }
+
+  frame = draw(station, (80, 5))
+  expect frame.runs()[0].filter(run => run.style == focused_style).map(run => run.text) == ["cd"]
+  expect frame.cursor == (3, 0)
+}
+
+test "a form is shown as ready before the window has confirmed it" {
+  var station = after("{count_form}\r")
+  station.obey(:unlock)
+  frame = draw(station, (80, 5))
+  expect station.keyboard is :opening(_)
+  expect lines(frame)[4].starts_with(" READY") and frame.cursor == (16, 2)
+}
+
 test "a small window follows the cursor" {
   frame = draw(after(count_form), (8, 3))
   expect lines(frame) == [" Count 1", "Hello", " READY |"] and frame.cursor == (7, 0)
