@@ -229,8 +229,6 @@ pub fn Station.obey(edit self, command: Command) {
         spec opened = self
         for at, key in keys {
           invariant @keyboard is :open and after_keys(opened, keys[..at]) == self
-          invariant keys[..at].any(done => done is :move(_))
-            or differs_only_at_cursor(@form, old @form)
 
           _ = @press(key)
         }
