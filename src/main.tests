@@ -106,9 +106,8 @@ test "with nothing else happening, a lost answer is asked for again, and Esc tim
     window.run_for(1200ms)
     window.press("\x1b[201~")
     window.run_for(1s)
-    window.press("\x1b")
-    window.press("3")
-    expect window.shows("Tutus 32")
+    for key in ["3", "\x1b", "4"] { window.press(key) }
+    expect window.shows("Tutus 34")
   })
 }
 

@@ -40,7 +40,7 @@ test "a locked keyboard says so, and hides the cursor" {
 }
 
 test "only the field that takes the next key is highlighted, and the cursor is where it'll go" {
-  var station = after("\x1bT\" ab\x1bT\" cd\x1bU")
+  var station = after("\x1bT\" ab\x1bT\" cd\x1bT\" ef\x1bU")
   for key in [Key.move(:next), :change(:right)] { _ = station.press(key) }
 
   frame = draw(station, (80, 5))

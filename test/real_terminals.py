@@ -128,6 +128,21 @@ def test_enter_that_is_waiting_beside_the_next_form():
     assert window.exit_code() == 0 and read("page") == b"\x02\x1f %new\x03"
 
 
+def test_a_lost_answer_is_asked_for_again():
+    window = Window("sh", "-c", f"printf '{FORM}'; head -c 8 > page")
+    window.press = lambda answer: None
+    window.wait_for_unlock()
+    del window.press
+    window.wait_for_unlock()
+    window.press(b"new\r")
+    assert window.exit_code() == 0 and read("page") == b"\x02\x1f %new\x03"
+
+
+def test_the_hosts_errors_are_drawn():
+    window = Window("sh", "-c", "printf 'No stock file' >&2")
+    assert window.exit_code() == 0 and window.drawn.endswith(b"No stock file\r\n")
+
+
 def test_the_largest_form():
     """Every cell is a field. With no offset, the addresses also use every byte, both ways."""
     write("large.table", LARGE_TABLE)
