@@ -14,21 +14,21 @@ const first_patience = 1s
 // A request that the window confirm the frame for a turn. The window answers in line with its keys,
 // so every key that was pressed before it had that frame arrives before the answer.
 //
-// `shown` and `size` are the frame's form and size. `unanswered` counts this probe and those that
-// it has replaced, whose answers may still come. `retry` is none if the request is to go with the
-// next frame.
+// `shown` is the frame's form. `unanswered` counts this probe and those that it has replaced, whose
+// answers may still come. Only the latest counts, so none is on its way once the keyboard is open,
+// where one that arrived in pieces could be typed as text.
+//
+// An answer can be lost, as in the middle of a paste, so a new request is made at `retry_at`.
+// `patience` doubles each time, so that even a slow link's answer comes in time.
 type Probe {
   turn: Turn,
   shown: ProofOnly<Form>,
   receipt: tui.Receipt,
-  size: (Size, Size),
   unanswered: u64,
-  retry: Retry? = none,
+  patience: Duration,
+  retry_at: MonotonicTime,
+  was_repainted: Bool = false,
 }
-
-// An answer can be lost, as in the middle of a paste, so the request is made again. `patience`
-// doubles each time, so that a window that never answers is seldom asked.
-type Retry { at: MonotonicTime, patience: Duration }
 
 // `flush_at` is when to stop waiting for the rest of a key's bytes.
 pub type Session {
@@ -156,7 +156,7 @@ pub fn Session.take_outbox(edit self) -> List<u8> {
 // Has the next `render` start afresh, as it must after a resize.
 pub fn Session.repaint(edit self) {
   @display.invalidate()
-  if edit @probe is some(probe) { probe.retry = none }
+  if edit @probe is some(probe) { probe.was_repainted = true }
 }
 
 // Returns what to write to a window of this many columns and rows, to bring it up to date.
@@ -187,47 +187,45 @@ fn Session.request_confirmation(edit self, size: (Size, Size), now: MonotonicTim
   claim result == "" or (@probe is some(probe) and result == probe.receipt.request)
 
   :opening(turn) = @station.keyboard else return ""
-  if @probe is not some(kept) or kept.should_be_replaced(turn, size) {
-    // A window of one row can't answer, so the keyboard opens only after a resize.
-    receipt = @display.request_receipt() else {
-      @probe = none
-      return ""
-    }
 
-    var probe = Probe {
-      turn,
-      shown: proof_only(@station.form),
-      receipt,
-      size,
-      unanswered: @probe?.unanswered else 0,
-    }
-
-    probe.unanswered += 1
-    @probe = probe
+  var patience = first_patience
+  if @probe is some(probe) and probe.should_wait(turn, size) {
+    if now < probe.retry_at { return "" }
+    patience = probe.patience * 2
   }
 
-  if edit @probe is some(probe) { probe.request_if_due(now) } else { "" }
+  // A window of one row can't answer, so the keyboard opens only after a resize.
+  receipt = @display.request_receipt() else {
+    @probe = none
+    return ""
+  }
+
+  var next = Probe {
+    turn,
+    shown: proof_only(@station.form),
+    receipt,
+    unanswered: @probe?.unanswered else 0,
+    patience,
+    retry_at: now + patience,
+  }
+
+  next.unanswered += 1
+  @probe = next
+  receipt.request
 }
 
 // An answer is told from earlier ones only by its position, which is one of the cells below the top
 // row. If those came round again, an old answer would confirm a new form. So once half of them are
-// unanswered, the next turn waits for the window to catch up.
-fn Probe.should_be_replaced(self, turn: Turn, size: (Size, Size)) -> Bool {
+// unanswered, even a new frame waits for an answer or a retry. The rest are left for the retries.
+fn Probe.should_wait(self, turn: Turn, size: (Size, Size)) -> Bool {
   (columns, rows) = size
-  @size != size or (@turn != turn and i128(@unanswered) < i128(columns) * (rows - 1) / 2)
-}
-
-fn Probe.request_if_due(edit self, now: MonotonicTime) -> Text {
-  if @retry is some(retry) and now < retry.at { return "" }
-
-  patience = @retry.map(retry => retry.patience * 2) else first_patience
-  @retry = Retry { at: now + patience, patience }
-  @receipt.request
+  is_far_behind = i128(@unanswered) >= i128(columns) * (rows - 1) / 2
+  is_far_behind or (@turn == turn and not @was_repainted)
 }
 
 // Returns when there's next something to do, even if nothing arrives.
 pub fn Session.deadline(self) -> MonotonicTime? {
-  retry_at = if @station.keyboard is :opening(_) { @probe?.retry?.at } else { none }
+  retry_at = if @station.keyboard is :opening(_) { @probe?.retry_at } else { none }
   [@flush_at, retry_at].filter_map(time => time).min()
 }
 

@@ -209,9 +209,20 @@ test "a window that's resized before it answers is asked about its new size" {
   var desk = Desk()
   desk.session.hear_host(form_labeled("A"))
   desk.unshown.extend(desk.session.render(each((80, 24), (60, 1)), Clock.monotonic()))
+  desk.session.repaint()
   desk.render()
   desk.deliver_all()
   expect desk.session.station.keyboard is :open
+}
+
+test "the answer to a retry isn't typed as text if it arrives in pieces" {
+  var desk = Desk()
+  desk.host_sends(form_labeled("A"))
+  desk.wait(1s)
+  desk.deliver(each(0..26))
+  desk.wait(1s)
+  desk.deliver_all()
+  expect desk.form() == "A_______"
 }
 
 test "the keyboard opens even if every answer takes three seconds" {
@@ -352,6 +363,7 @@ test "with lag both ways, only keys pressed on a form reach it or its page, and 
     expect desk.session.take_outbox().all(byte => byte == label or not byte.is_letter())
 
     if round.is_slow { _ = tasks.sleep(1s) }
+    desk.session.hear_nothing(Clock.monotonic())
     desk.write_frame()
     desk.show(bytes_passed(round.showing))
     for stroke in round.keys {
@@ -364,8 +376,13 @@ test "with lag both ways, only keys pressed on a form reach it or its page, and 
   }
 
   desk.deliver_all()
+  is_far_behind = (desk.session.probe?.unanswered else 0) >= 60
   desk.host_sends(form_labeled("a"))
   desk.deliver_all()
+
+  // If such a window's latest answer was lost, the new form isn't asked about until the retry.
+  if is_far_behind and desk.session.deadline() is some(time) { desk.wait(time - Clock.monotonic()) }
+
   desk.type_label()
   desk.deliver_all()
   expect desk.form() == "aa______"
