@@ -195,7 +195,7 @@ fn Session.request_confirmation(edit self, size: (Size, Size), now: MonotonicTim
   }
 
   // A window of one row can't answer, so the keyboard opens only after a resize.
-  receipt = @display.request_receipt() else {
+  receipt = next_receipt(edit @display, size) else {
     @probe = none
     return ""
   }
@@ -212,6 +212,21 @@ fn Session.request_confirmation(edit self, size: (Size, Size), now: MonotonicTim
   next.unanswered += 1
   @probe = next
   receipt.request
+}
+
+// Every request asks about the far corner, and then about a position of its own. The one whose own
+// position is that corner is passed over, since the halves of any two old answers would confirm it.
+fn next_receipt(edit display: tui.Display, size: (Size, Size)) -> tui.Receipt? {
+  (columns, rows) = size
+  corner = tui.Event.answer(columns - 1, rows - 1)
+  for _ in 0..2 {
+    receipt = try display.request_receipt()
+    var tried = copy receipt
+    for _ in 0..2 { tried.handle_event(corner) }
+    if not tried.is_confirmed() { return receipt }
+  }
+
+  none
 }
 
 // An answer is told from earlier ones only by its position, which is one of the cells below the top

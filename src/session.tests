@@ -160,6 +160,21 @@ test "however many forms go by before it arrives, an old answer doesn't open the
   expect desk.form() == "Bb______"
 }
 
+// Every request asks about the far corner, and then about a position of its own.
+test "halves of two old answers don't pass for a new one" {
+  var desk = Desk()
+  for _ in 0..each(117..122) {
+    desk.host_sends(form_labeled("A"))
+    desk.deliver_all()
+  }
+
+  desk.press("\x1b[3;60R\x1b[3;60Ra")
+  desk.host_sends(form_labeled("B"))
+  desk.press("b")
+  desk.deliver_all()
+  expect desk.form() == "Bb______"
+}
+
 test "an answer that's lost in a paste is asked for again" {
   var desk = Desk()
   desk.press("\x1b[200~a")
