@@ -26,14 +26,36 @@ Any program can be the host, and `--model` chooses the table of control codes. T
 It exits with the host's code, with 0 after Ctrl-Q, with 2 for a bad table or no window, and as a shell does if the host can't be run or is killed. [NOTES.md](NOTES.md) has the finer rules.
 
 ## What's proved
-- No key alters a protected cell, or the text of any field but the one that has the cursor. No two fields share a cell.
-- Typing over a field works whenever it fits and is allowed there, and inserting pushes only blanks off its end. An edit that's refused changes nothing. A numeric field gains nothing but digits, points, minus signs and the blanks that erasing leaves.
+**Typing**
+- No key alters a protected cell, or the text of any field but the one that has the cursor. No two fields share a cell, and each is on the screen.
+- On an open keyboard, typing over the cursor's field works whenever it fits and is allowed there. Inserting pushes only blanks off its end, deleting takes only the cells that it should, and an edit that's refused changes nothing.
+- No key, held or not, adds anything to a numeric field but digits, points, minus signs and the blanks that erasing leaves.
+
+**Sending**
 - Send lists exactly the fields that differ from the terminal's record of what the host knows, each with its text, in screen order. The bytes of a page are that list and nothing else. No other key sends a page or changes that record.
-- A key that arrives while the keyboard is locked changes nothing on the form, and sends nothing. If it's held for later, it's gone as soon as the host draws anything. After the host has drawn, the keyboard opens only when that same form is confirmed.
-- No index, sum or conversion in the stand-in's own code can fail, short of a counter reaching 2^64. What it assumes instead is in its few `panic` calls, and is checked as it runs.
+- No command from the host forgets a change or makes one up. A character replaces one cell, a new field replaces those that it overlaps, and a clear removes them all. Nothing else touches that record, and only the keys that an unlock releases touch the text.
+- A page is kept until the event loop takes it. The loop queues it for the host before it next waits, and queues nothing but what it took.
+
+**The lock**
+- A key that arrives while the keyboard is locked changes nothing on the form, and sends nothing.
+- Held keys are gone as soon as the host draws anything. If it unlocks first, they all do just what they would have done on an open keyboard, in order. They stay in the cursor's field unless one of them moves to another. Send or a function key under lock drops them.
+- After the host has drawn, only an answer from the window opens the keyboard, and only if the form is still the one that the window was asked about.
+- No key is used until all that has been read from the host has been passed to the terminal.
+
+**A hostile host**
+- Decoding the host's bytes, obeying them, laying out a frame and encoding a page can't panic, short of 2^64 unlocks.
+- While the host runs, the event loop writes the window only frames from the display library, bells and requests for the cursor's position.
+- No other index, sum or conversion in the stand-in's own code can fail, short of a counter reaching 2^64.
+
+The proofs assume that Stet's libraries do what they say, including that a frame's text can't act as an escape sequence. Four `panic` calls are checked as it runs: that the built-in table is valid, that the queue to the host has no limit, and that an exit code and a signal's number are in range.
 
 ## What's only tested
-- That the window's confirmation comes after every key that was pressed before it showed the form. That is how a key that's pressed under lock, but arrives late, is kept from the next form. It relies on the window answering cursor position requests in order with its keys, as VT100-style terminals do.
-- Reading the table, decoding the host's bytes, and where the host's text and fields land.
-- Which key does what, tab order, deleting, and drawing the form in the window, where the host's bytes can't act as escape sequences.
-- Passing keys and pages between those proved parts, carrying bytes over the pseudo-terminal, hanging up, signals and exit codes. test/real_terminals.py tries those on the built program.
+- That the window's answer comes after every key that was pressed before it showed the form, and isn't taken for the answer to a later request. That is how a key that's pressed under lock, but arrives late, is kept from the next form. It relies on the window answering in order with its keys, as VT100-style terminals do. The tests delay both directions, and lose answers.
+- Reading the table, which commands the host's bytes stand for, where its pen goes, and what it draws on protected cells.
+- Which bytes from the window are which key, where the cursor goes, tab order, and that inserting works when there's room.
+- What a frame shows, and that the host's last screen is printed with no control characters.
+- Carrying bytes over the pseudo-terminal, that the host has no other way to the window, hanging up, signals and exit codes. test/real_terminals.py tries those on the built program, with the largest form and the largest page.
+
+## What isn't covered
+- A page can cross with a new form that the stand-in hasn't read yet, as it could on a serial line. A host that redraws by itself has to allow for that.
+- Answers are told apart by their position. If the window is made smaller while a request is on its way to it, the answer is moved to the new edge, where by chance it could match a later request. So could an old answer in a window of a few dozen cells or fewer, whose retries can use up its positions.
