@@ -81,6 +81,24 @@ test "Enter that's waiting beside the next form sends no page for the old one" {
   })
 }
 
+test "the answer to an earlier run doesn't let late keys into this run's form" {
+  with_host([:stdout(count_form), :sleep(1h)], 0, () => {
+    var pane = tui.Pane.new(80, 24, 0)
+    earlier = start_command("stock", has_terminal: true)
+    wait(100ms)
+    late_answer = pane.push(earlier.terminal_output())
+    earlier.type_text("\x11")
+    expect earlier.wait_for_exit(5s) == 0
+
+    var window = Window { process: start_command("stock", has_terminal: true), pane }
+    wait(100ms)
+    window.process.type_text("{late_answer}99")
+    window.run_for(100ms)
+    window.press("3")
+    expect window.shows("Tutus 32")
+  })
+}
+
 test "another model's table is followed" {
   with_host([:stdout("Wig \x0e50\x0f"), :read_until("\r"), :sleep(1s)], 0, () => {
     var window = Window.open("--model other.table stock")

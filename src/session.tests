@@ -11,7 +11,14 @@ fn Desk.new() -> Desk {
   Desk { session: Session.new(small, tui.Modes {}), window: tui.Pane.new(60, 3, 0) }
 }
 
-fn Desk.write_frame(edit self) { @unshown.extend(@session.render((60, 3), Clock.monotonic())) }
+fn Desk.write_frame(edit self) {
+  @unshown.extend(@session.render((@window.columns, @window.rows), Clock.monotonic()))
+}
+
+fn Desk.resize(edit self, columns: tui.Dimension, rows: tui.Dimension) {
+  @window.resize(columns, rows)
+  @session.repaint()
+}
 
 fn Desk.show(edit self, count: Size) {
   @line.extend(@window.push(take_first(edit @unshown, count)))
@@ -170,6 +177,37 @@ test "halves of two old answers don't pass for a new one" {
 
   desk.press("\x1b[3;60R\x1b[3;60Ra")
   desk.host_sends(form_labeled("B"))
+  desk.press("b")
+  desk.deliver_all()
+  expect desk.form() == "Bb______"
+}
+
+test "an answer that a shrinking window has moved to its edge doesn't open the next form" {
+  var desk = Desk()
+  for _ in 0..58 {
+    desk.host_sends(form_labeled("A"))
+    desk.deliver_all()
+  }
+
+  desk.session.hear_host(form_labeled("A"))
+  desk.write_frame()
+  desk.resize(20, 3)
+  desk.show(desk.unshown.size)
+  desk.press("a")
+  desk.host_sends(form_labeled("B"))
+  desk.press("b")
+  desk.deliver_all()
+  expect desk.form() == "Bb______"
+}
+
+test "in a tiny window, the answer to an earlier try doesn't open the next form" {
+  var desk = Desk()
+  desk.resize(2, 3)
+  desk.host_sends(form_labeled("A"))
+  for patience in [1s, 2s, 4s] { desk.wait(patience) }
+  desk.press("a")
+  desk.host_sends(form_labeled("B"))
+  desk.wait(8s)
   desk.press("b")
   desk.deliver_all()
   expect desk.form() == "Bb______"
