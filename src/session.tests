@@ -213,6 +213,43 @@ test "in a tiny window, the answer to an earlier try doesn't open the next form"
   expect desk.form() == "Bb______"
 }
 
+// The windows are small, so that a few requests use up their positions.
+type Side = Int where 1 <= it <= 4
+type Past = next_form | retry | resize(Side, Side) | show | lose(u8) | new_run
+
+test "whatever was asked before, only the answer to the latest request opens the keyboard" (
+  history: List<Past>,
+  columns: Side,
+  rows: Side,
+) {
+  var desk = Desk()
+  desk.resize(columns, rows)
+  for past in history {
+    match past {
+      :next_form => desk.session.hear_host(form_labeled("A"))
+      :retry => _ = tasks.sleep(1h)
+      :resize(new_columns, new_rows) => desk.resize(new_columns, new_rows)
+      :show => desk.show(desk.unshown.size)
+      :lose(count) => desk.line.truncate(max(desk.line.size - count, 0))
+      :new_run => desk.session = Desk().session
+    }
+
+    desk.write_frame()
+  }
+
+  // The window answers all of those, but it hasn't seen this form yet.
+  desk.show(desk.unshown.size)
+  desk.session.hear_host(form_labeled("B"))
+  desk.write_frame()
+  desk.read_line(desk.line.size)
+  expect desk.session.station.keyboard is :opening(_)
+
+  desk.wait(1000h)
+  desk.deliver_all()
+  can_answer = desk.window.columns * (desk.window.rows - 1) >= 2
+  expect (desk.session.station.keyboard is :open) == can_answer
+}
+
 test "an answer that's lost in a paste is asked for again" {
   var desk = Desk()
   desk.press("\x1b[200~a")
