@@ -17,7 +17,6 @@
 ## Other rules
 - The keyboard starts out locked, and only the host can unlock it. There's no Reset key, since it could send a page for a form that the host has replaced.
 - After an unlock, keys are dropped until the window has answered a request for its cursor position. It's asked again after 1 s, 2 s, 4 s and so on. In a window that never answers, or has only one row or two cells, only Ctrl-Q and Ctrl-L work.
-- If the window falls far behind, by 920 unlocks at 80x24, it isn't asked about the latest form until it has caught up, or the next retry is due. Keys are dropped meanwhile.
 - Send and the function keys are never held. Pressing one under lock also drops the keys that were being held.
 - A key that's dropped or refused rings the bell, and the status line says why until the next key is used.
 - The cursor is always in a field, if there is one. It doesn't skip ahead when a field is full. A new form starts in the field of lowest tab rank, and fields of equal rank go in screen order.

@@ -39,7 +39,7 @@ It exits with the host's code, with 0 after Ctrl-Q, with 2 for a bad table or no
 **The lock**
 - A key that arrives while the keyboard is locked changes nothing on the form, and sends nothing.
 - Held keys are gone as soon as the host draws anything. If it unlocks first, they all do just what they would have done on an open keyboard, in order. They stay in the cursor's field unless one of them moves to another. Send or a function key under lock drops them.
-- After the host has drawn, only an answer from the window opens the keyboard, and only if the form is still the one that the window was asked about.
+- After the host has drawn, only an answer from the window opens the keyboard, and only if the form is still the one that the window was asked about. An answer counts only if it has every position that was asked about, in order.
 - No key is used until all that has been read from the host has been passed to the terminal.
 
 **A hostile host**
@@ -50,7 +50,7 @@ It exits with the host's code, with 0 after Ctrl-Q, with 2 for a bad table or no
 The proofs assume that Stet's libraries do what they say, including that a frame's text can't act as an escape sequence. Four `panic` calls are checked as it runs: that the built-in table is valid, that the queue to the host has no limit, and that an exit code and a signal's number are in range.
 
 ## What's only tested
-- That the window's answer comes after every key that was pressed before it showed the form, and isn't taken for the answer to a later request. That is how a key that's pressed under lock, but arrives late, is kept from the next form. It relies on the window answering in order with its keys, as VT100-style terminals do. The tests delay both directions, and lose answers.
+- That the window's answer comes after every key that was pressed before it showed the form, and that the positions are drawn at random, so that an old answer has about one chance in four billion of passing for a new one. That is how a key that's pressed under lock, but arrives late, is kept from the next form. It relies on the window answering in order with its keys, as VT100-style terminals do. The tests delay both directions, lose answers, resize the window and start new runs.
 - Reading the table, which commands the host's bytes stand for, where its pen goes, and what it draws on protected cells.
 - Which bytes from the window are which key, where the cursor goes, tab order, and that inserting works when there's room.
 - What a frame shows, and that the host's last screen is printed with no control characters.
@@ -58,4 +58,3 @@ The proofs assume that Stet's libraries do what they say, including that a frame
 
 ## What isn't covered
 - A page can cross with a new form that the stand-in hasn't read yet, as it could on a serial line. A host that redraws by itself has to allow for that.
-- Answers are told apart by their position. If the window is made smaller while a request is on its way to it, the answer is moved to the new edge, where by chance it could match a later request. So could an old answer in a window of a few dozen cells or fewer, whose retries can use up its positions.

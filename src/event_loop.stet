@@ -75,8 +75,8 @@ spec fn has_heard_host() -> Bool {
 
 // Reads and drops what the window has sent so far, and turns its modes off. Otherwise the shell
 // would get the keys that were meant for the host, and any answer that's still on its way.
-pub fn leave_window(edit session: Session) {
-  if show(session.begin_leaving()) {
+pub fn leave_window(screen: Screen, edit session: Session) {
+  if show(session.begin_leaving(screen.size())) {
     tasks.limit_waits(time_to_leave, () => {
       while not session.has_left() and Stdin.read(read_size) is :ok(bytes) {
         session.hear_window(bytes, Clock.monotonic())

@@ -48,13 +48,14 @@ fn load_model(path: Path) -> Model {
 fn run(options: Options) -> u8 {
   chosen = if options.model is some(file) { load_model(file.path()) } else { model.built_in() }
   command = exec.any_program(options.program.setting(), options.arguments.texts())
-  var session = Session.new(chosen, tui.Modes { palette: terminal.palette(:output) })
+  modes = tui.Modes { palette: terminal.palette(:output) }
+  var session = Session.new(chosen, modes, seed: Random.bytes(8).load_le64(0))
 
   (ending, signal) = terminal.full_screen(host.grace + 3s, screen => {
     var running = Host.start(command, chosen)
     outcome = event_loop.run(screen, edit session, edit running)
     running.hang_up()
-    event_loop.leave_window(edit session)
+    event_loop.leave_window(screen, edit session)
     outcome
   }) catch e {
     fail Failure { exit_code: 2, message: "can't use the window: {e}" }

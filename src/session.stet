@@ -1,10 +1,12 @@
 // Joins the station to the bytes of the host and of the window. It uses no ports, so its caller
 // does the reading and the writing, and passes the time.
+import random { Rng }
 import system
 import extra/tui
 import ./form { Form }
 import ./keymap
 import ./model { Model }
+import ./question { Question }
 import ./station { Key, Station, Turn }
 import ./view
 import ./wire
@@ -14,17 +16,15 @@ const first_patience = 1s
 // A request that the window confirm the frame for a turn. The window answers in line with its keys,
 // so every key that was pressed before it had that frame arrives before the answer.
 //
-// `shown` is the frame's form. `unanswered` counts this probe and those that it has replaced, whose
-// answers may still come. Only the latest counts, so none is on its way once the keyboard is open,
-// where one that arrived in pieces could be typed as text.
+// `shown` is the frame's form. Only the latest probe counts, so no answer is on its way once the
+// keyboard is open, where one that arrived in pieces could be typed as text.
 //
 // An answer can be lost, as in the middle of a paste, so a new request is made at `retry_at`.
 // `patience` doubles each time, so that even a slow link's answer comes in time.
 type Probe {
   turn: Turn,
   shown: ProofOnly<Form>,
-  receipt: tui.Receipt,
-  unanswered: u64,
+  question: Question,
   patience: Duration,
   retry_at: MonotonicTime,
   was_repainted: Bool = false,
@@ -39,8 +39,9 @@ pub type Session {
   parser: tui.InputParser,
   flush_at: MonotonicTime? = none,
   display: tui.Display,
+  rng: Rng,
   probe: Probe? = none,
-  last_receipt: tui.Receipt? = none,
+  last_question: Question? = none,
   outbox: List<u8> = [],
 }
   // For as long as a probe can open the keyboard, the form is the one that it asked about.
@@ -52,13 +53,15 @@ pub type Session {
   // A page stays in the outbox until it's taken.
   claim every method except [take_outbox] { (old @outbox).is_prefix_of(@outbox) }
 
-pub fn Session.new(model: Model, modes: tui.Modes) -> Session {
+// `seed` has to be new for each run, or the answers to one could pass for those to the next.
+pub fn Session.new(model: Model, modes: tui.Modes, seed: u64) -> Session {
   Session {
     station: Station.new(model.rows, model.columns),
     model,
     decoder: wire.Decoder.new(),
     parser: tui.InputParser.new(system.no_limit),
     display: tui.Display.new(modes),
+    rng: random.new(seed),
   }
 }
 
@@ -125,25 +128,25 @@ fn Session.handle_answer(edit self, event: tui.Event) {
     old @probe is some(probe)
       and old @station.keyboard == :opening(probe.turn)
       and @station.form == probe.shown
-      and confirms(event, probe.receipt)
+      and completes(event, probe.question)
   }
 
   claim @station.form == old @station.form and @outbox == old @outbox
 
-  if edit @last_receipt is some(receipt) { receipt.handle_event(event) }
+  if edit @last_question is some(question) { question.hear(event) }
 
   edit probe = @probe else return
-  probe.receipt.handle_event(event)
-  if probe.receipt.is_confirmed() {
+  probe.question.hear(event)
+  if probe.question.is_answered() {
     @station.confirm(probe.turn)
     @probe = none
   }
 }
 
-fn confirms(event: tui.Event, receipt: tui.Receipt) -> Bool {
-  var answered = copy receipt
-  answered.handle_event(event)
-  answered.is_confirmed()
+fn completes(event: tui.Event, question: Question) -> Bool {
+  var answered = copy question
+  answered.hear(event)
+  answered.is_answered()
 }
 
 // Returns the bytes for the host that haven't been taken yet.
@@ -178,64 +181,38 @@ pub fn Session.render(edit self, size: (Size, Size), now: MonotonicTime) -> Text
   claim @station.keyboard == old @station.keyboard and @station.form == old @station.form
   claim @outbox == old @outbox
 
-  var output = @display.draw(view.draw(@station, size))
+  picture = view.draw(@station, size)
+  cursor = picture.cursor
+  var output = @display.draw(picture)
   if @station.take_bell() { output += "\x07" }
-  output + @request_confirmation(size, now)
+  output + @request_confirmation(size, cursor, now)
 }
 
-fn Session.request_confirmation(edit self, size: (Size, Size), now: MonotonicTime) -> Text {
-  claim result == "" or (@probe is some(probe) and result == probe.receipt.request)
+fn Session.request_confirmation(
+  edit self,
+  size: (Size, Size),
+  cursor: (Int, Int)?,
+  now: MonotonicTime,
+) -> Text {
+  claim result == "" or (@probe is some(probe) and result == probe.question.request)
 
   :opening(turn) = @station.keyboard else return ""
 
   var patience = first_patience
-  if @probe is some(probe) and probe.should_wait(turn, size) {
+  if @probe is some(probe) and probe.turn == turn and not probe.was_repainted {
     if now < probe.retry_at { return "" }
     patience = probe.patience * 2
   }
 
   // A window of one row can't answer, so the keyboard opens only after a resize.
-  receipt = next_receipt(edit @display, size) else {
+  question = Question.new(size, cursor, edit @rng) else {
     @probe = none
     return ""
   }
 
-  var next = Probe {
-    turn,
-    shown: proof_only(@station.form),
-    receipt,
-    unanswered: @probe?.unanswered else 0,
-    patience,
-    retry_at: now + patience,
-  }
-
-  next.unanswered += 1
-  @probe = next
-  receipt.request
-}
-
-// Every request asks about the far corner, and then about a position of its own. The one whose own
-// position is that corner is passed over, since the halves of any two old answers would confirm it.
-fn next_receipt(edit display: tui.Display, size: (Size, Size)) -> tui.Receipt? {
-  (columns, rows) = size
-  corner = tui.Event.answer(columns - 1, rows - 1)
-  for _ in 0..2 {
-    receipt = try display.request_receipt()
-    var tried = copy receipt
-    for _ in 0..2 { tried.handle_event(corner) }
-    if not tried.is_confirmed() { return receipt }
-  }
-
-  none
-}
-
-// An answer is told from earlier ones only by its position, which is one of the cells below the top
-// row. If those came round again, an old answer would confirm a new form. So once half of them are
-// unanswered, even a new frame waits for an answer or a retry. The rest are left for the retries.
-fn Probe.should_wait(self, turn: Turn, size: (Size, Size)) -> Bool {
-  (columns, rows) = size
-  is_far_behind = i128(@unanswered) >= i128(columns) * (rows - 1) / 2
-  is_far_behind or (@turn == turn and not @was_repainted)
+  retry_at = now + patience
+  @probe = Probe { turn, shown: proof_only(@station.form), question, patience, retry_at }
+  question.request
 }
 
 // Returns when there's next something to do, even if nothing arrives.
@@ -245,16 +222,16 @@ pub fn Session.deadline(self) -> MonotonicTime? {
 }
 
 // Stops taking keys, and returns a request for one last answer from the window.
-pub fn Session.begin_leaving(edit self) -> Text {
+pub fn Session.begin_leaving(edit self, size: (Size, Size)) -> Text {
   @wants_to_hang_up = true
   @probe = none
-  @last_receipt = @display.request_receipt()
-  @last_receipt?.request else ""
+  @last_question = Question.new(size, none, edit @rng)
+  @last_question?.request else ""
 }
 
 // Whether all that the window sent before that request has been read.
 pub fn Session.has_left(self) -> Bool {
-  if @last_receipt is some(receipt) { receipt.is_confirmed() } else { true }
+  if @last_question is some(question) { question.is_answered() } else { true }
 }
 
 // Returns what to write to give the window back.

@@ -6,9 +6,9 @@ import ./helpers { picture }
 // late they are.
 type Desk { session: Session, window: tui.Pane, line: List<u8> = [], unshown: List<u8> = [] }
 
-fn Desk.new() -> Desk {
+fn Desk.new(seed: u64 = 0) -> Desk {
   small = Model { ..model.built_in(), rows: 1, columns: 8 }
-  Desk { session: Session.new(small, tui.Modes {}), window: tui.Pane.new(60, 3, 0) }
+  Desk { session: Session.new(small, tui.Modes {}, seed), window: tui.Pane.new(60, 3, 0) }
 }
 
 fn Desk.write_frame(edit self) {
@@ -94,6 +94,12 @@ test "a function key sends its code, if the model has one" {
   expect desk.session.take_outbox() == "\x013"
 }
 
+test "asking the window leaves its cursor where typing goes" {
+  var desk = Desk()
+  desk.host_sends(form_labeled("A"))
+  expect desk.window.frame(0).cursor == (1, 0)
+}
+
 test "Ctrl-L mends a window that something else has written on" {
   var desk = Desk()
   desk.host_sends(form_labeled("A"))
@@ -144,7 +150,7 @@ test "keys that are pressed while the next form trickles into the window don't r
   expect desk.form() == "Bb______"
 }
 
-// A window of 60 by 3 has 120 positions to ask about, and then they repeat.
+// A window of 60 by 3 has only 120 positions to ask about.
 test "however many forms go by before it arrives, an old answer doesn't open the latest" {
   var desk = Desk()
   desk.host_sends(form_labeled("A"))
@@ -167,7 +173,7 @@ test "however many forms go by before it arrives, an old answer doesn't open the
   expect desk.form() == "Bb______"
 }
 
-// Every request asks about the far corner, and then about a position of its own.
+// Every request asks about the far corner, and then about positions of its own.
 test "halves of two old answers don't pass for a new one" {
   var desk = Desk()
   for _ in 0..each(117..122) {
@@ -224,14 +230,14 @@ test "whatever was asked before, only the answer to the latest request opens the
 ) {
   var desk = Desk()
   desk.resize(columns, rows)
-  for past in history {
+  for at, past in history {
     match past {
       :next_form => desk.session.hear_host(form_labeled("A"))
       :retry => _ = tasks.sleep(1h)
       :resize(new_columns, new_rows) => desk.resize(new_columns, new_rows)
       :show => desk.show(desk.unshown.size)
       :lose(count) => desk.line.truncate(max(desk.line.size - count, 0))
-      :new_run => desk.session = Desk().session
+      :new_run => desk.session = Desk(u64(at + 1)).session
     }
 
     desk.write_frame()
@@ -309,7 +315,7 @@ test "the answer to a retry isn't typed as text if it arrives in pieces" {
   var desk = Desk()
   desk.host_sends(form_labeled("A"))
   desk.wait(1s)
-  desk.deliver(each(0..26))
+  desk.deliver(each(0..=desk.line.size))
   desk.wait(1s)
   desk.deliver_all()
   expect desk.form() == "A_______"
@@ -466,13 +472,8 @@ test "with lag both ways, only keys pressed on a form reach it or its page, and 
   }
 
   desk.deliver_all()
-  is_far_behind = (desk.session.probe?.unanswered else 0) >= 60
   desk.host_sends(form_labeled("a"))
   desk.deliver_all()
-
-  // If such a window's latest answer was lost, the new form isn't asked about until the retry.
-  if is_far_behind and desk.session.deadline() is some(time) { desk.wait(time - Clock.monotonic()) }
-
   desk.type_label()
   desk.deliver_all()
   expect desk.form() == "aa______"
@@ -529,7 +530,7 @@ test "leaving waits for the keys and answers that are on their way, and uses non
   var desk = Desk()
   desk.host_sends(form_labeled("A"))
   desk.press("rm\r")
-  desk.line.extend(desk.window.push(desk.session.begin_leaving()))
+  desk.line.extend(desk.window.push(desk.session.begin_leaving((60, 3))))
   while not desk.session.has_left() {
     desk.session.hear_window([desk.line.remove(0)], Clock.monotonic())
   }

@@ -51,9 +51,9 @@ class Window:
         wait_until(condition, self.pump)
 
     def wait_for_unlock(self):
-        """Waits until the next request to confirm a frame, which has two queries, is answered."""
+        """Waits until the next request to confirm a frame, which has four queries, is answered."""
         start = self.scanned
-        self.wait_until(lambda: self.drawn.count(b"\x1b[6n", start) >= 2)
+        self.wait_until(lambda: self.drawn.count(b"\x1b[6n", start) >= 4)
 
     def exit_code(self):
         self.wait_until(lambda: self.process.poll() is not None)
