@@ -333,6 +333,18 @@ test "the keyboard opens even if every answer takes three seconds" {
   expect desk.session.station.keyboard is :open
 }
 
+test "a message with a character that the terminal lacks leaves what was typed alone" {
+  var desk = Desk()
+  desk.host_sends(form_labeled("A"))
+  desk.press("wig")
+  desk.deliver_all()
+  message = each("It’s due", "It\tis due")
+  desk.host_sends("\x1bM{Char(u8(message.size + 32))}{message}")
+  desk.press("\r")
+  desk.deliver_all()
+  expect desk.form() == "Awig____" and desk.session.take_outbox() == "\x02\x1f !wig\x03"
+}
+
 test "a code from the host may be split anywhere, whatever happens in between" {
   var desk = Desk()
   for byte in form_labeled("A").bytes {
