@@ -39,6 +39,28 @@ test "it makes no difference where the host's output is split" (pieces: List<Pie
   expect commands == decoded(text)
 }
 
+test "a code's numbers and text make one command with it, unless another code cuts them short" (
+  action: Action,
+  numbers: [u8; 2],
+  text: List<u8>,
+) {
+  chosen = Model { ..model.built_in(), offset: each(0, 32, 48) }
+  known = chosen.host_codes.first_where(each_code => each_code.action == action) else return
+  message = text.first_items(100)
+  operands = if action is :message {
+    concat([[u8(message.size) + chosen.offset], message])
+  } else {
+    concat([numbers[..action.numbers]])
+  }
+
+  if operands.any(byte => chosen.host_codes.any(other => other.code[0] == byte)) { return }
+
+  var decoder = Decoder.new()
+  commands = decoder.push(chosen, concat([known.code, operands, "z"]))
+  expect commands.filter(command => command is :draw(:glyph(_))) == [:draw(:glyph('z'))]
+  expect commands.size == if action is :ignore { 1 } else { 2 }
+}
+
 test "a page has each field's address and text" {
   page = Transmission.page([entry(at(0, 1), "wig"), entry(at(2, 0), "")])
   expect encode(model.built_in(), page) == "\x02\x1f !wig\x1f\" \x03"
