@@ -27,7 +27,7 @@
 - A function key leaves the changes unsent. They're lost if the host then clears the form, as they are at Ctrl-Q.
 - A new field replaces the whole of any field that it overlaps. The host's text wraps at the end of a row, and from the bottom to the top. Nothing scrolls.
 - An unknown code, a field that doesn't fit in its row, and anything drawn off the screen are left out, and the status line says so.
-- The host's message stays until the next one, or until Send, a function key or a clear.
+- The host's message stays until the next one, or until Send, a function key or a clear. A control character in it shows as `?`, unless it begins one of the model's codes.
 - The window needs two more rows than the model has. A smaller one follows the cursor.
 - The host's line starts out raw, with the model's size, and the host's errors go to it too.
 - At Ctrl-Q, at a signal or when the window closes, the host gets SIGHUP at once, and is killed 2 s later. It may not have read a page that it hasn't answered.

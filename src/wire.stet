@@ -21,9 +21,8 @@ pub fn Decoder.push(edit self, model: Model, bytes: [u8]) -> List<Command> {
     @pending.push(byte)
     var reading = interpret(model, @pending)
 
-    // A control character that breaks one code may begin the next, such as the one that clears the
-    // screen.
-    if reading is :invalid and @pending.size > 1 and Glyph.of(byte) is none {
+    // The byte that breaks one code may begin the next, such as the one that clears the screen.
+    if reading is :invalid and @pending.size > 1 and begins_code(model, byte) {
       commands.push(:unknown(@pending[..@pending.size - 1]))
       @pending = [byte]
       reading = interpret(model, @pending)
@@ -56,13 +55,19 @@ fn interpret(model: Model, bytes: [u8]) -> Reading {
   :invalid
 }
 
-fn read_operands(model: Model, action: Action, bytes: [u8]) -> Reading {
-  var numbers = List<Coordinate>()
-  for byte in bytes.first_items(action.numbers) {
-    numbers.push(Coordinate.of(Int(byte) - model.offset) else return :invalid)
-  }
+fn begins_code(model: Model, byte: u8) -> Bool {
+  model.host_codes.any(known => known.code[0] == byte)
+}
 
-  if numbers.size < action.numbers { return :incomplete }
+// Only another code cuts one short. After any other bad byte it's still read to its end, or the
+// rest would be drawn on the form.
+fn read_operands(model: Model, action: Action, bytes: [u8]) -> Reading {
+  operands = bytes.first_items(action.numbers)
+  if operands.any(byte => byte < model.offset and begins_code(model, byte)) { return :invalid }
+  if operands.size < action.numbers { return :incomplete }
+
+  numbers = operands.filter_map(byte => Coordinate.of(Int(byte) - model.offset))
+  if numbers.size < action.numbers { return :invalid }
 
   :complete(match action {
     :clear => :draw(:clear)
@@ -78,7 +83,7 @@ fn read_operands(model: Model, action: Action, bytes: [u8]) -> Reading {
     :lock => :lock
     :unlock => :unlock
     :bell => :bell
-    :message => return read_message(numbers[0], bytes[1..])
+    :message => return read_message(model, numbers[0], bytes[1..])
     :ignore => return :padding
   })
 }
@@ -87,10 +92,11 @@ fn read_field(kind: Kind, width: Coordinate, tab_rank: Coordinate) -> Reading {
   :complete(:draw(:field(kind, Width.of(width) else return :invalid, u8(tab_rank))))
 }
 
-fn read_message(length: Int, bytes: [u8]) -> Reading {
-  glyphs = bytes.filter_map(byte => Glyph.of(byte))
-  if glyphs.size < bytes.size { return :invalid }
-  if glyphs.size < length { :incomplete } else { :complete(:message(glyphs)) }
+fn read_message(model: Model, length: Int, bytes: [u8]) -> Reading {
+  if bytes.any(byte => Glyph.of(byte) is none and begins_code(model, byte)) { return :invalid }
+  if bytes.size < length { return :incomplete }
+
+  :complete(:message(bytes.map(byte => Glyph.of(byte) else '?')))
 }
 
 pub fn encode(model: Model, transmission: Transmission) -> List<u8> {

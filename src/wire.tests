@@ -16,6 +16,9 @@ test decoded {
   "\x02\x1bZa"                  => [:unknown([2]), :unknown([27, 'Z']), :draw(:glyph('a'))]
   "\x1bT  "                     => [:unknown([27, 'T', ' ', ' '])]
   "\x1b=!\x0c"                  => [:unknown([27, '=', '!']), :draw(:clear)]
+  "\x1bM#a\tb"                  => [:message(glyphs("a?b"))]
+  "\x1b=\x1f!a"                 => [:unknown([27, '=', 31, '!']), :draw(:glyph('a'))]
+  "\x1b=\x0ca"                  => [:unknown([27, '=']), :draw(:clear), :draw(:glyph('a'))]
   "\x1bM#a\x1bU"                => [:unknown([27, 'M', '#', 'a']), :unlock]
 }
 
