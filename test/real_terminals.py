@@ -250,6 +250,19 @@ def test_the_host_hears_of_every_kind_of_hang_up():
         assert os.path.exists(how), how
 
 
+def test_a_host_that_has_not_read_a_large_page_gets_time_to_tidy_up():
+    write("large.table", LARGE_TABLE)
+    write("form", b"".join(bytes([0x11, row, 0, 0x12, 255, 0]) for row in range(256)) + b"\x13")
+    script = f"trap 'sleep 0.3; : > tidied; exit' HUP; cat form; sleep {TIME_LIMIT} & wait"
+    window = Window("--model", "large.table", "sh", "-c", script)
+    window.wait_for_unlock()
+    for _ in range(256):
+        window.press(b"x" * 255 + b"\t")
+        window.pump()
+    window.press(b"\r\x11")
+    assert window.exit_code() == 0 and os.path.exists("tidied")
+
+
 def test_a_host_that_ignores_a_hang_up_is_killed():
     window = Window("sh", "-c", f"trap '' HUP; echo $$ > pid; printf '{FORM}'; exec sleep 100")
     window.wait_for_unlock()
