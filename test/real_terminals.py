@@ -1,6 +1,7 @@
 #!/usr/bin/env python3
 """Runs the built program, $PROGRAM, between real pseudo-terminals, and plays its window."""
 import fcntl
+import itertools
 import os
 import pty
 import random
@@ -14,6 +15,7 @@ import time
 import tty
 
 TIME_LIMIT = 60
+HANG_UPS = ["key", "signal", "closed"]
 FORM = r"\fName \033T* \033U"
 LARGE_TABLE = (b"name large\nrows 256\ncolumns 256\noffset 0\nmove DC1\ntext-field DC2\n"
                b"unlock DC3\npage-start STX\npage-field US\npage-end ETX\n")
@@ -54,6 +56,17 @@ class Window:
         """Waits until the next request to confirm a frame, which has four queries, is answered."""
         start = self.scanned
         self.wait_until(lambda: self.drawn.count(b"\x1b[6n", start) >= 4)
+
+    def hang_up(self, how):
+        if how == "key":
+            self.press(b"\r\x11")
+            assert self.exit_code() == 0
+        elif how == "signal":
+            self.process.terminate()
+            assert self.exit_code() == -signal.SIGTERM
+        else:
+            os.close(self.master)
+            assert self.process.wait(TIME_LIMIT) == -signal.SIGHUP
 
     def exit_code(self):
         self.wait_until(lambda: self.process.poll() is not None)
@@ -234,33 +247,34 @@ def test_a_signal_is_noticed_while_the_window_is_stalled():
 
 
 def test_the_host_hears_of_every_kind_of_hang_up():
-    for how in ["key", "signal", "closed"]:
+    for how in HANG_UPS:
         script = f"trap ': > {how}; exit' HUP; printf '{FORM}'; sleep {TIME_LIMIT} & wait"
         window = Window("sh", "-c", script)
         window.wait_for_unlock()
-        if how == "key":
-            window.press(b"\r\x11")
-            assert window.exit_code() == 0
-        elif how == "signal":
-            window.process.terminate()
-            assert window.exit_code() == -signal.SIGTERM
-        else:
-            os.close(window.master)
-            assert window.process.wait(TIME_LIMIT) == -signal.SIGHUP
+        window.hang_up(how)
         assert os.path.exists(how), how
 
 
-def test_a_host_that_has_not_read_a_large_page_gets_time_to_tidy_up():
-    write("large.table", LARGE_TABLE)
+def test_the_host_gets_time_to_tidy_up_whatever_is_on_the_line():
+    """The host reads nothing, and a page of 256 full rows is more than the line holds."""
+    write("large.table", LARGE_TABLE + b"ignore NUL\n")
     write("form", b"".join(bytes([0x11, row, 0, 0x12, 255, 0]) for row in range(256)) + b"\x13")
-    script = f"trap 'sleep 0.3; : > tidied; exit' HUP; cat form; sleep {TIME_LIMIT} & wait"
-    window = Window("--model", "large.table", "sh", "-c", script)
-    window.wait_for_unlock()
-    for _ in range(256):
-        window.press(b"x" * 255 + b"\t")
-        window.pump()
-    window.press(b"\r\x11")
-    assert window.exit_code() == 0 and os.path.exists("tidied")
+    activities = [f"sleep {TIME_LIMIT}", "cat /dev/zero"]
+    launches = ["exec sh host", "sh host; true"]
+    for how, rows, activity, launch in itertools.product(HANG_UPS, [0, 256], activities, launches):
+        tidy_up = 'trap "" HUP; sleep 0.2; : > tidied; exit'
+        write("host", f"trap '{tidy_up}' HUP; cat form; {activity} & wait".encode())
+        window = Window("--model", "large.table", "sh", "-c", launch)
+        window.wait_for_unlock()
+        for _ in range(rows):
+            window.press(b"x" * 255 + b"\t")
+            window.pump()
+        sent_at = len(window.drawn)
+        window.press(b"\r")
+        window.wait_until(lambda: b"LOCKED" in window.drawn[sent_at:])
+        window.hang_up(how)
+        assert os.path.exists("tidied"), (how, rows, activity, launch)
+        os.remove("tidied")
 
 
 def test_a_host_that_ignores_a_hang_up_is_killed():
