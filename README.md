@@ -47,7 +47,7 @@ It exits with the host's code, with 0 after Ctrl-Q, with 2 for a bad table or no
 - While the host runs, the event loop writes the window only frames from the display library, bells and requests for the cursor's position.
 - No other index, sum or conversion in the stand-in's own code can fail, short of a counter reaching 2^64.
 
-The proofs assume that Stet's libraries do what they say, including that a frame's text can't act as an escape sequence. Four `panic` calls are checked as it runs: that the built-in table is valid, that the queue to the host has no limit, and that an exit code and a signal's number are in range.
+The proofs assume that Stet's libraries do what they say, including that a frame's text can't act as an escape sequence. Four `panic` calls are checked as it runs: that the built-in table is valid, that the process library has no input queued for the host, and that an exit code and a signal's number are in range.
 
 ## What's only tested
 - That the window's answer comes after every key that was pressed before it showed the form, and that the positions are drawn at random, so that an old answer has about one chance in four billion of passing for a new one. That is how a key that's pressed under lock, but arrives late, is kept from the next form. It relies on the window answering in order with its keys, as VT100-style terminals do. The tests delay both directions, lose answers, resize the window and start new runs.

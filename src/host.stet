@@ -1,7 +1,7 @@
 // The old program, on a pseudo-terminal that stands in for its serial line.
 import children { Children }
-import exec
-import system
+import exec { Exec }
+import net { Net }
 import tasks
 import ./model { Model }
 
@@ -11,7 +11,9 @@ pub const grace = 2s
 // There's only ever this one child.
 const key = 0
 
-pub type Host { process: Children<Int> }
+// `line` is our end of the pseudo-terminal, and `unsent` is what it hasn't had room for yet. That
+// isn't queued in `process`, which gives no grace to a child whose input is still waiting.
+pub type Host { process: Children<Int>, line: net.ConnId?, unsent: List<u8> = [] }
 
 pub type News = output(List<u8>) | ended(exec.ExitStatus)
 
@@ -27,9 +29,11 @@ pub fn Host.start(command: Command, model: Model) -> Host {
     settings: [exec.any_env("TERM", model.name)],
   }
 
-  var process = Children<Int>.new(system.no_limit)
-  _ = process.add(key, exec.start(command, options), stop: exec.StopOptions { signal: :hup, grace })
-  Host { process }
+  started = exec.start(command, options)
+  line = if started is :started(child) { Exec.stream(child, :input) } else { none }
+  var process = Children<Int>.new(max_queued_bytes: 0)
+  _ = process.add(key, started, stop: exec.StopOptions { signal: :hup, grace })
+  Host { process, line }
 }
 
 // Any byte may be part of a code or an address, so the kernel mustn't echo one, translate it or
@@ -40,23 +44,50 @@ fn raw_line() -> exec.TerminalModes {
   modes
 }
 
-// Writes what has been sent, and waits for news. Canceling it loses nothing.
-pub fn Host.wait(edit self) { @process.wait() }
+// Waits for news, or until the rest of a long page has been written. Canceling it loses nothing.
+pub fn Host.wait(edit self) {
+  if @unsent.is_empty() { return @process.wait() }
+
+  (_, count) = tasks.race(() => @process.wait(), () => write_until_canceled(@line, @unsent))
+  @unsent.remove_range(0, count)
+}
+
+// Returns how many of the bytes have gone. It polls, since only one task may wait on the line.
+fn write_until_canceled(line: net.ConnId?, bytes: [u8]) -> Int {
+  claim 0 <= result <= bytes.size
+
+  var count = write_now(line, bytes)
+  while count < bytes.size and tasks.sleep(10ms) is :woke {
+    count += write_now(line, bytes[count..])
+  }
+
+  count
+}
+
+// Writes what the line has room for, and returns how many bytes have gone. If the host has closed
+// the line, they go nowhere, and the keyboard stays locked for want of an answer.
+fn write_now(line: net.ConnId?, bytes: [u8]) -> Int {
+  claim 0 <= result <= bytes.size
+
+  if line is some(open) and Net.write_some(open, bytes) is :sent(count) {
+    count
+  } else {
+    bytes.size
+  }
+}
 
 pub fn Host.next(edit self) -> News? {
   match try @process.next() {
     :output(_, bytes) | :error(_, bytes) => :output(bytes)
     :exited(_, outcome) => :ended(outcome.status)
-    :writable(_) => panic("the queue has no limit")
+    :writable(_) => panic("no input is queued there")
   }
 }
 
-// Queues the bytes for `wait`. If the host has closed the line, they go nowhere, and the keyboard
-// stays locked for want of an answer.
-pub fn Host.send(edit self, bytes: [u8]) { _ = @process.send(key, bytes) }
-
-pub fn Host.hang_up(edit self) {
-  // A host with input still queued would be killed with no grace, so that's written first.
-  tasks.limit_waits(0s, () => @process.wait())
-  @process.stop_all()
+// Writes what it can at once, and keeps the rest for `wait`.
+pub fn Host.send(edit self, bytes: [u8]) {
+  @unsent.extend(bytes)
+  @unsent.remove_range(0, write_now(@line, @unsent))
 }
+
+pub fn Host.hang_up(edit self) { @process.stop_all() }

@@ -3,6 +3,7 @@
 // Plays a form-filling terminal for PROGRAM, in the window that it's started in.
 must only panic explicitly
 
+import children
 import cli
 import exec
 import io
@@ -24,6 +25,9 @@ claim never uses station.Station.confirm except [Session.handle_answer]
 // Only Send marks a change as sent, and only the host writes outside the cursor's field.
 claim never uses form.Form.take_changes except [station.Station.press]
 claim never uses pen.Pen.draw except [Session.hear_host]
+
+// A host with input queued there would be killed with no grace.
+claim never uses children.Children.send
 
 // Runs a program that was written for a form-filling terminal.
 data Options {

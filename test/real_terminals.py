@@ -19,6 +19,7 @@ HANG_UPS = ["key", "signal", "closed"]
 FORM = r"\fName \033T* \033U"
 LARGE_TABLE = (b"name large\nrows 256\ncolumns 256\noffset 0\nmove DC1\ntext-field DC2\n"
                b"unlock DC3\npage-start STX\npage-field US\npage-end ETX\n")
+FULL_ROWS = b"".join(bytes([0x11, row, 0, 0x12, 255, 0]) + b"o" * 255 for row in range(256)) + b"\x13"
 
 
 class Window:
@@ -188,6 +189,19 @@ def test_the_largest_page():
     assert window.exit_code() == 0 and read("page") == page
 
 
+def test_a_large_page_reaches_a_host_that_talks_before_it_listens():
+    write("large.table", LARGE_TABLE + b"ignore NUL\n")
+    write("form", FULL_ROWS)
+    page = b"\x02" + b"".join(bytes([0x1F, row, 0]) + b"x" + b"o" * 254 for row in range(256)) + b"\x03"
+
+    script = ("cat form; dd bs=1 count=1 of=page status=none; sleep 0.2; head -c 200000 /dev/zero; "
+              f"head -c {len(page) - 1} >> page")
+    window = Window("--model", "large.table", "sh", "-c", script)
+    window.wait_for_unlock()
+    window.press(b"x\t" * 256 + b"\r")
+    assert window.exit_code() == 0 and read("page") == page
+
+
 def test_the_host_has_no_way_round_to_the_window():
     title = r"\033]0;mine\007"
     script = f"for to in 1 2; do printf '{title}' >&$to; done; printf '{title}' > /dev/tty; " \
@@ -258,7 +272,7 @@ def test_the_host_hears_of_every_kind_of_hang_up():
 def test_the_host_gets_time_to_tidy_up_whatever_is_on_the_line():
     """The host reads nothing, and a page of 256 full rows is more than the line holds."""
     write("large.table", LARGE_TABLE + b"ignore NUL\n")
-    write("form", b"".join(bytes([0x11, row, 0, 0x12, 255, 0]) for row in range(256)) + b"\x13")
+    write("form", FULL_ROWS)
     activities = [f"sleep {TIME_LIMIT}", "cat /dev/zero"]
     launches = ["exec sh host", "sh host; true"]
     for how, rows, activity, launch in itertools.product(HANG_UPS, [0, 256], activities, launches):
@@ -266,11 +280,8 @@ def test_the_host_gets_time_to_tidy_up_whatever_is_on_the_line():
         write("host", f"trap '{tidy_up}' HUP; cat form; {activity} & wait".encode())
         window = Window("--model", "large.table", "sh", "-c", launch)
         window.wait_for_unlock()
-        for _ in range(rows):
-            window.press(b"x" * 255 + b"\t")
-            window.pump()
         sent_at = len(window.drawn)
-        window.press(b"\r")
+        window.press(b"x\t" * rows + b"\r")
         window.wait_until(lambda: b"LOCKED" in window.drawn[sent_at:])
         window.hang_up(how)
         assert os.path.exists("tidied"), (how, rows, activity, launch)
