@@ -72,7 +72,17 @@ pub fn Session.hear_host(edit self, bytes: [u8]) {
   claim if @station.keyboard is :open | :paused(_) { old @station.keyboard is :open | :paused(_) }
   claim @probe == old @probe and @outbox == old @outbox
 
-  for command in @decoder.push(@model, bytes) { @station.obey(command) }
+  // The terminal obeys every command that the bytes stand for, once and in order.
+  claim before wire.Decoder.push(_, _, heard) { heard == bytes }
+  claim last wire.Decoder.push returned decoded
+    and station.after_commands(old @station, decoded) == @station
+
+  commands = @decoder.push(@model, bytes)
+  for at, command in commands {
+    invariant station.after_commands(old @station, commands[..at]) == @station
+
+    @station.obey(command)
+  }
 }
 
 pub fn Session.hear_window(edit self, bytes: [u8], now: MonotonicTime) {

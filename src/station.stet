@@ -263,6 +263,18 @@ pub fn after_key(station: Station, key: Key) -> Station? {
   next
 }
 
+// The same for the host's commands.
+pub spec fn after_commands(station: Station, commands: [Command]) -> Station? {
+  last = commands.last() else return station
+  after_command(try after_commands(station, commands[..commands.size - 1]), last)
+}
+
+pub fn after_command(station: Station, command: Command) -> Station? {
+  var next = copy station
+  next.obey(command)
+  next
+}
+
 // Call this when the window has shown that turn's form, and every key from before then has arrived.
 pub fn Station.confirm(edit self, turn: Turn) {
   claim @keyboard == if old @keyboard == :opening(turn) { :open } else { old @keyboard }
