@@ -1,6 +1,9 @@
 # Notes
 
 ## Open questions
+- **Must rule 4 hold inside tmux, screen or mosh?** It doesn't if the link to you is slow, since they answer the stand-in for your window before you've seen the form. A pause after each unlock would narrow the gap, but would drop quick typing everywhere.
+- **Should Ctrl-Q wait for the host to answer a page?** It doesn't, since it's the only way out when the host is stuck. So Enter and then Ctrl-Q at once can lose the page, with no warning. It could ask for a second Ctrl-Q.
+- **May a message contain one of the model's codes, such as BEL, LF or NUL?** No. The code cuts the message short, so that a wrong length can't swallow a clear or an unlock. But the rest is then drawn as text, perhaps over what was typed. Trusting the length would reverse the two risks.
 - **What is "an ordinary window"?** It's taken to be the terminal window that the program is started in. It opens no X11 or Wayland window of its own.
 - **What is "a different form"?** The host can show another costume by rewriting one label, so anything that it draws counts as a different form. Its message line doesn't.
 - **May a key pressed while the keyboard is locked be used at all?** Only if the host locked the keyboard by itself, and unlocks it with nothing drawn. Keys pressed after Send are always dropped: they were meant for the next form, which may never come.
@@ -18,8 +21,8 @@
 - The keyboard starts out locked, and only the host can unlock it. There's no Reset key, since it could send a page for a form that the host has replaced.
 - After an unlock, keys are dropped until the window has answered a request for its cursor position. It's asked again after 1 s, 2 s, 4 s and so on. In a window that never answers, or has only one row or two cells, only Ctrl-Q and Ctrl-L work.
 - Send and the function keys are never held. Pressing one under lock also drops the keys that were being held.
-- A key that's dropped or refused rings the bell, and the status line says why until the next key is used.
-- The cursor is always in a field, if there is one. It doesn't skip ahead when a field is full. A new form starts in the field of lowest tab rank, and fields of equal rank go in screen order.
+- A key that's dropped or refused rings the bell, and the status line says why until the next key is used. Keys that README.md doesn't list, such as Esc, Page Down and Alt with a letter, are ignored in silence.
+- The cursor is always in a field, if there is one. It doesn't skip ahead when a field is full. After a clear, it starts in the field of lowest tab rank, unless the host places it. Fields of equal rank go in screen order.
 - A paste goes into one field, whole or not at all. One line break at its end is left out, and a paste with any other, or with a tab, is refused.
 - The character set is Latin-1, both ways. Other characters can't be typed.
 - A numeric field checks each character, and not the whole number, so the host has to refuse `1-2`. The host may write any text there.
@@ -29,6 +32,6 @@
 - An unknown code, a field that doesn't fit in its row, and anything drawn off the screen are left out, and the status line says so.
 - The host's message stays until the next one, or until Send, a function key or a clear. A control character in it shows as `?`, unless it begins one of the model's codes.
 - The window needs two more rows than the model has. A smaller one follows the cursor.
-- The host's line starts out raw, with the model's size, and the host's errors go to it too.
-- At Ctrl-Q, at a signal or when the window closes, the host gets SIGHUP at once, and is killed 2 s later. It may not have read a page that it hasn't answered.
+- The host's line starts out raw, with the model's size, and the host's errors go to it too. Once the host has closed it altogether, it isn't heard again, even if it opens /dev/tty.
+- At Ctrl-Q, at a signal or when the window closes, the host gets SIGHUP at once, and is killed 2 s later. It may not have read a page that it hasn't answered, and may find only the start of a very large one.
 - When the host ends by itself, its last screen is printed. Keys that are still on their way are dropped, for up to 1 s, so that the shell doesn't get them.

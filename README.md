@@ -40,7 +40,7 @@ It exits with the host's code, with 0 after Ctrl-Q, with 2 for a bad table or no
 - A key that arrives while the keyboard is locked changes nothing on the form, and sends nothing.
 - Held keys are gone as soon as the host draws anything. If it unlocks first, they all do just what they would have done on an open keyboard, in order. They stay in the cursor's field unless one of them moves to another. Send or a function key under lock drops them.
 - After the host has drawn, only an answer from the window opens the keyboard, and only if the form is still the one that the window was asked about. An answer counts only if it has every position that was asked about, in order.
-- No key is used until all that has been read from the host has been passed to the terminal.
+- No key is used until all that has been read from the host has been decoded, and each of its commands obeyed, in order.
 
 **A hostile host**
 - Decoding the host's bytes, obeying them, laying out a frame and encoding a page can't panic, short of 2^64 unlocks.
@@ -53,8 +53,10 @@ The proofs assume that Stet's libraries do what they say, including that a frame
 - That the window's answer comes after every key that was pressed before it showed the form, and that the positions are drawn at random, so that an old answer has about one chance in four billion of passing for a new one. That is how a key that's pressed under lock, but arrives late, is kept from the next form. It relies on the window answering in order with its keys, as VT100-style terminals do. The tests delay both directions, lose answers, resize the window and start new runs.
 - Reading the table, which commands the host's bytes stand for, where its pen goes, and what it draws on protected cells.
 - Which bytes from the window are which key, where the cursor goes, tab order, and that inserting works when there's room.
-- What a frame shows, and that the host's last screen is printed with no control characters.
-- Carrying bytes over the pseudo-terminal, that the host has no other way to the window, hanging up, signals and exit codes. test/real_terminals.py tries those on the built program, with the largest form and the largest page.
+- What a frame shows, that a request only moves the cursor and asks where it is, and that the host's last screen is printed with no control characters.
+- Carrying bytes over the pseudo-terminal, that the host isn't handed the window, hanging up, signals and exit codes. test/real_terminals.py tries those on the built program, with the largest form and the largest page.
 
 ## What isn't covered
 - A page can cross with a new form that the stand-in hasn't read yet, as it could on a serial line. A host that redraws by itself has to allow for that.
+- tmux, screen and mosh answer for your window. With one of those at the far end of a slow link, a key that you press while you still see LOCKED can reach the next form.
+- The host runs with your rights. Nothing that it sends down its line can control your window, but it could open the window itself, as any program of yours can.
