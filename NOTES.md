@@ -1,13 +1,8 @@
 # Notes
 
 ## Open questions
-- **Must rule 4 hold inside tmux, screen or mosh?** It doesn't if the link to you is slow, since they answer the stand-in for your window before you've seen the form. A pause after each unlock would narrow the gap, but would drop quick typing everywhere.
 - **Should Ctrl-Q wait for the host to answer a page?** It doesn't, since it's the only way out when the host is stuck. So Enter and then Ctrl-Q at once can lose the page, with no warning. It could ask for a second Ctrl-Q.
 - **May a message contain one of the model's codes, such as BEL, LF or NUL?** No. The code cuts the message short, so that a wrong length can't swallow a clear or an unlock. But the rest is then drawn as text, perhaps over what was typed. Trusting the length would reverse the two risks.
-- **What is "an ordinary window"?** It's taken to be the terminal window that the program is started in. It opens no X11 or Wayland window of its own.
-- **What is "a different form"?** The host can show another costume by rewriting one label, so anything that it draws counts as a different form. Its message line doesn't.
-- **May a key pressed while the keyboard is locked be used at all?** Only if the host locked the keyboard by itself, and unlocks it with nothing drawn. Keys pressed after Send are always dropped: they were meant for the next form, which may never come.
-- **Is a field "changed" if it was typed in and then put back?** No. It's changed if it differs from what the host last wrote there or was last sent.
 
 ## Rules that always hold
 1. My typing never alters a protected cell.
@@ -18,6 +13,11 @@
 6. Nothing that the host sends can crash the stand-in or take control of my window.
 
 ## Other rules
+- The window is the terminal window that the program is started in. It opens no X11 or Wayland window of its own.
+- Anything that the host draws makes a different form, since it can show another costume by rewriting one label. Its message line doesn't.
+- A key that's pressed under lock is used only if the host locked the keyboard by itself, and unlocks it with nothing drawn. Keys pressed after Send are always dropped: they were meant for the next form, which may never come.
+- A field is changed if it differs from what the host last wrote there or was last sent. One that was typed in and then put back isn't.
+- There's no pause after an unlock, even inside tmux, screen or mosh, since it would drop quick typing. README.md gives the limit that this puts on rule 4.
 - The keyboard starts out locked, and only the host can unlock it. There's no Reset key, since it could send a page for a form that the host has replaced.
 - After an unlock, keys are dropped until the window has answered a request for its cursor position. It's asked again after 1 s, 2 s, 4 s and so on. In a window that never answers, or has only one row or two cells, only Ctrl-Q and Ctrl-L work.
 - Send and the function keys are never held. Pressing one under lock also drops the keys that were being held.
