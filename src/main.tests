@@ -6,6 +6,9 @@ with scenarios
 
 const count_form = "\x0cTutus \x1bN# 12\x1bU"
 
+const name_form = "\x0cName \x1bT* \x1bU"
+const odette_page = "\x02\x1f %Odette\x03"
+
 const other_table = """
   name other
   rows 2
@@ -53,6 +56,8 @@ fn Window.press(edit self, keys: Str) {
 }
 
 fn Window.shows(self, text: Str) -> Bool { @pane.frame(0).text().contains(text) }
+
+fn Window.line(self, row: Size) -> Text { @pane.frame(0).text().lines()[row].trim_end() }
 
 test "a form is edited locally, and the host gets one page" {
   with_host([:stdout(count_form), :read_until("\x03"), :sleep(1s)], 0, () => {
@@ -147,6 +152,35 @@ test "Ctrl-Q hangs up on the host" {
     var window = Window.open("stock")
     window.press("\x11")
     expect window.process.wait_for_exit(5s) == 0 and Exec.signals.first() == :hup
+  })
+}
+
+test "a message with control characters leaves what was typed, and the keyboard open" {
+  (text, shown) = each(("\x07Back up at 5", "?Back up at 5"), ("Back up\r\nat 5", "Back up??at 5"))
+  steps: List<ScriptStep> = [:stdout(name_form), :sleep(1s), :stdout("\x1bM-{text}")]
+  with_host(steps + [:read_until("\x03"), :sleep(1h)], 0, () => {
+    var window = Window.open("stock")
+    window.press("Odette")
+    window.run_for(1s)
+    expect window.line(0) == "Name Odette" and window.line(22) == shown and window.shows("READY")
+
+    window.press("\r")
+    expect Exec.stdin_of(0) == odette_page
+  })
+}
+
+test "a clear and an unlock inside a message are only shown, even a byte at a time" {
+  var steps: List<ScriptStep> = [:stdout(name_form), :read_until("\x03")]
+  for byte in "\x1bM%a\x0cb\x1bU".bytes { steps += [:stdout("{Char(byte)}"), :sleep(100ms)] }
+  with_host(steps + [:sleep(1s), :stdout("\x1bU"), :sleep(1h)], 0, () => {
+    var window = Window.open("stock")
+    window.press("\r")
+    window.run_for(1s)
+    expect window.line(0) == "Name" and window.line(22) == "a?b?U" and window.shows("LOCKED")
+
+    window.run_for(1s)
+    window.press("Odette")
+    expect window.line(0) == "Name Odette" and window.shows("READY")
   })
 }
 
