@@ -506,17 +506,47 @@ table Fragment | bytes: Str {
 
 type Noise = fragment(Fragment) | byte(u8)
 
+fn Noise.bytes(self) -> List<u8> {
+  match self {
+    :fragment(fragment) => copy fragment.bytes.bytes
+    :byte(byte) => [byte]
+  }
+}
+
+test "no byte within a message alters the form or the lock, and the next byte is obeyed" (
+  noise: List<Noise>,
+  chunk_size: u8,
+) {
+  var desk = Desk()
+  desk.host_sends(form_labeled("A"))
+  desk.press("wig")
+  desk.deliver_all()
+
+  // The keyboard is open, paused, locked or opening.
+  desk.host_sends(each("", "\x1bL", "\r", "\r\x1bU"))
+  before = copy desk.session.station
+
+  text = copy noise.flat_map(piece => piece.bytes()).first_items(223)
+  for chunk in concat(["\x1bM", [u8(text.size + 32)], text]).chunks(Int(chunk_size) + 1) {
+    desk.session.hear_host(chunk)
+    expect desk.session.station.form == before.form
+    expect desk.session.station.keyboard == before.keyboard
+  }
+
+  expect desk.session.station.message
+    == text.map(byte => if byte is 0..=0x1f | 0x7f..=0x9f { '?' } else { byte })
+
+  desk.host_sends("\x0c")
+  expect desk.form() == "        "
+}
+
 test "whatever the host sends, the window is only drawn on, now and at the end" (
   noise: List<Noise>,
 ) {
   var desk = Desk()
   desk.render()
   for piece in noise {
-    match piece {
-      :fragment(fragment) => desk.session.hear_host(fragment.bytes)
-      :byte(byte) => desk.session.hear_host([byte])
-    }
-
+    desk.session.hear_host(piece.bytes())
     output = desk.session.render((60, 3), Clock.monotonic())
     expect tui.is_drawing_only(output.replace("\x07", "").replace("\x1b[6n", ""))
 

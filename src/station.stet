@@ -202,6 +202,9 @@ pub fn Station.obey(edit self, command: Command) {
     old @keyboard == @keyboard and @form == old @form
   }
 
+  // A message alters nothing but its own line.
+  claim if command is :message(glyphs) { self == Station { ..old self, message: glyphs } }
+
   // An unlock is never ignored.
   claim if command is :unlock { @keyboard is :opening(_) | :open }
 

@@ -62,6 +62,19 @@ fn begins_code(model: Model, byte: u8) -> Bool {
 // Only another code cuts one short. After any other bad byte it's still read to its end, or the
 // rest would be drawn on the form.
 fn read_operands(model: Model, action: Action, bytes: [u8]) -> Reading {
+  // A message waits for as many bytes as its length says, and is nothing but a message, whatever
+  // they are.
+  claim if action is :message and bytes.size > 0 and bytes[0] >= model.offset {
+    text = bytes[1..]
+    if text.size < bytes[0] - model.offset {
+      result is :incomplete
+    } else {
+      result is :complete(:message(shown)) and shown.size == text.size and every i in 0..text.size {
+        shown[i] == if text[i] < 0x20 or 0x7f <= text[i] < 0xa0 { '?' } else { text[i] }
+      }
+    }
+  }
+
   operands = bytes.first_items(action.numbers)
   if operands.any(byte => byte < model.offset and begins_code(model, byte)) { return :invalid }
   if operands.size < action.numbers { return :incomplete }
