@@ -2,7 +2,6 @@
 
 ## Open questions
 - **Should Ctrl-Q wait for the host to answer a page?** It doesn't, since it's the only way out when the host is stuck. So Enter and then Ctrl-Q at once can lose the page, with no warning. It could ask for a second Ctrl-Q.
-- **May a message contain one of the model's codes, such as BEL, LF or NUL?** No. The code cuts the message short, so that a wrong length can't swallow a clear or an unlock. But the rest is then drawn as text, perhaps over what was typed. Trusting the length would reverse the two risks.
 
 ## Rules that always hold
 1. My typing never alters a protected cell.
@@ -11,6 +10,7 @@
 4. A key that I press while the keyboard is locked is never applied to a different form.
 5. I can't type anything but digits, a point or a minus sign into a numeric field.
 6. Nothing that the host sends can crash the stand-in or take control of my window.
+7. No byte within a message alters the form or the lock.
 
 ## Other rules
 - The window is the terminal window that the program is started in. It opens no X11 or Wayland window of its own.
@@ -30,7 +30,7 @@
 - A function key leaves the changes unsent. They're lost if the host then clears the form, as they are at Ctrl-Q.
 - A new field replaces the whole of any field that it overlaps. The host's text wraps at the end of a row, and from the bottom to the top. Nothing scrolls.
 - An unknown code, a field that doesn't fit in its row, and anything drawn off the screen are left out, and the status line says so.
-- The host's message stays until the next one, or until Send, a function key or a clear. A control character in it shows as `?`, unless it begins one of the model's codes.
+- The host's message stays until the next one, or until Send, a function key or a clear. It has exactly as many bytes as its length says, and each control character in it shows as `?`, even one that begins a code.
 - The window needs two more rows than the model has. A smaller one follows the cursor.
 - The host's line starts out raw, with the model's size, and the host's errors go to it too. Once the host has closed it altogether, it isn't heard again, even if it opens /dev/tty.
 - At Ctrl-Q, at a signal or when the window closes, the host gets SIGHUP at once, and is killed 2 s later. It may not have read a page that it hasn't answered, and may find only the start of a very large one.

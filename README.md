@@ -43,6 +43,7 @@ It exits with the host's code, with 0 after Ctrl-Q, with 2 for a bad table or no
 - No key is used until all that has been read from the host has been decoded, and each of its commands obeyed, in order.
 
 **A hostile host**
+- The text of a message is read as a message and nothing else, whatever bytes it has, and isn't finished while it's shorter than its length. Showing a message alters nothing but its own line. Finding where one begins, and going on after its last byte, are only tested.
 - Decoding the host's bytes, obeying them, laying out a frame and encoding a page can't panic, short of 2^64 unlocks.
 - While the host runs, the event loop writes the window only frames from the display library, bells and requests for the cursor's position.
 - No other index, sum or conversion in the stand-in's own code can fail, short of a counter reaching 2^64.
@@ -58,5 +59,6 @@ The proofs assume that Stet's libraries do what they say, including that a frame
 
 ## What isn't covered
 - A page can cross with a new form that the stand-in hasn't read yet, as it could on a serial line. A host that redraws by itself has to allow for that.
+- A message's length is trusted. A host that overstates it loses the bytes that follow, even a clear or an unlock. If it understates it, the rest is read as text and codes, and can overwrite what you typed.
 - tmux, screen and mosh answer for your window. With one of those at the far end of a slow link, a key that you press while you still see LOCKED can reach the next form.
 - The host runs with your rights. Nothing that it sends down its line can control your window, but it could open the window itself, as any program of yours can.

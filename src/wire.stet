@@ -59,8 +59,8 @@ fn begins_code(model: Model, byte: u8) -> Bool {
   model.host_codes.any(known => known.code[0] == byte)
 }
 
-// Only another code cuts one short. After any other bad byte it's still read to its end, or the
-// rest would be drawn on the form.
+// Only another code cuts a code's numbers short. After any other bad byte they're still read to
+// their end, or the rest would be drawn on the form.
 fn read_operands(model: Model, action: Action, bytes: [u8]) -> Reading {
   // A message waits for as many bytes as its length says, and is nothing but a message, whatever
   // they are.
@@ -96,7 +96,7 @@ fn read_operands(model: Model, action: Action, bytes: [u8]) -> Reading {
     :lock => :lock
     :unlock => :unlock
     :bell => :bell
-    :message => return read_message(model, numbers[0], bytes[1..])
+    :message => return read_message(numbers[0], bytes[1..])
     :ignore => return :padding
   })
 }
@@ -105,8 +105,8 @@ fn read_field(kind: Kind, width: Coordinate, tab_rank: Coordinate) -> Reading {
   :complete(:draw(:field(kind, Width.of(width) else return :invalid, u8(tab_rank))))
 }
 
-fn read_message(model: Model, length: Int, bytes: [u8]) -> Reading {
-  if bytes.any(byte => Glyph.of(byte) is none and begins_code(model, byte)) { return :invalid }
+// The length is trusted. If a byte could end the text early, the rest would be drawn on the form.
+fn read_message(length: Int, bytes: [u8]) -> Reading {
   if bytes.size < length { return :incomplete }
 
   :complete(:message(bytes.map(byte => Glyph.of(byte) else '?')))

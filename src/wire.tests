@@ -19,7 +19,9 @@ test decoded {
   "\x1bM#a\tb"                  => [:message(glyphs("a?b"))]
   "\x1b=\x1f!a"                 => [:unknown([27, '=', 31, '!']), :draw(:glyph('a'))]
   "\x1b=\x0ca"                  => [:unknown([27, '=']), :draw(:clear), :draw(:glyph('a'))]
-  "\x1bM#a\x1bU"                => [:unknown([27, 'M', '#', 'a']), :unlock]
+  "\x1bM#a\x1bU"                => [:message(glyphs("a?U"))]
+  "\x1bM#\x00a\x7f\x1bU"        => [:message(glyphs("?a?")), :unlock]
+  "\x1bM\x1bU"                  => [:unknown([27, 'M']), :unlock]
 }
 
 table Piece | bytes: Str {
@@ -42,7 +44,7 @@ test "it makes no difference where the host's output is split" (pieces: List<Pie
   expect commands == decoded(text)
 }
 
-test "a code's numbers and text make one command with it, unless another code cuts them short" (
+test "a code's numbers and text make one command with it, unless a code cuts its numbers short" (
   action: Action,
   numbers: [u8; 2],
   text: List<u8>,
@@ -56,7 +58,9 @@ test "a code's numbers and text make one command with it, unless another code cu
     concat([numbers[..action.numbers]])
   }
 
-  if operands.any(byte => chosen.host_codes.any(other => other.code[0] == byte)) { return }
+  if operands[..action.numbers].any(byte => chosen.host_codes.any(other => other.code[0] == byte)) {
+    return
+  }
 
   var decoder = Decoder.new()
   commands = decoder.push(chosen, concat([known.code, operands, "z"]))
