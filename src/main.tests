@@ -8,6 +8,8 @@ const count_form = "\x0cTutus \x1bN# 12\x1bU"
 
 const name_form = "\x0cName \x1bT* \x1bU"
 const odette_page = "\x02\x1f %Odette\x03"
+const not_answered = "Not answered yet. Ctrl-Q again to hang up"
+const not_sent = "Not sent. Ctrl-Q again to hang up"
 
 const other_table = """
   name other
@@ -58,6 +60,12 @@ fn Window.press(edit self, keys: Str) {
 fn Window.shows(self, text: Str) -> Bool { @pane.frame(0).text().contains(text) }
 
 fn Window.line(self, row: Size) -> Text { @pane.frame(0).text().lines()[row].trim_end() }
+
+fn Window.bells(self) -> Int { @process.terminal_output().count("\x07") }
+
+fn Window.expect_hang_up(self) {
+  expect @process.wait_for_exit(5s) == 0 and Exec.signals.first() == :hup
+}
 
 test "a form is edited locally, and the host gets one page" {
   with_host([:stdout(count_form), :read_until("\x03"), :sleep(1s)], 0, () => {
@@ -151,7 +159,99 @@ test "Ctrl-Q hangs up on the host" {
   with_host([:sleep(1h)], 9, () => {
     var window = Window.open("stock")
     window.press("\x11")
-    expect window.process.wait_for_exit(5s) == 0 and Exec.signals.first() == :hup
+    window.expect_hang_up()
+  })
+}
+
+test "Ctrl-Q just after Enter warns, and the warning goes when the host answers" {
+  steps: List<ScriptStep> = [:stdout(name_form), :read_until("\x03"), :sleep(500ms)]
+  with_host(steps + [:stdout("\x1bM%Saved\x1bU"), :sleep(1h)], 9, () => {
+    var window = Window.open("stock")
+    window.press("Odette\r\x11")
+    expect Exec.stdin_of(0) == odette_page and Exec.signals == []
+    expect window.bells() == 1 and window.line(23) == " LOCKED | {not_answered}"
+
+    window.run_for(5s)
+    expect window.shows("Saved") and not window.shows("again") and Exec.signals == []
+
+    window.press("\x11")
+    window.expect_hang_up()
+  })
+}
+
+test "a second Ctrl-Q hangs up on a host that draws and never answers" {
+  steps: List<ScriptStep> = [:stdout(name_form), :read_until("\x03"), :sleep(1s)]
+  with_host(steps + [:stdout("Wait"), :sleep(1h)], 9, () => {
+    var window = Window.open("stock")
+    window.press("Odette\r")
+    window.press("\x11")
+    window.run_for(1s)
+    expect window.shows("Wait") and window.shows(not_answered) and Exec.signals == []
+
+    window.press("\x11")
+    window.expect_hang_up()
+  })
+}
+
+test "Ctrl-Q warns of a changed field, and typing withdraws the warning" {
+  with_host([:stdout(name_form), :read_until("\x03"), :sleep(1h)], 9, () => {
+    var window = Window.open("stock")
+    window.press("Odet\x11")
+    expect window.line(23) == " READY | 1 changed | {not_sent}"
+
+    window.press("te")
+    expect not window.shows("again")
+
+    window.press("\x11")
+    expect window.shows(not_sent) and window.bells() == 2 and Exec.stdin_of(0) == ""
+
+    window.press("\r")
+    expect Exec.stdin_of(0) == odette_page and Exec.signals == []
+  })
+}
+
+test "with nothing to lose, one Ctrl-Q hangs up" {
+  (output, keys) = each(("\x0cName \x1bT* ", ""), (name_form, "x\x7f"), (name_form, "\x1bOP"))
+  with_host([:stdout(output), :sleep(1h)], 9, () => {
+    var window = Window.open("stock")
+    window.press(keys)
+    window.press("\x11")
+    window.expect_hang_up()
+  })
+}
+
+test "a function key leaves a change unsent, so Ctrl-Q warns of it" {
+  with_host([:stdout(name_form), :sleep(1h)], 9, () => {
+    var window = Window.open("stock")
+    window.press("x\x1bOP\x11")
+    expect window.shows(not_sent) and Exec.signals == []
+  })
+}
+
+test "a warning doesn't drop the keys that are being held" {
+  steps: List<ScriptStep> = [:stdout(name_form), :sleep(1s), :stdout("\x1bL"), :sleep(1s)]
+  with_host(steps + [:stdout("\x1bU"), :read_until("\x03"), :sleep(1h)], 9, () => {
+    var window = Window.open("stock")
+    window.press("Ode")
+    window.run_for(1s)
+    window.press("tte\x11")
+    expect window.line(0) == "Name Ode" and window.shows(not_sent)
+
+    window.run_for(1s)
+    expect window.line(0) == "Name Odette" and window.shows(not_sent)
+
+    window.press("\r")
+    expect Exec.stdin_of(0) == odette_page and Exec.signals == []
+  })
+}
+
+test "a signal never asks" {
+  with_host([:stdout(name_form), :sleep(1h)], 9, () => {
+    var window = Window.open("stock")
+    window.press(each("Odette", "Odette\r"))
+    window.process.signal(each(:term, :hup))
+    window.run_for(100ms)
+    expect Exec.signals.first() == :hup and window.bells() == 0
   })
 }
 
