@@ -407,6 +407,76 @@ test "Ctrl-Q hangs up even under lock, and nothing after it is sent" {
   expect desk.session.wants_to_hang_up and desk.session.take_outbox() == ""
 }
 
+table Keystroke | bytes: Str {
+  ctrl_q        | "\x11"
+  letter        | "a"
+  erase         | "\x15"
+  enter         | "\r"
+  f1            | "\x1bOP"
+  missing       | "\x1b[24~"
+  ctrl_l        | "\x0c"
+  ignored       | "\x1b[6~"
+}
+
+table Remark | bytes: Str     | unlocks: Bool {
+  lock       | "\x1bL"        | false
+  unlock     | "\x1bU"        | true
+  drawing    | "\rB"          | false
+  new_form   | "\x0cA\x1bT' " | false
+  message    | "\x1bM\"\x1bU" | false
+  unknown    | "\x1bZ"        | false
+}
+
+type Happening = key(Keystroke) | host(Remark) | lose_answers | wait
+
+// The test works out what there is to lose from the form and from what has crossed the line.
+test "one Ctrl-Q hangs up just if there's nothing to lose, and two in a row always do" (
+  happenings: List<Happening>,
+) {
+  var desk = Desk(), known = "_______", is_unanswered = false, was_ctrl_q = false
+  desk.host_sends(form_labeled("A"))
+  desk.press(each("", "a", "a\r"))
+  for happening in [Happening.key(:ignored)] + happenings {
+    match happening {
+      :key(key) => {
+        // What this would do was tried below, and there'd be nothing left to test.
+        if key is :ctrl_q and desk.hangs_up_after("\x11") { continue }
+
+        desk.press(key.bytes)
+        desk.deliver_all()
+        if key is not :ignored { was_ctrl_q = key is :ctrl_q }
+      }
+      :host(remark) => {
+        desk.host_sends(remark.bytes)
+        if remark.unlocks { is_unanswered = false }
+        if remark is :new_form { known = "_______" }
+      }
+      :lose_answers => desk.line.clear()
+      :wait => desk.wait(1s)
+    }
+
+    if desk.session.take_outbox().starts_with("\x02") {
+      (known, is_unanswered) = (desk.form()[1..], true)
+    }
+
+    is_unsent = desk.form()[1..] != known
+    expect not desk.session.wants_to_hang_up and desk.hangs_up_after("\x11\x11")
+    expect desk.hangs_up_after("\x11") == (was_ctrl_q or not (is_unanswered or is_unsent))
+
+    shown = desk.window.frame(0).text()
+    expect shown.contains("Not answered yet. Ctrl-Q again") == (was_ctrl_q and is_unanswered)
+    expect shown.contains("Not sent. Ctrl-Q again") == (was_ctrl_q and is_unsent)
+  }
+}
+
+// Tries the keys on a copy, and expects them to send nothing.
+fn Desk.hangs_up_after(self, keys: Str) -> Bool {
+  var session = copy @session
+  session.hear_window(concat([@line, keys]), Clock.monotonic())
+  expect session.take_outbox() == ""
+  session.wants_to_hang_up
+}
+
 type Step = type_label | send | lock | unlock | next_form | deliver(u8) | wait
 
 test "however late keys arrive, a form gets only those that were pressed on it" (
