@@ -1,7 +1,7 @@
 # Notes
 
 ## Open questions
-- **Should Ctrl-Q wait for the host to answer a page?** It doesn't, since it's the only way out when the host is stuck. So Enter and then Ctrl-Q at once can lose the page, with no warning. It could ask for a second Ctrl-Q.
+- **Should Ctrl-Q also ask when the only thing to lose is keys that are being held?** It doesn't, since no field has changed yet, and neither warning would be true. So if the host locks a fresh form and you type on, one Ctrl-Q loses those keys.
 
 ## Rules that always hold
 1. My typing never alters a protected cell.
@@ -11,6 +11,8 @@
 5. I can't type anything but digits, a point or a minus sign into a numeric field.
 6. Nothing that the host sends can crash the stand-in or take control of my window.
 7. No byte within a message alters the form or the lock.
+8. One Ctrl-Q alone never loses a changed field or a page that the host hasn't answered.
+9. However stuck or talkative the host is, two Ctrl-Qs in a row hang up.
 
 ## Other rules
 - The window is the terminal window that the program is started in. It opens no X11 or Wayland window of its own.
@@ -27,11 +29,16 @@
 - The character set is Latin-1, both ways. Other characters can't be typed.
 - A numeric field checks each character, and not the whole number, so the host has to refuse `1-2`. The host may write any text there.
 - Send with no changes transmits an empty page. An emptied field is sent with no text. A change is sent once, so a host that refuses a page has to remember it.
-- A function key leaves the changes unsent. They're lost if the host then clears the form, as they are at Ctrl-Q.
+- A function key leaves the changes unsent. They're lost if the host then clears the form.
 - A new field replaces the whole of any field that it overlaps. The host's text wraps at the end of a row, and from the bottom to the top. Nothing scrolls.
 - An unknown code, a field that doesn't fit in its row, and anything drawn off the screen are left out, and the status line says so.
 - The host's message stays until the next one, or until Send, a function key or a clear. It has exactly as many bytes as its length says, and each control character in it shows as `?`, even one that begins a code.
 - The window needs two more rows than the model has. A smaller one follows the cursor.
 - The host's line starts out raw, with the model's size, and the host's errors go to it too. Once the host has closed it altogether, it isn't heard again, even if it opens /dev/tty.
-- At Ctrl-Q, at a signal or when the window closes, the host gets SIGHUP at once, and is killed 2 s later. It may not have read a page that it hasn't answered, and may find only the start of a very large one.
+- When Ctrl-Q asks, it rings the bell, sends nothing and keeps any keys that are being held. The status line says `Not answered yet. Ctrl-Q again to hang up` or `Not sent. Ctrl-Q again to hang up`, in place of any other notice.
+- A page is answered when the host next unlocks the keyboard, even if the page was empty or the host hasn't read it. A function key needs no answer.
+- Any key that isn't ignored withdraws the warning, and does what it would have done. That includes Ctrl-L, and a key that's held, dropped or refused. Nothing from the host, and no answer from the window, makes the next Ctrl-Q ask again.
+- The warning also goes once it's no longer true. The stand-in doesn't then hang up by itself, since the host may have refused the page.
+- A signal or a closed window hangs up without asking.
+- At a hang-up, the host gets SIGHUP at once, and is killed 2 s later. It may not have read the last page, and may find only the start of a very large one.
 - When the host ends by itself, its last screen is printed. Keys that are still on their way are dropped, for up to 1 s, so that the shell doesn't get them.

@@ -21,7 +21,7 @@ Any program can be the host, and `--model` chooses the table of control codes. T
 | Ctrl-K, Ctrl-U | Erases the rest of the field, or all of it |
 | F1 to F12 | Sends the model's code for that key, if it has one |
 | Ctrl-L | Redraws the window |
-| Ctrl-Q | Hangs up on the host, and exits |
+| Ctrl-Q | Hangs up on the host, and exits. If a field is changed, or the host hasn't answered a page, it warns first, and a second Ctrl-Q hangs up |
 
 It exits with the host's code, with 0 after Ctrl-Q, with 2 for a bad table or no window, and as a shell does if the host can't be run or is killed. [NOTES.md](NOTES.md) has the finer rules.
 
@@ -42,6 +42,10 @@ It exits with the host's code, with 0 after Ctrl-Q, with 2 for a bad table or no
 - After the host has drawn, only an answer from the window opens the keyboard, and only if the form is still the one that the window was asked about. An answer counts only if it has every position that was asked about, in order.
 - No key is used until all that has been read from the host has been decoded, and each of its commands obeyed, in order.
 
+**Hanging up**
+- Ctrl-Q asks the event loop to hang up just if it has already warned, or if no field is changed and the host has unlocked the keyboard since the last page. No other key does.
+- Otherwise it counts as a warning, and leaves the form, the lock and any held keys as they are, and sends nothing. Only a key that isn't ignored withdraws that, and nothing from the host does. So the second of two Ctrl-Qs in a row always asks to hang up.
+
 **A hostile host**
 - The text of a message is read as a message and nothing else, whatever bytes it has, and isn't finished while it's shorter than its length. Showing a message alters nothing but its own line. Finding where one begins, and going on after its last byte, are only tested.
 - Decoding the host's bytes, obeying them, laying out a frame and encoding a page can't panic, short of 2^64 unlocks.
@@ -54,6 +58,7 @@ The proofs assume that Stet's libraries do what they say, including that a frame
 - That the window's answer comes after every key that was pressed before it showed the form, and that the positions are drawn at random, so that an old answer has about one chance in four billion of passing for a new one. That is how a key that's pressed under lock, but arrives late, is kept from the next form. It relies on the window answering in order with its keys, as VT100-style terminals do. The tests delay both directions, lose answers, resize the window and start new runs.
 - Reading the table, which commands the host's bytes stand for, where its pen goes, and what it draws on protected cells.
 - Which bytes from the window are which key, where the cursor goes, tab order, and that inserting works when there's room.
+- That a warning rings the bell and shows for as long as it's true, that Ctrl-Q is read while the host keeps talking, and that the event loop hangs up when it's asked to.
 - What a frame shows, that a request only moves the cursor and asks where it is, and that the host's last screen is printed with no control characters.
 - Carrying bytes over the pseudo-terminal, that the host isn't handed the window, hanging up, signals and exit codes. test/real_terminals.py tries those on the built program, with the largest form and the largest page.
 

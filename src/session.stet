@@ -30,10 +30,13 @@ type Probe {
   was_repainted: Bool = false,
 }
 
-// `flush_at` is when to stop waiting for the rest of a key's bytes.
+// `flush_at` is when to stop waiting for the rest of a key's bytes. `has_warned` is whether the
+// last key was a Ctrl-Q that didn't hang up. Only another key changes that, so the host can't make
+// the next Ctrl-Q ask again.
 pub type Session {
   pub readonly station: Station,
   pub readonly wants_to_hang_up: Bool = false,
+  has_warned: Bool = false,
   model: Model,
   decoder: wire.Decoder,
   parser: tui.InputParser,
@@ -52,6 +55,16 @@ pub type Session {
   claim @station.form.rows == @model.rows and @station.form.columns == @model.columns
   // A page stays in the outbox until it's taken.
   claim every method except [take_outbox] { (old @outbox).is_prefix_of(@outbox) }
+  // Only what the window sends can hang up, warn, or withdraw a warning.
+  claim every method except [
+    hear_window,
+    hear_nothing,
+    handle_events,
+    handle_event,
+    begin_leaving,
+  ] {
+    @wants_to_hang_up == old @wants_to_hang_up and @has_warned == old @has_warned
+  }
 
 // `seed` has to be new for each run, or the answers to one could pass for those to the next.
 pub fn Session.new(model: Model, modes: tui.Modes, seed: u64) -> Session {
@@ -113,15 +126,42 @@ fn Session.handle_event(edit self, event: tui.Event) {
     @station.form == old @station.form and @outbox == old @outbox
   }
 
+  // Ctrl-Q hangs up if it has just warned, or if there's nothing to lose. No other key does.
+  spec is_ctrl_q = event is :key(:char('q'), :ctrl)
+  claim @wants_to_hang_up
+    == (old @wants_to_hang_up
+      or (is_ctrl_q and (old @has_warned or has_nothing_to_lose(old @station))))
+
+  // Otherwise it warns, and that stands until a key that isn't ignored.
+  spec is_ignored =
+    event is not :key(:char('l'), :ctrl) and keymap.to_key(old @model, event) is none
+  claim @wants_to_hang_up or @has_warned == (is_ctrl_q or (old @has_warned and is_ignored))
+
+  // A warning leaves the lock as it is, with any keys that are being held.
+  claim if is_ctrl_q { @station.keyboard == old @station.keyboard }
+
   match event {
     :answer(..) => @handle_answer(event)
     _ if @wants_to_hang_up => {}
-    :key(:char('q'), :ctrl) => @wants_to_hang_up = true
-    :key(:char('l'), :ctrl) => @repaint()
-    else => if keymap.to_key(@model, event) is some(key) and @station.press(key) is some(sent) {
-      @outbox.append(wire.encode(@model, sent))
+    :key(:char('q'), :ctrl) => if @has_warned or @station.at_stake() is none {
+      @wants_to_hang_up = true
+    } else {
+      @has_warned = true
+      @station.ring_bell()
+    }
+    :key(:char('l'), :ctrl) => {
+      @has_warned = false
+      @repaint()
+    }
+    else => if keymap.to_key(@model, event) is some(key) {
+      @has_warned = false
+      if @station.press(key) is some(sent) { @outbox.append(wire.encode(@model, sent)) }
     }
   }
+}
+
+spec fn has_nothing_to_lose(station: Station) -> Bool {
+  not station.is_unanswered and every field in station.form.fields { field.cells == field.known }
 }
 
 // What a key would transmit, for the claim above.
@@ -181,7 +221,7 @@ pub fn Session.render(edit self, size: (Size, Size), now: MonotonicTime) -> Text
     and (result == frame + request or result == frame + "\x07" + request)
 
   // A new probe is about the form that's being drawn.
-  claim before view.draw(drawn, _) { drawn == old @station }
+  claim before view.draw(drawn, _, _) { drawn == old @station }
   claim before Session.request_confirmation { tui.Display.draw returned _ }
   claim if @probe is some(probe) {
     probe.shown == old @station.form
@@ -191,7 +231,8 @@ pub fn Session.render(edit self, size: (Size, Size), now: MonotonicTime) -> Text
   claim @station.keyboard == old @station.keyboard and @station.form == old @station.form
   claim @outbox == old @outbox
 
-  picture = view.draw(@station, size)
+  warning = if @has_warned { @station.at_stake() } else { none }
+  picture = view.draw(@station, size, warning)
   cursor = picture.cursor
   var output = @display.draw(picture)
   if @station.take_bell() { output += "\x07" }

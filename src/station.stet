@@ -42,12 +42,17 @@ pub type Notice =
   | mistake(Mistake)
   | unknown_code(List<u8>)
 
+// What hanging up would lose.
+pub type Loss = unanswered_page | unsent_changes
+
+// `is_unanswered` is whether a page has been sent, and the host hasn't unlocked the keyboard since.
 pub type Station {
   pub readonly form: Form,
   pub readonly keyboard: Keyboard = :locked,
   pub readonly message: List<Glyph> = [],
   pub readonly notice: Notice? = none,
   pub readonly is_inserting: Bool = false,
+  pub readonly is_unanswered: Bool = false,
   pub readonly turn: Turn = 0,
   pen: Pen = Pen {},
   is_ringing: Bool = false,
@@ -56,9 +61,11 @@ pub type Station {
     every key in held { key is not :send | :function(_) }
   }
   claim if @keyboard is :opening(turn) { turn == @turn }
+  claim if @is_unanswered { @keyboard is :locked }
+  claim every method except [press, obey] { @is_unanswered == old @is_unanswered }
 
 pub fn Station.new(rows: Extent, columns: Extent) -> Station {
-  claim result.keyboard is :locked
+  claim result.keyboard is :locked and not result.is_unanswered
 
   Station { form: Form.new(rows, columns) }
 }
@@ -111,6 +118,7 @@ pub fn Station.press(edit self, key: Key) -> Transmission? {
   claim (result is some(:page(_))) == (key is :send and old @keyboard is :open)
   claim if result is some(:page(entries)) { lists_changes(entries, old @form) }
   claim if result is not none { @keyboard is :locked }
+  claim @is_unanswered == (old @is_unanswered or result is some(:page(_)))
 
   // A change isn't forgotten until it has been sent.
   claim every i in 0..@form.fields.size {
@@ -136,6 +144,7 @@ pub fn Station.press(edit self, key: Key) -> Transmission? {
     :missing => @complain(:missing_key)
     :send => {
       @await_host()
+      @is_unanswered = true
       return :page(@form.take_changes())
     }
     :function(code) => {
@@ -208,6 +217,9 @@ pub fn Station.obey(edit self, command: Command) {
   // An unlock is never ignored.
   claim if command is :unlock { @keyboard is :opening(_) | :open }
 
+  // Nothing else answers a page.
+  claim @is_unanswered == (old @is_unanswered and command is not :unlock)
+
   match command {
     :draw(drawing) => {
       if @keyboard is :paused(held) and not held.is_empty() { @complain(:dropped_keys) }
@@ -222,6 +234,7 @@ pub fn Station.obey(edit self, command: Command) {
     }
     :unlock => match @keyboard {
       :locked => {
+        @is_unanswered = false
         @form.ensure_focus()
         @turn = next_turn(@turn)
         @keyboard = :opening(@turn)
@@ -285,6 +298,13 @@ pub fn Station.confirm(edit self, turn: Turn) {
 
   if @keyboard == :opening(turn) { @keyboard = :open }
 }
+
+pub fn Station.at_stake(self) -> Loss? {
+  if @is_unanswered { return :unanswered_page }
+  if @form.fields.any(each_field => each_field.is_changed()) { :unsent_changes } else { none }
+}
+
+pub fn Station.ring_bell(edit self) { @is_ringing = true }
 
 // Returns whether the bell has rung since the last call.
 pub fn Station.take_bell(edit self) -> Bool { replace(edit @is_ringing, false) }

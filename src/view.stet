@@ -3,7 +3,7 @@ import codec
 import extra/tui { Frame, Style }
 import ./charset
 import ./form { Form, Look }
-import ./station { Notice, Station }
+import ./station { Loss, Notice, Station }
 
 const lines_below_form = 2
 const help = "Tab: next field | Enter: Send"
@@ -12,8 +12,8 @@ const field_style = Style { color: :cyan, underline: true }
 const focused_style = Style { color: :white, background: :blue, underline: true, bold: true }
 
 // `size` is the window's columns and rows. If the form doesn't fit, it's shifted to keep the cursor
-// in sight.
-pub fn draw(station: Station, size: (Size, Size)) -> Frame {
+// in sight. `warning` is what another Ctrl-Q would lose.
+pub fn draw(station: Station, size: (Size, Size), warning: Loss? = none) -> Frame {
   claim never panics
 
   (columns, rows) = size
@@ -30,7 +30,7 @@ pub fn draw(station: Station, size: (Size, Size)) -> Frame {
   frame.put(0, form_rows, charset.to_text(station.message), Style { color: :yellow, bold: true })
 
   is_cut_off = columns < station.form.columns or form_rows < station.form.rows
-  status = status_line(station, is_cut_off).pad_end(columns)
+  status = status_line(station, is_cut_off, warning).pad_end(columns)
   frame.put(0, form_rows + 1, status, Style { reverse: true })
 
   if is_ready(station) {
@@ -84,7 +84,7 @@ table style_of(look: Look) -> Style {
 // window has this frame.
 fn is_ready(station: Station) -> Bool { station.keyboard is :open | :opening(_) }
 
-fn status_line(station: Station, is_cut_off: Bool) -> Text {
+fn status_line(station: Station, is_cut_off: Bool, warning: Loss?) -> Text {
   form = station.form
   var parts: List<Text> = [if is_ready(station) { "READY" } else { "LOCKED" }]
   if station.is_inserting { parts.push("INS") }
@@ -93,19 +93,29 @@ fn status_line(station: Station, is_cut_off: Bool) -> Text {
   changed = form.fields.count(field => field.is_changed())
   if changed > 0 { parts.push("{changed} changed") }
 
-  parts.push(
-    if station.notice is some(notice) {
-      explain(notice)
-    } else if is_cut_off {
-      "Enlarge the window to {form.columns}x{form.rows + lines_below_form}"
-    } else {
-      help
-    }
-  )
+  if warning is some(loss) {
+    parts.push("{describe(loss)}. Ctrl-Q again to hang up")
+  } else {
+    parts.push(
+      if station.notice is some(notice) {
+        explain(notice)
+      } else if is_cut_off {
+        "Enlarge the window to {form.columns}x{form.rows + lines_below_form}"
+      } else {
+        help
+      }
+    )
 
-  // This stays beside a notice, since it's the only way out when the host has stopped answering.
-  parts.push("Ctrl-Q: hang up")
+    // This stays beside a notice, since it's the only way out when the host has stopped answering.
+    parts.push("Ctrl-Q: hang up")
+  }
+
   " {parts.join(" | ")}"
+}
+
+table describe(loss: Loss) -> Str {
+  :unanswered_page => "Not answered yet"
+  :unsent_changes  => "Not sent"
 }
 
 fn explain(notice: Notice) -> Text {

@@ -60,7 +60,7 @@ class Window:
 
     def hang_up(self, how):
         if how == "key":
-            self.press(b"\r\x11")
+            self.press(b"\r\x11\x11")
             assert self.exit_code() == 0
         elif how == "signal":
             self.process.terminate()
@@ -241,6 +241,27 @@ def test_a_host_that_sends_noise():
 def test_hanging_up_on_a_host_that_never_stops_talking():
     window = Window("yes", "pirouette")
     window.wait_until(lambda: b"pirouette" in window.drawn)
+    window.press(b"\x11")
+    assert window.exit_code() == 0
+
+
+def test_one_ctrl_q_leaves_a_slow_host_to_save():
+    window = Window("sh", "-c", f"printf '{FORM}'; head -c 11 > draft; sleep 0.5; mv draft saved; "
+                                fr"printf '\033U'; sleep {TIME_LIMIT}")
+    window.wait_for_unlock()
+    window.press(b"Odette\r\x11")
+    window.wait_for_unlock()
+    assert read("saved") == b"\x02\x1f %Odette\x03" and window.process.poll() is None
+    window.press(b"\x11")
+    assert window.exit_code() == 0 and window.drawn.count(b"\x07") == 1
+
+
+def test_two_ctrl_qs_hang_up_on_a_host_that_talks_and_never_answers():
+    window = Window("sh", "-c", f"printf '{FORM}'; head -c 2 > /dev/null; yes pirouette")
+    window.wait_for_unlock()
+    window.press(b"\r\x11")
+    window.wait_until(lambda: b"\x07" in window.drawn and b"pirouette" in window.drawn)
+    assert window.process.poll() is None
     window.press(b"\x11")
     assert window.exit_code() == 0
 
