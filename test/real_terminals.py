@@ -20,6 +20,7 @@ FORM = r"\fName \033T* \033U"
 LARGE_TABLE = (b"name large\nrows 256\ncolumns 256\noffset 0\nmove DC1\ntext-field DC2\n"
                b"unlock DC3\npage-start STX\npage-field US\npage-end ETX\n")
 FULL_ROWS = b"".join(bytes([0x11, row, 0, 0x12, 255, 0]) + b"o" * 255 for row in range(256)) + b"\x13"
+X_PAGE = b"\x02" + b"".join(bytes([0x1F, row, 0]) + b"x" + b"o" * 254 for row in range(256)) + b"\x03"
 
 
 class Window:
@@ -57,6 +58,11 @@ class Window:
         """Waits until the next request to confirm a frame, which has four queries, is answered."""
         start = self.scanned
         self.wait_until(lambda: self.drawn.count(b"\x1b[6n", start) >= 4)
+
+    def send_page(self, keys):
+        start = len(self.drawn)
+        self.press(keys + b"\r")
+        self.wait_until(lambda: b"LOCKED" in self.drawn[start:])
 
     def hang_up(self, how):
         if how == "key":
@@ -192,14 +198,31 @@ def test_the_largest_page():
 def test_a_large_page_reaches_a_host_that_talks_before_it_listens():
     write("large.table", LARGE_TABLE + b"ignore NUL\n")
     write("form", FULL_ROWS)
-    page = b"\x02" + b"".join(bytes([0x1F, row, 0]) + b"x" + b"o" * 254 for row in range(256)) + b"\x03"
 
     script = ("cat form; dd bs=1 count=1 of=page status=none; sleep 0.2; head -c 200000 /dev/zero; "
-              f"head -c {len(page) - 1} >> page")
+              f"head -c {len(X_PAGE) - 1} >> page")
     window = Window("--model", "large.table", "sh", "-c", script)
     window.wait_for_unlock()
     window.press(b"x\t" * 256 + b"\r")
-    assert window.exit_code() == 0 and read("page") == page
+    assert window.exit_code() == 0 and read("page") == X_PAGE
+
+
+def test_a_page_waits_behind_one_that_the_line_had_no_room_for():
+    write("large.table", LARGE_TABLE)
+    write("form", FULL_ROWS)
+    pages = X_PAGE + b"\x02\x1f\0\0y" + b"o" * 254 + b"\x03"
+    assert len(pages) == 66_310
+
+    # The host reads nothing until both pages have been sent, and then looks for extra bytes too.
+    script = ("cat form; until [ -e first ]; do sleep 0.05; done; printf '\\023'; "
+              "until [ -e second ]; do sleep 0.05; done; "
+              f"head -c {len(pages)} > pages; stty min 0 time 5; cat >> pages")
+    window = Window("--model", "large.table", "sh", "-c", script)
+    for keys, name in [(b"x\t" * 256, "first"), (b"y", "second")]:
+        window.wait_for_unlock()
+        window.send_page(keys)
+        write(name, b"")
+    assert window.exit_code() == 0 and read("pages") == pages
 
 
 def test_the_host_has_no_way_round_to_the_window():
@@ -301,9 +324,7 @@ def test_the_host_gets_time_to_tidy_up_whatever_is_on_the_line():
         write("host", f"trap '{tidy_up}' HUP; cat form; {activity} & wait".encode())
         window = Window("--model", "large.table", "sh", "-c", launch)
         window.wait_for_unlock()
-        sent_at = len(window.drawn)
-        window.press(b"x\t" * rows + b"\r")
-        window.wait_until(lambda: b"LOCKED" in window.drawn[sent_at:])
+        window.send_page(b"x\t" * rows)
         window.hang_up(how)
         assert os.path.exists("tidied"), (how, rows, activity, launch)
         os.remove("tidied")
