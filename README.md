@@ -34,7 +34,8 @@ It exits with the host's code, with 0 after Ctrl-Q, with 2 for a bad table or no
 **Sending**
 - Send lists exactly the fields that differ from the terminal's record of what the host knows, each with its text, in screen order. The bytes of a page are that list and nothing else. No other key sends a page or changes that record.
 - No command from the host forgets a change or makes one up. A character replaces one cell, a new field replaces those that it overlaps, and a clear removes them all. Nothing else touches that record, and only the keys that an unlock releases touch the text.
-- A page is kept until the event loop takes it. The loop queues it for the host before it next waits, and queues nothing but what it took.
+- A page is kept until the event loop takes it. The loop queues it for the host once, before it next waits, and queues nothing but what it took.
+- Queued bytes wait until the host's line takes them, or is closed. None is lost, repeated or moved ahead of another, even by a later page.
 
 **The lock**
 - A key that arrives while the keyboard is locked changes nothing on the form, and sends nothing.
@@ -60,7 +61,7 @@ The proofs assume that Stet's libraries do what they say, including that a frame
 - Which bytes from the window are which key, where the cursor goes, tab order, and that inserting works when there's room.
 - That a warning rings the bell and shows for as long as it's true, that Ctrl-Q is read while the host keeps talking, and that the event loop hangs up when it's asked to.
 - What a frame shows, that a request only moves the cursor and asks where it is, and that the host's last screen is printed with no control characters.
-- Carrying bytes over the pseudo-terminal, that the host isn't handed the window, hanging up, signals and exit codes. test/real_terminals.py tries those on the built program, with the largest form and the largest page.
+- Carrying bytes over the pseudo-terminal, that those which are waiting go once there's room, that the host isn't handed the window, hanging up, signals and exit codes. test/real_terminals.py tries those on the built program, with the largest form, the largest page, and a page that waits behind it.
 
 ## What isn't covered
 - A page can cross with a new form that the stand-in hasn't read yet, as it could on a serial line. A host that redraws by itself has to allow for that.

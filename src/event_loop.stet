@@ -16,8 +16,12 @@ pub fn run(screen: Screen, edit session: Session, edit host: Host) -> Ending {
   claim before Session.hear_window { has_heard_host() }
   claim before Session.hear_nothing { has_heard_host() }
 
-  // The host gets what the session has for it, and nothing else, before the next wait.
+  // The host gets what the session has for it, once, and nothing else, before the next wait.
   claim before Host.send(_, bytes) { last Session.take_outbox returned outbox and outbox == bytes }
+  claim before Host.send {
+    after Host.send returned _ { Session.take_outbox called }
+  }
+
   claim before Host.wait {
     after Session.take_outbox returned outbox { outbox.is_empty() or Host.send(_, outbox) called }
   }

@@ -14,6 +14,8 @@ const key = 0
 // `line` is our end of the pseudo-terminal, and `unsent` is what it hasn't had room for yet. That
 // isn't queued in `process`, which gives no grace to a child whose input is still waiting.
 pub type Host { process: Children<Int>, line: net.ConnId?, unsent: List<u8> = [] }
+  claim every method { @line == old @line }
+  claim every method except [wait, send] { @unsent == old @unsent }
 
 pub type News = output(List<u8>) | ended(exec.ExitStatus)
 
@@ -46,6 +48,18 @@ fn raw_line() -> exec.TerminalModes {
 
 // Waits for news, or until the rest of a long page has been written. Canceling it loses nothing.
 pub fn Host.wait(edit self) {
+  // The waiting bytes are offered to the line once, and just those that went stop waiting.
+  claim never uses Net.write except [write_until_canceled, Children.wait]
+  claim write_until_canceled.calls.size <= 1
+  claim before write_until_canceled(line, bytes) { line == old @line and bytes == old @unsent }
+  claim if (old @unsent).is_empty() {
+    @unsent == []
+  } else {
+    any write_until_canceled returned count {
+      0 <= count <= (old @unsent).size and @unsent == (old @unsent)[count..]
+    }
+  }
+
   if @unsent.is_empty() { return @process.wait() }
 
   (_, count) = tasks.race(() => @process.wait(), () => write_until_canceled(@line, @unsent))
@@ -55,9 +69,12 @@ pub fn Host.wait(edit self) {
 // Returns how many of the bytes have gone. It polls, since only one task may wait on the line.
 fn write_until_canceled(line: net.ConnId?, bytes: [u8]) -> Int {
   claim 0 <= result <= bytes.size
+  claim if line is not none { written() == bytes[..result] }
 
   var count = write_now(line, bytes)
   while count < bytes.size and tasks.sleep(10ms) is :woke {
+    invariant 0 <= count <= bytes.size and if line is not none { written() == bytes[..count] }
+
     count += write_now(line, bytes[count..])
   }
 
@@ -68,12 +85,24 @@ fn write_until_canceled(line: net.ConnId?, bytes: [u8]) -> Int {
 // the line, they go nowhere, and the keyboard stays locked for want of an answer.
 fn write_now(line: net.ConnId?, bytes: [u8]) -> Int {
   claim 0 <= result <= bytes.size
+  claim if line is not none { written() == bytes[..result] }
 
   if line is some(open) and Net.write_some(open, bytes) is :sent(count) {
     count
   } else {
     bytes.size
   }
+}
+
+// The bytes that have gone down the line during this call, or nowhere once it's closed.
+spec fn written() -> [u8] {
+  Net.write_some.calls.flat_map(call => {
+    if call.result is some(:sent(count)) {
+      call.args.bytes.first_items(count)
+    } else {
+      call.args.bytes
+    }
+  })
 }
 
 pub fn Host.next(edit self) -> News? {
@@ -86,6 +115,9 @@ pub fn Host.next(edit self) -> News? {
 
 // Writes what it can at once, and keeps the rest for `wait`.
 pub fn Host.send(edit self, bytes: [u8]) {
+  // No byte is lost, repeated or moved ahead of another.
+  claim if @line is not none { written() + @unsent == old @unsent + bytes }
+
   @unsent.extend(bytes)
   @unsent.remove_range(0, write_now(@line, @unsent))
 }

@@ -7,6 +7,7 @@ import children
 import cli
 import exec
 import io
+import net
 import system
 import terminal
 import extra/tui
@@ -28,6 +29,9 @@ claim never uses pen.Pen.draw except [Session.hear_host]
 
 // A host with input queued there would be killed with no grace.
 claim never uses children.Children.send
+
+// Nothing else can write to the host's line, and get ahead of the bytes that are waiting.
+claim never uses net.Net.write except [Host.send, Host.wait, children.Children.stop_all]
 
 // Runs a program that was written for a form-filling terminal.
 data Options {
