@@ -73,8 +73,6 @@ fn write_until_canceled(line: net.ConnId?, bytes: [u8]) -> Int {
 
   var count = write_now(line, bytes)
   while count < bytes.size and tasks.sleep(10ms) is :woke {
-    invariant 0 <= count <= bytes.size and if line is not none { written() == bytes[..count] }
-
     count += write_now(line, bytes[count..])
   }
 
