@@ -44,8 +44,9 @@ It exits with the host's code, with 0 after Ctrl-Q, with 2 for a bad table or no
 - No key is used until all that has been read from the host has been decoded, and each of its commands obeyed, in order.
 
 **Hanging up**
-- Ctrl-Q asks the event loop to hang up just if it has already warned, or if no field is changed and the host has unlocked the keyboard since the last page. No other key does.
-- Otherwise it counts as a warning, and leaves the form, the lock and any held keys as they are, and sends nothing. Only a key that isn't ignored withdraws that, and nothing from the host does. So the second of two Ctrl-Qs in a row always asks to hang up.
+- Ctrl-Q decides to hang up just if it has already warned, or if no field is changed and the host has unlocked the keyboard since the last page. No other key does.
+- Otherwise it warns, which sends nothing, and leaves the form, the lock and any held keys as they are. The next Ctrl-Q then decides to hang up, unless a key that isn't ignored comes first. No byte from the host, and no answer from the window, changes that.
+- Getting the window's bytes to those rules, even while the host keeps talking, and acting on the decision, are only tested.
 
 **A hostile host**
 - The text of a message is read as a message and nothing else, whatever bytes it has, and isn't finished while it's shorter than its length. Showing a message alters nothing but its own line. Finding where one begins, and going on after its last byte, are only tested.
@@ -59,7 +60,7 @@ The proofs assume that Stet's libraries do what they say, including that a frame
 - That the window's answer comes after every key that was pressed before it showed the form, and that the positions are drawn at random, so that an old answer has about one chance in four billion of passing for a new one. That is how a key that's pressed under lock, but arrives late, is kept from the next form. It relies on the window answering in order with its keys, as VT100-style terminals do. The tests delay both directions, lose answers, resize the window and start new runs.
 - Reading the table, which commands the host's bytes stand for, where its pen goes, and what it draws on protected cells.
 - Which bytes from the window are which key, where the cursor goes, tab order, and that inserting works when there's room.
-- That a warning rings the bell and shows for as long as it's true, that Ctrl-Q is read while the host keeps talking, and that the event loop hangs up when it's asked to.
+- That Ctrl-Q's warning rings the bell, and shows for just as long as it's true.
 - What a frame shows, that a request only moves the cursor and asks where it is, and that the host's last screen is printed with no control characters.
 - Carrying bytes over the pseudo-terminal, that those which are waiting go once there's room, that the host isn't handed the window, hanging up, signals and exit codes. test/real_terminals.py tries those on the built program, with the largest form, the largest page, and a page that waits behind it.
 
