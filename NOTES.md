@@ -1,7 +1,7 @@
 # Notes
 
 ## Open questions
-- **Should Ctrl-Q also ask when the only thing to lose is keys that are being held?** It doesn't, since no field has changed yet, and neither warning would be true. So if the host locks a fresh form and you type on, one Ctrl-Q loses those keys.
+- **Should the keyboard wait for you after the host has ended a stop?** It doesn't: it opens at the host's next unlock, as the ticket says. So if the host redraws a clock during a stop and you type on without looking, the rest of the next card lands on this form.
 
 ## Rules that always hold
 1. My typing never alters a protected cell.
@@ -13,6 +13,9 @@
 7. No byte within a message alters the form or the lock.
 8. One Ctrl-Q alone never loses a changed field or a page that the host hasn't answered.
 9. However stuck or talkative the host is, two Ctrl-Qs in a row hang up.
+10. Enter never sends a page while a field is suspect.
+11. No key that's dropped during a stop ever reaches a field or the host.
+12. Ctrl-Y sends only what was stopped, once, and never for a different form.
 
 ## Other rules
 - The window is the terminal window that the program is started in. It opens no X11 or Wayland window of its own.
@@ -23,21 +26,34 @@
 - The keyboard starts out locked, and only the host can unlock it. There's no Reset key, since it could send a page for a form that the host has replaced.
 - After an unlock, keys are dropped until the window has answered a request for its cursor position. It's asked again after 1 s, 2 s, 4 s and so on. In a window that never answers, or has only one row or two cells, only Ctrl-Q and Ctrl-L work.
 - Send and the function keys are never held. Pressing one under lock also drops the keys that were being held.
-- A key that's dropped or refused rings the bell, and the status line says why until the next key is used. Keys that README.md doesn't list, such as Esc, Page Down and Alt with a letter, are ignored in silence.
+- A key that's dropped or refused rings the bell, and the status line says why until the next key is used. Keys that README.md doesn't list, such as Page Down and Alt with a letter, are ignored in silence. So are Esc and Ctrl-Y outside a stop, even under lock.
 - The cursor is always in a field, if there is one. It doesn't skip ahead when a field is full. After a clear, it starts in the field of lowest tab rank, unless the host places it. Fields of equal rank go in screen order.
 - A paste goes into one field, whole or not at all. One line break at its end is left out, and a paste with any other, or with a tab, is refused.
 - The character set is Latin-1, both ways. Other characters can't be typed.
-- A numeric field checks each character, and not the whole number, so the host has to refuse `1-2`. The host may write any text there.
+- A numeric field checks each character as it's typed, and the whole number at Enter. The host may write any text there.
+- Unless Insert is on, a character or non-empty paste that's accepted in a numeric field's first cell replaces the field's whole text.
+- Ctrl-Z puts the cursor's field back to what the host last wrote or was last sent, and goes to its first cell. That isn't typing, so the host's letters return to a numeric field too. Under lock it's held or dropped like other edits.
+- A field is *marked* when a character or paste is refused in it, for any reason, even if the field is unchanged. A key that's dropped marks nothing, and nor does a function key that the model lacks.
+- A mark goes only with Ctrl-U or Ctrl-Z in that field, with Esc at Enter's stop on that field, when a page is sent, or when the host removes the field. Retyping the field leaves it, and so does the host's writing there.
+- A field is *suspect* if it's marked, or if it's numeric, changed and not a number. Apart from blanks at its ends, a number is empty, or is an optional minus sign and then at least one digit, with at most one point anywhere after the sign.
+- Marked fields are red, even with the cursor in them. During a stop, so is every suspect field.
+- On an open keyboard, Enter *stops* if a field is suspect: it rings the bell and sends nothing. The cursor goes to the first cell of the first one in screen order. The reason is `Some typing was refused` if that one is marked, and otherwise `Not a number`.
+- A function key that the model has stops if a field is changed. The cursor stays, and the reason is `Changes not sent`.
+- During a stop, the status line has `STOPPED`, the reason, `Esc: back | Ctrl-Y: go on` and the hint for Ctrl-Q. They fill 80 columns, so `INS`, `NUM` and the count of changes are left out. Ctrl-Q's warning takes the place of the reason and hints.
+- During a stop, Esc returns to editing, with the cursor where it is, and Ctrl-Y sends the changed fields as they stand, or just the function key's code. Ctrl-L and Ctrl-Q work as usual, and the stop stays. Any other key that isn't ignored is dropped with a bell, and leaves the reason showing.
+- A key that arrives within 50 ms of Esc can't be told from that key with Alt. Both are then ignored, and the stop stays.
+- If the host draws or locks during a stop, the stop ends with nothing sent, and keys are dropped, not held, until it unlocks. Nothing else from the host ends a stop.
 - Send with no changes transmits an empty page. An emptied field is sent with no text. A change is sent once, so a host that refuses a page has to remember it.
-- A function key leaves the changes unsent. They're lost if the host then clears the form.
+- A function key that goes on from its stop leaves the changes unsent. They're lost if the host then clears the form.
 - A new field replaces the whole of any field that it overlaps. The host's text wraps at the end of a row, and from the bottom to the top. Nothing scrolls.
 - An unknown code, a field that doesn't fit in its row, and anything drawn off the screen are left out, and the status line says so.
-- The host's message stays until the next one, or until Send, a function key or a clear. It has exactly as many bytes as its length says, and each control character in it shows as `?`, even one that begins a code.
+- The host's message stays until the next one, or until a clear, or until a page or a function key's code is sent. It has exactly as many bytes as its length says, and each control character in it shows as `?`, even one that begins a code.
 - The window needs two more rows than the model has. A smaller one follows the cursor.
 - The host's line starts out raw, with the model's size, and the host's errors go to it too. Once the host has closed it altogether, it isn't heard again, even if it opens /dev/tty.
 - When Ctrl-Q asks, it rings the bell, sends nothing and keeps any keys that are being held. The status line says `Not answered yet. Ctrl-Q again to hang up` or `Not sent. Ctrl-Q again to hang up`, in place of any other notice.
+- Ctrl-Q doesn't ask when only held keys would be lost.
 - A page is answered when the host next unlocks the keyboard, even if the page was empty or the host hasn't read it. A function key needs no answer.
-- Any key that isn't ignored withdraws the warning, and does what it would have done. That includes Ctrl-L, and a key that's held, dropped or refused. Nothing from the host, and no answer from the window, makes the next Ctrl-Q ask again.
+- Any key that isn't ignored withdraws the warning, and does what it would have done. That includes Ctrl-L, Esc and Ctrl-Y during a stop, and a key that's held, dropped or refused. Nothing from the host, and no answer from the window, makes the next Ctrl-Q ask again.
 - The warning also goes once it's no longer true. The stand-in doesn't then hang up by itself, since the host may have refused the page.
 - A signal or a closed window hangs up without asking.
 - At a hang-up, the host gets SIGHUP at once, and is killed 2 s later. It may not have read the last page, and may find only the start of a very large one.
