@@ -23,6 +23,8 @@ Any program can be the host, and `--model` chooses the table of control codes. T
 | Ctrl-L | Redraws the window |
 | Ctrl-Q | Hangs up on the host, and exits. If a field is changed, or the host hasn't answered a page, it warns first, and a second Ctrl-Q hangs up |
 
+Unless you're inserting, typing in a numeric field's first cell replaces the whole number.
+
 It exits with the host's code, with 0 after Ctrl-Q, with 2 for a bad table or no window, and as a shell does if the host can't be run or is killed. [NOTES.md](NOTES.md) has the finer rules.
 
 ## What's proved

@@ -93,15 +93,20 @@ pub fn Field.apply(edit self, change: Edit) -> Refusal? {
   claim has_same_shape(self, old self) and @known == old @known
   claim if result is not none { self == old self }
 
-  // Typing over a field works whenever it fits and is allowed there, and replaces just those cells.
+  // Typing over a field works whenever it fits and is allowed there.
   claim if change is :overwrite(glyphs) {
     is_allowed = @kind is :text
       or every glyph in glyphs { glyph == '.' or glyph == '-' or '0' <= glyph <= '9' }
     (result is none) == (is_allowed and old @caret + glyphs.size <= @cells.size)
   }
 
+  // It replaces just those cells, but in a numeric field's first cell it replaces the whole text.
   claim if change is :overwrite(glyphs) and result is none {
-    @cells == (old @cells)[..old @caret] + glyphs + (old @cells)[old @caret + glyphs.size..]
+    if @kind is :numeric and old @caret == 0 and glyphs.size > 0 {
+      @cells[..glyphs.size] == glyphs and every i in glyphs.size..@cells.size { @cells[i] == ' ' }
+    } else {
+      @cells == (old @cells)[..old @caret] + glyphs + (old @cells)[old @caret + glyphs.size..]
+    }
   }
 
   // Inserting never loses a character: only blanks fall off the end.
@@ -184,6 +189,11 @@ fn Field.type_in(edit self, glyphs: [Glyph], shifts: Bool) -> Refusal? {
   // Inserting may push only blanks off the end.
   occupied = if shifts { max(@used(), @caret) } else { @caret }
   if glyphs.size > @width() - occupied { return :no_room }
+
+  // A number is retyped whole, so that 9 on 12 isn't 92.
+  if @kind is :numeric and not shifts and @caret == 0 and not glyphs.is_empty() {
+    @erase_from_caret()
+  }
 
   after = if shifts {
     @cells[@caret..@width() - glyphs.size]

@@ -8,8 +8,8 @@ fn typed(text: Str, kind: Kind = :text) -> Field {
 }
 
 // Returns the cells after the edits, with a bar at the caret.
-fn after(text: Str, changes: [Edit]) -> Text {
-  var field = typed(text)
+fn after(text: Str, changes: [Edit], kind: Kind = :text) -> Text {
+  var field = typed(text, kind)
   for change in changes { expect field.apply(change) is none }
   "{charset.to_text(field.cells[..field.caret])}|{charset.to_text(field.cells[field.caret..])}"
 }
@@ -25,6 +25,23 @@ test after {
   "tiara", [:left, :erase_all]                  => "|     "
   "wig", [:right]                               => "wig|  "
   "wig", [:home, :end]                          => "wig|  "
+}
+
+fn after_number(changes: [Edit]) -> Text { after("1250", changes, :numeric) }
+
+test after_number {
+  [:home, :overwrite(glyphs("9"))]         => "9|    "
+  [:home, :overwrite(glyphs("-3"))]        => "-3|   "
+  [:home, :overwrite([])]                  => "|1250 "
+  [:home, :right, :overwrite(glyphs("9"))] => "19|50 "
+  [:home, :insert(glyphs("9"))]            => "9|1250"
+}
+
+test "what's refused in a numeric field's first cell doesn't replace its text" {
+  var field = typed("12", :numeric)
+  _ = field.apply(:home)
+  expect field.apply(:overwrite(glyphs(each("x", "1,5", "123456")))) is not none
+  expect charset.to_text(field.cells) == "12   "
 }
 
 test "what doesn't fit is refused whole" {

@@ -11,6 +11,9 @@ const odette_page = "\x02\x1f %Odette\x03"
 const not_answered = "Not answered yet. Ctrl-Q again to hang up"
 const not_sent = "Not sent. Ctrl-Q again to hang up"
 
+const right = "\x1b[C"
+const insert = "\x1b[2~"
+
 const other_table = """
   name other
   rows 2
@@ -71,10 +74,10 @@ test "a form is edited locally, and the host gets one page" {
   with_host([:stdout(count_form), :read_until("\x03"), :sleep(1s)], 0, () => {
     var window = Window.open("stock --all")
     window.press("3")
-    expect window.shows("Tutus 32") and Exec.stdin_of(0) == ""
+    expect window.line(0) == "Tutus 3" and Exec.stdin_of(0) == ""
 
     window.press("\r9\r")
-    expect window.shows("LOCKED") and Exec.stdin_of(0) == "\x02\x1f &32\x03"
+    expect window.shows("LOCKED") and Exec.stdin_of(0) == "\x02\x1f &3\x03"
     expect window.process.wait_for_exit(5s) == 0
     expect Exec.calls == [["stock", "--all"]]
   })
@@ -108,7 +111,7 @@ test "the answer to an earlier run doesn't let late keys into this run's form" {
     window.process.type_text("{late_answer}99")
     window.run_for(100ms)
     window.press("3")
-    expect window.shows("Tutus 32")
+    expect window.line(0) == "Tutus 3"
   })
 }
 
@@ -281,6 +284,22 @@ test "a clear and an unlock inside a message are only shown, even a byte at a ti
     window.run_for(1s)
     window.press("Odette")
     expect window.line(0) == "Name Odette" and window.shows("READY")
+  })
+}
+
+// Name is an empty text field of ten cells, and Owned is a numeric field of four.
+fn stock_form(owned: Str = "12") -> Text { "\x0cName \x1bT* \nOwned \x1bN$!{owned}\x1bU" }
+
+fn owned_page(text: Str) -> Text { "\x02\x1f!&{text}\x03" }
+
+test "typing in a number's first cell replaces it, unless it's inserted" {
+  (owned, keys, sent) =
+    each(("12", "9", "9"), ("  12", "9", "9"), ("12", "{right}9", "19"), ("12", "{insert}9", "912"))
+
+  with_host([:stdout(stock_form(owned)), :read_until("\x03"), :sleep(1h)], 0, () => {
+    var window = Window.open("stock")
+    window.press("\t{keys}\r")
+    expect Exec.stdin_of(0) == owned_page(sent)
   })
 }
 

@@ -204,6 +204,12 @@ fn Grid.type_at(edit self, start: Spot, letters: [Letter]) {
   var spot: Int = start
   for letter in letters {
     if spot < 12 and @owners[spot] == @owners[start] and (letter == '1' or not @numeric[spot]) {
+      if @numeric[spot] and @owners[spot] == spot {
+        for other in 0..12 {
+          if @owners[other] == spot { @cells[other] = ' ' }
+        }
+      }
+
       @cells[spot] = letter
       spot += 1
     }
