@@ -19,6 +19,7 @@ Any program can be the host, and `--model` chooses the table of control codes. T
 | Left, Right, Home, End, Backspace, Delete | As usual, within the field |
 | Insert | Switches between typing over and inserting |
 | Ctrl-K, Ctrl-U | Erases the rest of the field, or all of it |
+| Ctrl-Z | Puts the field back to what the host last wrote or was last sent |
 | F1 to F12 | Sends the model's code for that key, if it has one |
 | Ctrl-L | Redraws the window |
 | Ctrl-Q | Hangs up on the host, and exits. If a field is changed, or the host hasn't answered a page, it warns first, and a second Ctrl-Q hangs up |

@@ -27,6 +27,7 @@ pub type Edit =
   | delete
   | erase_rest
   | erase_all
+  | restore
   | left
   | right
   | home
@@ -120,7 +121,10 @@ pub fn Field.apply(edit self, change: Edit) -> Refusal? {
     every glyph in glyphs { glyph == '.' or glyph == '-' or '0' <= glyph <= '9' }
   }
 
-  claim gains_only_numbers(self, old self)
+  claim change is :restore or gains_only_numbers(self, old self)
+
+  // Restoring isn't typing. It brings back just what the host knows, letters and all.
+  claim if change is :restore { result is none and @cells == @known and @caret == 0 }
 
   // Deleting takes just the cells that it's meant to, and moving the caret takes none.
   claim if change is :backspace and old @caret > 0 {
@@ -157,6 +161,10 @@ pub fn Field.apply(edit self, change: Edit) -> Refusal? {
       @caret = 0
       @erase_from_caret()
     }
+    :restore => {
+      @caret = 0
+      @cells = @known
+    }
     :left => if @caret > 0 { @caret -= 1 }
     // Stopping at the end of the text keeps gaps out of numbers.
     :right => if @caret < @used() { @caret += 1 }
@@ -171,6 +179,18 @@ pub fn Field.apply(edit self, change: Edit) -> Refusal? {
 pub spec fn gains_only_numbers(now: Field, was: Field) -> Bool {
   was.kind is :text or every cell in now.cells {
     was.cells.has(cell) or cell == ' ' or cell == '.' or cell == '-' or '0' <= cell <= '9'
+  }
+}
+
+// The same, apart from what the host knows to be there.
+pub spec fn gains_only_numbers_or_known(now: Field, was: Field) -> Bool {
+  was.kind is :text or every cell in now.cells {
+    was.cells.has(cell)
+      or was.known.has(cell)
+      or cell == ' '
+      or cell == '.'
+      or cell == '-'
+      or '0' <= cell <= '9'
   }
 }
 

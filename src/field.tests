@@ -69,3 +69,15 @@ test "a field that's put back isn't changed" {
   _ = field.apply(:backspace)
   expect not field.is_changed()
 }
+
+test "restoring brings back the host's letters, and then what was last sent" {
+  var field = typed("", :numeric)
+  for offset, glyph in glyphs("n/a") { field.fill(offset, glyph) }
+  for change in [Edit.overwrite(glyphs("15")), :restore] { expect field.apply(change) is none }
+  expect field.cells == glyphs("n/a  ") and field.caret == 0
+
+  _ = field.apply(:overwrite(glyphs("7")))
+  field.mark_sent()
+  for change in [Edit.overwrite(glyphs("8")), :restore] { expect field.apply(change) is none }
+  expect field.cells == glyphs("7    ") and not field.is_changed()
+}

@@ -36,6 +36,7 @@ table named_key(key: tui.Key, mods: tui.Mods) -> Key? {
   :delete    | :plain => :change(:delete)
   :char('k') | :ctrl  => :change(:erase_rest)
   :char('u') | :ctrl  => :change(:erase_all)
+  :char('z') | :ctrl  => :change(:restore)
   :insert    | :plain => :toggle_insert
   _          | _      => none
 }

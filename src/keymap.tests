@@ -25,6 +25,7 @@ test key_for {
   "\x1b[3~"                     => :change(:delete)
   "\x0b"                        => :change(:erase_rest)
   "\x15"                        => :change(:erase_all)
+  "\x1a"                        => :change(:restore)
   "\x1b[2~"                     => :toggle_insert
   "\x1bOR"                      => :function([1, '3'])
   "\x1b[24~"                    => :missing

@@ -303,6 +303,27 @@ test "typing in a number's first cell replaces it, unless it's inserted" {
   })
 }
 
+test "Ctrl-Z puts back what the host wrote, or was last sent" {
+  answer: List<ScriptStep> = [:read_until("\x03"), :stdout("\x1bU")]
+  with_host([ScriptStep.stdout(stock_form("n/a"))] + answer + answer + [:sleep(1h)], 0, () => {
+    var window = Window.open("stock")
+    window.press("\t1,5\x1a")
+    expect window.line(1) == "Owned n/a"
+
+    window.press("\r")
+    expect Exec.stdin_of(0) == "\x02\x03"
+
+    window.press("7\r")
+    expect Exec.stdin_of(0) == "\x02\x03{owned_page("7")}"
+
+    window.press("8")
+    expect window.line(1) == "Owned 78"
+
+    window.press("\x1a")
+    expect window.line(1) == "Owned 7"
+  })
+}
+
 test "a resize redraws the form" {
   with_host([:stdout(count_form), :sleep(1h)], 0, () => {
     var window = Window.open("stock")

@@ -93,7 +93,7 @@ pub fn Station.press(edit self, key: Key) -> Transmission? {
     }
   }
 
-  claim gains_only_numbers(@form, old @form)
+  claim key is :change(:restore) or gains_only_numbers(@form, old @form)
 
   // Unless the keyboard is open, a key does nothing to the form, and sends nothing.
   claim if old @keyboard is not :open { @form == old @form and result is none }
@@ -184,8 +184,12 @@ pub fn Station.obey(edit self, command: Command) {
     held.any(key => key is :move(_)) or differs_only_at_cursor(@form, old @form)
   }
 
-  // Nor can they put a letter in a numeric field.
-  claim if command is not :draw(_) { gains_only_numbers(@form, old @form) }
+  // Nor can they put a letter in a numeric field, unless Ctrl-Z brings back one of the host's.
+  claim if command is not :draw(_) { gains_only_numbers_or_known(@form, old @form) }
+  claim if command is not :draw(_) {
+    gains_only_numbers(@form, old @form)
+      or (old @keyboard is :paused(held) and held.any(key => key is :change(:restore)))
+  }
 
   // No command forgets a change or makes one up. Only a drawing alters the record of what the host
   // knows, and only a drawing or a held key alters a field's text.
@@ -264,6 +268,12 @@ pub fn next_turn(turn: Turn) -> Turn {
 pub spec fn gains_only_numbers(now: Form, was: Form) -> Bool {
   now.fields.size == was.fields.size
     and every i in 0..now.fields.size { field.gains_only_numbers(now.fields[i], was.fields[i]) }
+}
+
+pub spec fn gains_only_numbers_or_known(now: Form, was: Form) -> Bool {
+  now.fields.size == was.fields.size and every i in 0..now.fields.size {
+    field.gains_only_numbers_or_known(now.fields[i], was.fields[i])
+  }
 }
 
 // What the station would be after each of these keys in turn. To a proof, it's none only if a call

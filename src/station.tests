@@ -111,6 +111,16 @@ test "keys wait out a lock in which the host draws nothing" {
   expect picture(station.form) == "Awig "
 }
 
+test "Ctrl-Z is held or dropped like any other edit" {
+  var station = ready()
+  station.type_text("wig")
+  (command, shown) = each((Command.lock, "A___ "), (:draw(:carriage_return), "Awig "))
+  station.obey(command)
+  expect station.press(:change(:restore)) is none and picture(station.form) == "Awig "
+  station.obey(:unlock)
+  expect picture(station.form) == shown
+}
+
 test "a long run of held keys lands where it would have on an open keyboard" {
   var station = Station.new(2, 6)
   for spot in [0, 3, 6] { station.draw_at(spot, :field(:text, 3, 0)) }
