@@ -10,7 +10,8 @@ pub type Kind = text | numeric
 
 // `cells` is what the field shows, padded with blanks, and `known` is what the host believes that
 // it shows. `caret` is where typing goes, and equals the width after the last cell has been typed.
-// Tab visits fields from the lowest `tab_rank` to the highest.
+// Tab visits fields from the lowest `tab_rank` to the highest. `is_marked` is whether typing has
+// been refused here, and the user hasn't dealt with that yet.
 pub type Field {
   pub readonly place: Place,
   pub readonly kind: Kind,
@@ -18,6 +19,7 @@ pub type Field {
   pub readonly cells: List<Glyph>,
   pub readonly known: List<Glyph>,
   pub readonly caret: Size = 0,
+  pub readonly is_marked: Bool = false,
 } where 1 <= cells.size <= 255, known.size == cells.size, caret <= cells.size
 
 pub type Edit =
@@ -39,6 +41,7 @@ pub fn Field.new(place: Place, width: Width, kind: Kind, tab_rank: u8) -> Field 
   claim (result.place, result.cells.size, result.kind, result.tab_rank)
     == (place, width, kind, tab_rank)
   claim result.known == result.cells and every cell in result.cells { cell == ' ' }
+  claim not result.is_marked
 
   cells = List<Glyph>.filled(width, blank)
   Field { place, kind, tab_rank, cells, known: cells }
@@ -80,7 +83,12 @@ pub fn Field.fill(edit self, offset: Size, glyph: Glyph) {
 }
 
 // Records that the host has been sent what the field shows.
-pub fn Field.mark_sent(edit self) { @known = @cells }
+pub fn Field.record_sent(edit self) {
+  @known = @cells
+  @is_marked = false
+}
+
+pub fn Field.set_mark(edit self, is_marked: Bool) { @is_marked = is_marked }
 
 pub fn Field.set_caret(edit self, offset: Size) {
   require offset <= @cells.size
@@ -92,7 +100,11 @@ pub fn Field.set_caret(edit self, offset: Size) {
 // that a pasted 1,250 can't become 1 or 125.
 pub fn Field.apply(edit self, change: Edit) -> Refusal? {
   claim has_same_shape(self, old self) and @known == old @known
-  claim if result is not none { self == old self }
+  claim if result is not none { @cells == old @cells and @caret == old @caret }
+
+  // A refusal marks the field, and only erasing all of it or restoring it takes a mark away.
+  claim @is_marked
+    == (result is not none or (old @is_marked and change is not :erase_all | :restore))
 
   // Typing over a field works whenever it fits and is allowed there.
   claim if change is :overwrite(glyphs) {
@@ -159,10 +171,12 @@ pub fn Field.apply(edit self, change: Edit) -> Refusal? {
     :erase_rest => @erase_from_caret()
     :erase_all => {
       @caret = 0
+      @is_marked = false
       @erase_from_caret()
     }
     :restore => {
       @caret = 0
+      @is_marked = false
       @cells = @known
     }
     :left => if @caret > 0 { @caret -= 1 }
@@ -204,11 +218,11 @@ pub fn after_edit(field: Field, change: Edit) -> Field? {
 fn Kind.accepts(self, glyph: Glyph) -> Bool { self is :text or glyph is '0'..='9' | '.' | '-' }
 
 fn Field.type_in(edit self, glyphs: [Glyph], shifts: Bool) -> Refusal? {
-  if not glyphs.all(glyph => @kind.accepts(glyph)) { return :not_numeric }
+  if not glyphs.all(glyph => @kind.accepts(glyph)) { return @refuse(:not_numeric) }
 
   // Inserting may push only blanks off the end.
   occupied = if shifts { max(@used(), @caret) } else { @caret }
-  if glyphs.size > @width() - occupied { return :no_room }
+  if glyphs.size > @width() - occupied { return @refuse(:no_room) }
 
   // A number is retyped whole, so that 9 on 12 isn't 92.
   if @kind is :numeric and not shifts and @caret == 0 and not glyphs.is_empty() {
@@ -224,6 +238,11 @@ fn Field.type_in(edit self, glyphs: [Glyph], shifts: Bool) -> Refusal? {
   @cells = @cells[..@caret] + glyphs + after
   @caret += glyphs.size
   none
+}
+
+fn Field.refuse(edit self, refusal: Refusal) -> Refusal {
+  @is_marked = true
+  refusal
 }
 
 fn Field.delete_at_caret(edit self) {

@@ -47,7 +47,7 @@ test "what's refused in a numeric field's first cell doesn't replace its text" {
 test "what doesn't fit is refused whole" {
   var field = typed("tutu")
   expect field.apply(each(Edit.overwrite(glyphs("es")), :insert(glyphs("es")))) == :no_room
-  expect field == typed("tutu")
+  expect field == Field { ..typed("tutu"), is_marked: true }
 }
 
 test "inserting never pushes a character off the end" {
@@ -77,7 +77,22 @@ test "restoring brings back the host's letters, and then what was last sent" {
   expect field.cells == glyphs("n/a  ") and field.caret == 0
 
   _ = field.apply(:overwrite(glyphs("7")))
-  field.mark_sent()
+  field.record_sent()
   for change in [Edit.overwrite(glyphs("8")), :restore] { expect field.apply(change) is none }
   expect field.cells == glyphs("7    ") and not field.is_changed()
+}
+
+fn keeps_mark(change: Edit) -> Bool {
+  var field = typed("12", :numeric)
+  expect field.apply(:overwrite([','])) == :not_numeric and field.apply(:home) is none
+  expect field.apply(change) is none
+  field.is_marked
+}
+
+test keeps_mark {
+  :erase_all        => false
+  :restore          => false
+  :erase_rest       => true
+  :delete           => true
+  :overwrite(['9']) => true
 }

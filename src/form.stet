@@ -52,6 +52,11 @@ pub spec fn has_same_contents(a: Form, b: Form) -> Bool {
   }
 }
 
+pub spec fn has_same_marks(a: Form, b: Form) -> Bool {
+  a.fields.size == b.fields.size
+    and every i in 0..a.fields.size { a.fields[i].is_marked == b.fields[i].is_marked }
+}
+
 pub fn Form.new(rows: Extent, columns: Extent) -> Form {
   protected = List.filled(rows, List.filled(columns, Cell {}))
   Form { rows, columns, protected, fields: [], focus: none }
@@ -139,6 +144,7 @@ pub spec fn has_host_glyph(form: Form, before: Form, place: Place, glyph: Glyph)
       has_same_shape(now, was)
         and now.cells == was.cells.with_item_at(offset, glyph)
         and now.known == was.known.with_item_at(offset, glyph)
+        and now.is_marked == was.is_marked
     } else {
       now == was
     }
@@ -147,7 +153,7 @@ pub spec fn has_host_glyph(form: Form, before: Form, place: Place, glyph: Glyph)
 
 // Puts the cursor in this cell, or returns false if the cell is protected.
 pub fn Form.place_cursor(edit self, place: Place) -> Bool {
-  claim has_same_contents(self, old self)
+  claim has_same_contents(self, old self) and has_same_marks(self, old self)
 
   index = @field_at(place) else return false
   @focus = @fields[index].place
@@ -158,7 +164,7 @@ pub fn Form.place_cursor(edit self, place: Place) -> Bool {
 // Takes the cursor to the start of another field. Tab order wraps around, and up and down don't.
 pub fn Form.move(edit self, to: Move) {
   claim never panics
-  claim has_same_contents(self, old self)
+  claim has_same_contents(self, old self) and has_same_marks(self, old self)
 
   from = @focused() else return
   target = match to {
@@ -173,7 +179,7 @@ pub fn Form.move(edit self, to: Move) {
 
 // If no field has the cursor, gives it to the first in tab order.
 pub fn Form.ensure_focus(edit self) {
-  claim has_same_contents(self, old self)
+  claim has_same_contents(self, old self) and has_same_marks(self, old self)
 
   if @focused() is none and @fields.find_min_by(each_field => each_field.tab_rank) is some(first) {
     @enter(first)
@@ -228,6 +234,22 @@ pub fn Form.apply(edit self, change: Edit) -> Refusal? {
   :in_field(try @fields[index].apply(change))
 }
 
+// Marks the field that has the cursor, or takes its mark away.
+pub fn Form.set_mark(edit self, is_marked: Bool) {
+  claim has_same_contents(self, old self) and differs_only_at_cursor(self, old self)
+  claim has_mark_at_cursor(self, old self, is_marked)
+
+  if @focused() is some(index) { @fields[index].set_mark(is_marked) }
+}
+
+// Whether the field that had the cursor has this mark or lack of one, and no other's has changed.
+pub spec fn has_mark_at_cursor(form: Form, before: Form, is_marked: Bool) -> Bool {
+  form.fields.size == before.fields.size and every i in 0..form.fields.size {
+    has_cursor = before.focus is some(place) and covers(before.fields[i], place)
+    form.fields[i].is_marked == if has_cursor { is_marked } else { before.fields[i].is_marked }
+  }
+}
+
 // Whether the cursor is in the same field in both, and every other field is the same.
 pub spec fn differs_only_at_cursor(a: Form, b: Form) -> Bool {
   has_same_layout(a, b) and a.focus == b.focus and every i in 0..a.fields.size {
@@ -249,7 +271,7 @@ pub spec fn covers(some_field: Field, place: Place) -> Bool {
   start.row == place.row and start.column <= place.column < start.column + some_field.cells.size
 }
 
-// Returns the changed fields, which then count as unchanged.
+// Returns the changed fields, which then count as unchanged. No field stays marked.
 pub fn Form.take_changes(edit self) -> List<Entry> {
   claim lists_changes(result, old self)
   claim has_same_layout(self, old self)
@@ -257,12 +279,14 @@ pub fn Form.take_changes(edit self) -> List<Entry> {
     @fields[i].cells == (old @fields)[i].cells and @fields[i].known == @fields[i].cells
   }
 
+  claim every each_field in @fields { not each_field.is_marked }
+
   changed = @fields.filter(each_field => each_field.is_changed())
   entries = changed.map(each_field => {
     Entry { place: each_field.place, text: each_field.cells[..each_field.used()] }
   })
 
-  for edit each_field in @fields { each_field.mark_sent() }
+  for edit each_field in @fields { each_field.record_sent() }
   entries
 }
 

@@ -12,14 +12,16 @@ pub fn to_key(model: Model, event: tui.Event) -> Key? {
     // never presses Send.
     :paste(text) => typed(text.trim_suffix("\n").trim_suffix("\r"))
     :key(:function(number), :plain) => {
-      if model.function_keys.get(number) is some(code) { :function(code) } else { :missing }
+      :function(model.function_keys.get(number) else return :missing_function)
     }
     :key(key, mods) => named_key(key, mods)
     else => none
   }
 }
 
-fn typed(text: Str) -> Key { :text(charset.to_glyphs(text) else return :missing) }
+fn typed(text: Str) -> Key {
+  :text(charset.to_glyphs(text) else return :missing_character)
+}
 
 table named_key(key: tui.Key, mods: tui.Mods) -> Key? {
   :enter     | :plain => :send

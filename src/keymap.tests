@@ -10,7 +10,7 @@ fn key_for(bytes: Str) -> Key? {
 test key_for {
   "é"                           => :text([0xe9])
   "Z"                           => :text(['Z'])
-  "鳥"                          => :missing
+  "鳥"                          => :missing_character
   "\r"                          => :send
   "\t"                          => :move(:next)
   "\x1b[Z"                      => :move(:previous)
@@ -28,12 +28,12 @@ test key_for {
   "\x1a"                        => :change(:restore)
   "\x1b[2~"                     => :toggle_insert
   "\x1bOR"                      => :function([1, '3'])
-  "\x1b[24~"                    => :missing
+  "\x1b[24~"                    => :missing_function
   "\x1bx"                       => none
   "\x03"                        => none
   "\x1b[200~tutu\r\n\x1b[201~"  => :text(glyphs("tutu"))
-  "\x1b[200~tutu\rwig\x1b[201~" => :missing
-  "\x1b[200~tutu\twig\x1b[201~" => :missing
-  "\x1b[200~tutu\n\n\x1b[201~"  => :missing
+  "\x1b[200~tutu\rwig\x1b[201~" => :missing_character
+  "\x1b[200~tutu\twig\x1b[201~" => :missing_character
+  "\x1b[200~tutu\n\n\x1b[201~"  => :missing_character
   "\x1b[200~tutu \x1b[201~"     => :text(glyphs("tutu "))
 }

@@ -1,7 +1,7 @@
 // Draws what the host asks for. The host has a pen of its own, apart from the user's cursor.
 import ./charset { Glyph }
 import ./field { Field, Kind, Place, Width }
-import ./form { Cell, Form, Look, has_host_glyph, has_new_field, has_same_contents }
+import ./form { Cell, Form, Look, has_host_glyph, has_new_field, has_same_contents, has_same_marks }
 
 pub type Drawing =
   | clear
@@ -63,7 +63,7 @@ pub spec fn has_drawn(form: Form, before: Form, place: Place, drawing: Drawing) 
     :field(kind, width, tab_rank) if is_on_screen and place.column + width <= before.columns => {
       has_new_field(form, before, Field.new(place, width, kind, tab_rank))
     }
-    else => has_same_contents(form, before)
+    else => has_same_contents(form, before) and has_same_marks(form, before)
   }
 }
 

@@ -4,15 +4,15 @@ import ./charset { Glyph }
 import ./field { Edit }
 import ./form {
   Entry, Extent, Form, Move, differs_only_at_cursor, has_same_contents, has_same_layout,
-  lists_changes,
+  has_same_marks, lists_changes,
 }
 import ./pen { Drawing, Mistake, Pen }
 
 // What the host can ask for. `unknown` holds bytes that aren't any code of the model's.
 pub type Command = draw(Drawing) | lock | unlock | bell | message(List<Glyph>) | unknown(List<u8>)
 
-// What the user can press. `function` holds the code that the key sends, and `missing` is a
-// character or a function key that the model doesn't have.
+// What the user can press. `function` holds the code that the key sends, and the `missing` ones
+// are those that the model doesn't have.
 pub type Key =
   | text(List<Glyph>)
   | change(Edit)
@@ -20,7 +20,8 @@ pub type Key =
   | toggle_insert
   | send
   | function(List<u8>)
-  | missing
+  | missing_character
+  | missing_function
 
 pub type Transmission = page(List<Entry>) | function(List<u8>)
 
@@ -95,6 +96,15 @@ pub fn Station.press(edit self, key: Key) -> Transmission? {
 
   claim key is :change(:restore) or gains_only_numbers(@form, old @form)
 
+  // An edit's own claims say what it does to a mark. These are all the other ways to change one.
+  claim if result is some(:page(_)) {
+    every each_field in @form.fields { not each_field.is_marked }
+  } else if old @keyboard is :open and key is :missing_character {
+    form.has_mark_at_cursor(@form, old @form, true)
+  } else {
+    key is :text(_) | :change(_) or has_same_marks(@form, old @form)
+  }
+
   // Unless the keyboard is open, a key does nothing to the form, and sends nothing.
   claim if old @keyboard is not :open { @form == old @form and result is none }
 
@@ -141,7 +151,11 @@ pub fn Station.press(edit self, key: Key) -> Transmission? {
     :change(change) => @edit_field(change)
     :move(to) => @form.move(to)
     :toggle_insert => @is_inserting = not @is_inserting
-    :missing => @complain(:missing_key)
+    :missing_character => {
+      @form.set_mark(true)
+      @complain(:missing_key)
+    }
+    :missing_function => @complain(:missing_key)
     :send => {
       @await_host()
       @is_unanswered = true
@@ -192,14 +206,14 @@ pub fn Station.obey(edit self, command: Command) {
   }
 
   // No command forgets a change or makes one up. Only a drawing alters the record of what the host
-  // knows, and only a drawing or a held key alters a field's text.
+  // knows, and only a drawing or a held key alters a field's text or its mark.
   claim if command is :draw(drawing) { pen.has_drawn(@form, old @form, (old @pen).place, drawing) }
   claim if command is not :draw(_) {
     every i in 0..@form.fields.size { @form.fields[i].known == (old @form).fields[i].known }
   }
 
   claim if command is not :draw(_) and not (command is :unlock and old @keyboard is :paused(_)) {
-    has_same_contents(@form, old @form)
+    has_same_contents(@form, old @form) and has_same_marks(@form, old @form)
   }
 
   // The host can't open a locked keyboard by itself, or bring back an earlier turn.

@@ -77,6 +77,37 @@ test "a refused key rings the bell, and its notice lasts until the next key" {
   expect station.notice is none
 }
 
+fn Station.is_marked(self) -> Bool { @form.fields[0].is_marked }
+
+test "a refused character or paste marks its field, even if it was held, and no other key does" {
+  var station = ready()
+  (key, is_refused) = each(
+    (Key.missing_character, true),
+    (Key.text(glyphs("tutu")), true),
+    (Key.text(glyphs("wig")), false),
+    (Key.missing_function, false),
+  )
+
+  (command, is_used) =
+    each((Command.bell, true), (Command.lock, true), (Command.draw(:carriage_return), false))
+  station.obey(command)
+  _ = station.press(key)
+  station.obey(:unlock)
+  expect station.is_marked() == (is_refused and is_used)
+}
+
+test "a mark outlasts a function key and the host's text, but not its field" {
+  var station = ready()
+  _ = station.press(:missing_character)
+  expect station.press(:function([1])) == :function([1])
+  for drawing in [Drawing.glyph('x'), :cursor, :carriage_return] { station.obey(:draw(drawing)) }
+  station.obey(:unlock)
+  expect picture(station.form) == "Ax__ " and station.is_marked()
+
+  station.obey(:draw(:field(:text, 2, 0)))
+  expect not station.is_marked()
+}
+
 test "Insert switches between overwriting and inserting" {
   var station = ready()
   station.type_text("ig")

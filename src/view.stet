@@ -10,6 +10,8 @@ const help = "Tab: next field | Enter: Send"
 
 const field_style = Style { color: :cyan, underline: true }
 const focused_style = Style { color: :white, background: :blue, underline: true, bold: true }
+const red_style = Style { color: :red, underline: true }
+const focused_red_style = Style { color: :red, reverse: true, underline: true, bold: true }
 
 // `size` is the window's columns and rows. If the form doesn't fit, it's shifted to keep the cursor
 // in sight. `warning` is what another Ctrl-Q would lose.
@@ -65,13 +67,20 @@ fn draw_form(form: Form, size: (Size, Size), left: Size, top: Size) -> Frame {
 
   focused = form.focused()
   for index, field in form.fields {
-    style = if focused == index { focused_style } else { field_style }
+    style = style_of_field(focused == index, field.is_marked)
     for offset, glyph in field.cells {
       frame.put(field.place.column + offset - left, field.place.row - top, "{Char(glyph)}", style)
     }
   }
 
   frame
+}
+
+table style_of_field(is_focused: Bool, is_red: Bool) -> Style {
+  false | false => field_style
+  true  | false => focused_style
+  false | true  => red_style
+  true  | true  => focused_red_style
 }
 
 table style_of(look: Look) -> Style {

@@ -48,6 +48,16 @@ test "only the field that takes the next key is highlighted, and the cursor is w
   expect frame.cursor == (3, 0)
 }
 
+test "a marked field is red, with or without the cursor, even if it's empty" {
+  var station = after("\x1bT\" ab\x1bT\" cd\x1bT\" \x1bU")
+  for key in [Key.missing_character, :move(:previous), :missing_character] {
+    _ = station.press(key)
+  }
+
+  expect draw(station, (80, 5)).runs()[0].map(run => (run.text, run.style.color, run.style.reverse))
+    == [("ab", :red, false), ("cd", :cyan, false), ("  ", :red, true)]
+}
+
 test "a form is shown as ready before the window has confirmed it" {
   var station = after("{count_form}\r")
   station.obey(:unlock)
