@@ -63,6 +63,44 @@ pub fn Field.used(self) -> Int {
   if @cells.find_last_where(cell => cell != blank) is some(last) { last + 1 } else { 0 }
 }
 
+// Whether Enter has to stop at this field.
+pub fn Field.is_suspect(self) -> Bool {
+  claim result == looks_wrong(self)
+
+  @is_marked or (@kind is :numeric and @is_changed() and not @has_number())
+}
+
+pub spec fn looks_wrong(field: Field) -> Bool {
+  field.is_marked
+    or (field.kind is :numeric and field.cells != field.known and not is_number(field.cells))
+}
+
+// An empty field counts as a number.
+fn Field.has_number(self) -> Bool {
+  claim result == is_number(@cells)
+
+  start = @cells.find_where(cell => cell != blank) else return true
+  unsigned = @cells[if @cells[start] == '-' { start + 1 } else { start }..@used()]
+  unsigned.all(cell => cell is '0'..='9' | '.')
+    and unsigned.any(cell => cell != '.')
+    and unsigned.find('.') == unsigned.find_last_where(cell => cell == '.')
+}
+
+// Whether the cells are all blank, or else have a digit, and nothing but digits, a minus sign that
+// only blanks come before, one point, and blanks that aren't between two of the others.
+pub spec fn is_number(cells: [Glyph]) -> Bool {
+  (every cell in cells { cell == ' ' })
+    or ((any cell in cells { '0' <= cell <= '9' }) and every i in 0..cells.size {
+      match cells[i] {
+        '0'..='9' => true
+        '-' => every j in 0..i { cells[j] == ' ' }
+        '.' => every j in 0..i { cells[j] != '.' }
+        ' ' => (every j in 0..i { cells[j] == ' ' }) or every j in i..cells.size { cells[j] == ' ' }
+        else => false
+      }
+    })
+}
+
 // Whether two fields are defined alike, whatever is typed in them.
 pub spec fn has_same_shape(a: Field, b: Field) -> Bool {
   a.place == b.place

@@ -96,3 +96,43 @@ test keeps_mark {
   :delete           => true
   :overwrite(['9']) => true
 }
+
+// The host wrote the text, and then the user erased the last cell.
+fn is_suspect_number(text: Str) -> Bool {
+  var field = Field.new(Place { row: 0, column: 0 }, 8, :numeric, 0)
+  for offset, glyph in glyphs("{text.pad_end(7)}x") { field.fill(offset, glyph) }
+  expect not field.is_suspect()
+
+  field.set_caret(7)
+  expect field.apply(:delete) is none
+  field.is_suspect()
+}
+
+test is_suspect_number {
+  ""        => false
+  "007"     => false
+  "-.5"     => false
+  "5."      => false
+  "  -1.25" => false
+  "-"       => true
+  "."       => true
+  "-."      => true
+  "1-2"     => true
+  "1-"      => true
+  "--1"     => true
+  ".-1"     => true
+  "1..2"    => true
+  "1.2.3"   => true
+  "1 2"     => true
+  "- 1"     => true
+  "+1"      => true
+  "1e3"     => true
+  "n/1"     => true
+  "\u{a0}1" => true
+}
+
+test "a text field is suspect only if it's marked" {
+  var field = typed("1-2")
+  expect not field.is_suspect()
+  expect field.apply(:overwrite(glyphs("345"))) == :no_room and field.is_suspect()
+}
