@@ -13,7 +13,7 @@ Any program can be the host, and `--model` chooses the table of control codes. T
 
 | Key | What it does |
 |-|-|
-| Enter | Send. The keyboard is then locked until the host unlocks it |
+| Enter | Send. The keyboard is then locked until the host unlocks it. If a field is suspect, it stops instead |
 | Tab, Shift-Tab | The next or previous field, in the host's order |
 | Up, Down | The nearest field above or below |
 | Left, Right, Home, End, Backspace, Delete | As usual, within the field |
@@ -21,10 +21,12 @@ Any program can be the host, and `--model` chooses the table of control codes. T
 | Ctrl-K, Ctrl-U | Erases the rest of the field, or all of it |
 | Ctrl-Z | Puts the field back to what the host last wrote or was last sent |
 | F1 to F12 | Sends the model's code for that key, if it has one |
+| Esc | During a stop, goes back to editing |
+| Ctrl-Y | During a stop, goes on and sends what was stopped |
 | Ctrl-L | Redraws the window |
 | Ctrl-Q | Hangs up on the host, and exits. If a field is changed, or the host hasn't answered a page, it warns first, and a second Ctrl-Q hangs up |
 
-Unless you're inserting, typing in a numeric field's first cell replaces the whole number.
+Unless you're inserting, typing in a numeric field's first cell replaces the whole number. A field turns red if a character or a paste is refused in it. Such a field is *suspect*, and so is a numeric field that you've changed to something that isn't a number. So a date such as `2027-01-07` in a numeric field needs Ctrl-Y after Enter. During a stop, other typing is dropped with a bell.
 
 It exits with the host's code, with 0 after Ctrl-Q, with 2 for a bad table or no window, and as a shell does if the host can't be run or is killed. [NOTES.md](NOTES.md) has the finer rules.
 

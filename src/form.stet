@@ -186,6 +186,32 @@ pub fn Form.ensure_focus(edit self) {
   }
 }
 
+// Takes the cursor to the start of the first suspect field, if there is one, and returns its index.
+pub fn Form.enter_first_suspect(edit self) -> Int? {
+  claim has_same_contents(self, old self) and has_same_marks(self, old self)
+  claim if result is some(index) {
+    is_first_suspect(old self, index)
+      and @focus == @fields[index].place
+      and @fields[index].caret == 0
+  } else {
+    not has_suspect(old self) and self == old self
+  }
+
+  index = try @fields.find_where(each_field => each_field.is_suspect())
+  @enter(index)
+  index
+}
+
+pub spec fn has_suspect(form: Form) -> Bool {
+  any each_field in form.fields { field.looks_wrong(each_field) }
+}
+
+pub spec fn is_first_suspect(form: Form, index: Int) -> Bool {
+  0 <= index < form.fields.size
+    and field.looks_wrong(form.fields[index])
+    and every i in 0..index { not field.looks_wrong(form.fields[i]) }
+}
+
 fn Form.enter(edit self, index: Size) {
   require index < @fields.size
 

@@ -25,6 +25,8 @@ fn typed(text: Str) -> Key {
 
 table named_key(key: tui.Key, mods: tui.Mods) -> Key? {
   :enter     | :plain => :send
+  :escape    | :plain => :back
+  :char('y') | :ctrl  => :go_on
   :tab       | :plain => :move(:next)
   :tab       | :shift => :move(:previous)
   :up        | :plain => :move(:up)

@@ -12,6 +12,7 @@ test key_for {
   "Z"                           => :text(['Z'])
   "鳥"                          => :missing_character
   "\r"                          => :send
+  "\x19"                        => :go_on
   "\t"                          => :move(:next)
   "\x1b[Z"                      => :move(:previous)
   "\x1b[A"                      => :move(:up)

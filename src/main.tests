@@ -11,6 +11,10 @@ const odette_page = "\x02\x1f %Odette\x03"
 const not_answered = "Not answered yet. Ctrl-Q again to hang up"
 const not_sent = "Not sent. Ctrl-Q again to hang up"
 
+const refused = "Some typing was refused"
+
+const escape = "\x1b"
+const ctrl_y = "\x19"
 const right = "\x1b[C"
 const insert = "\x1b[2~"
 
@@ -63,6 +67,16 @@ fn Window.press(edit self, keys: Str) {
 fn Window.shows(self, text: Str) -> Bool { @pane.frame(0).text().contains(text) }
 
 fn Window.line(self, row: Size) -> Text { @pane.frame(0).text().lines()[row].trim_end() }
+
+// Returns what's shown in red, from the top down.
+fn Window.red_fields(self) -> List<Text> {
+  runs = @pane.frame(0).runs().flat_map(row => row.filter(run => run.style.color is :red))
+  runs.map(run => "{run.text.trim_end()}")
+}
+
+fn Window.is_stopped(self, reason: Str) -> Bool {
+  @line(23) == " STOPPED | {reason} | Esc: back | Ctrl-Y: go on | Ctrl-Q: hang up"
+}
 
 fn Window.bells(self) -> Int { @process.terminal_output().count("\x07") }
 
@@ -308,7 +322,7 @@ test "Ctrl-Z puts back what the host wrote, or was last sent" {
   with_host([ScriptStep.stdout(stock_form("n/a"))] + answer + answer + [:sleep(1h)], 0, () => {
     var window = Window.open("stock")
     window.press("\t1,5\x1a")
-    expect window.line(1) == "Owned n/a"
+    expect window.line(1) == "Owned n/a" and window.red_fields() == []
 
     window.press("\r")
     expect Exec.stdin_of(0) == "\x02\x03"
@@ -321,6 +335,109 @@ test "Ctrl-Z puts back what the host wrote, or was last sent" {
 
     window.press("\x1a")
     expect window.line(1) == "Owned 7"
+  })
+}
+
+// The host shows the stock form, takes those steps, and then only listens.
+fn with_stock_form(steps: List<ScriptStep>, scene: fn(edit Window)) {
+  listening: List<ScriptStep> = [:read_until("\x03"), :read_until("\x03"), :sleep(1h)]
+  with_host([ScriptStep.stdout(stock_form())] + steps + listening, 9, () => {
+    var window = Window.open("stock")
+    scene(edit window)
+  })
+}
+
+test "Enter stops at a number that didn't fit, and the next card's keys are dropped" {
+  with_stock_form([], window => {
+    window.press("\t12500\rOdile\t3\r")
+    expect Exec.stdin_of(0) == "" and window.line(0) == "Name" and window.red_fields() == ["1250"]
+    expect window.is_stopped(refused) and window.pane.frame(0).cursor == (6, 1)
+
+    for keys in [escape, "125\r"] { window.press(keys) }
+    expect Exec.stdin_of(0) == owned_page("125")
+  })
+}
+
+test "Enter stops at what isn't a number, and Ctrl-Y sends it once" {
+  text = each("1-2", "-", ".", "1..2")
+  with_stock_form([], window => {
+    window.press("\t{text}\r")
+    expect window.is_stopped("Not a number") and window.red_fields() == [text]
+    expect window.bells() == 1
+
+    window.press(escape)
+    expect window.shows("READY") and window.red_fields() == []
+
+    window.press("\r")
+    expect window.is_stopped("Not a number") and Exec.stdin_of(0) == ""
+
+    for _ in 0..2 {
+      window.press(ctrl_y)
+      expect Exec.stdin_of(0) == owned_page(text) and window.shows("LOCKED") and window.bells() == 2
+    }
+  })
+}
+
+test "a number or an emptied field is sent at once" {
+  (keys, sent) = each(("-.5", "-.5"), ("5.", "5."), ("007", "007"), ("\x15", ""))
+  with_stock_form([], window => {
+    window.press("\t{keys}\r")
+    expect Exec.stdin_of(0) == owned_page(sent)
+  })
+}
+
+test "Enter stops at each marked field in turn, even one that's unchanged" {
+  with_stock_form([], window => {
+    window.press("\x1b[200~Odette’s\x1b[201~")
+    expect window.line(0) == "Name" and window.red_fields() == [""]
+
+    window.press("\t1,5\r")
+    expect window.is_stopped(refused) and window.pane.frame(0).cursor == (5, 0)
+    expect window.red_fields() == ["", "15"]
+
+    for keys in [escape, "\r"] { window.press(keys) }
+    expect window.is_stopped(refused) and window.pane.frame(0).cursor == (6, 1)
+    expect window.red_fields() == ["15"] and Exec.stdin_of(0) == ""
+
+    for keys in [escape, "\r"] { window.press(keys) }
+    expect Exec.stdin_of(0) == owned_page("15")
+  })
+}
+
+test "a message and an unlock leave a stop, and a drawing ends it" {
+  remarks: List<ScriptStep> = [:sleep(1s), :stdout("\x1bM\"Hi\x1bU"), :sleep(1s)]
+  with_stock_form(remarks + [:stdout("\x1b=% x\x1bU")], window => {
+    window.press("\t1-2\r")
+    window.run_for(1s)
+    expect window.is_stopped("Not a number") and window.line(22) == "Hi"
+
+    window.run_for(1s)
+    window.press(ctrl_y)
+    expect window.shows("READY")
+
+    window.press("\r")
+    expect window.is_stopped("Not a number") and Exec.stdin_of(0) == ""
+  })
+}
+
+test "a held key that's refused marks its field, and Ctrl-Q works during the stop" {
+  with_stock_form([:sleep(500ms), :stdout("\x1bL"), :sleep(1s), :stdout("\x1bU")], window => {
+    window.run_for(1s)
+    window.press("\t1,5")
+    expect window.line(1) == "Owned 12" and window.red_fields() == []
+
+    window.run_for(1s)
+    expect window.red_fields() == ["15"]
+
+    window.press("\r")
+    expect window.is_stopped(refused)
+
+    window.press("\x11")
+    expect window.line(23) == " STOPPED | {not_sent}"
+
+    window.press("\x11")
+    window.expect_hang_up()
+    expect Exec.stdin_of(0) == ""
   })
 }
 

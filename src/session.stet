@@ -81,8 +81,13 @@ pub fn Session.new(model: Model, modes: tui.Modes, seed: u64) -> Session {
 pub fn Session.hear_host(edit self, bytes: [u8]) {
   claim never panics except [station.next_turn]
 
-  // The host can't open a locked keyboard, pass for the window's answer, or cause a page.
+  // The host can't open a locked keyboard, change the form under a stop, pass for the window's
+  // answer, or cause a page.
   claim if @station.keyboard is :open | :paused(_) { old @station.keyboard is :open | :paused(_) }
+  claim if @station.keyboard is :stopped(_) {
+    @station.keyboard == old @station.keyboard and @station.form == old @station.form
+  }
+
   claim @probe == old @probe and @outbox == old @outbox
 
   // The terminal obeys every command that the bytes stand for, once and in order.
@@ -133,8 +138,11 @@ fn Session.handle_event(edit self, event: tui.Event) {
       or (is_ctrl_q and (old @has_warned or has_nothing_to_lose(old @station))))
 
   // Otherwise it warns, and that stands until a key that isn't ignored.
-  spec is_ignored =
-    event is not :key(:char('l'), :ctrl) and keymap.to_key(old @model, event) is none
+  spec is_ignored = match keymap.to_key(old @model, event) {
+    none => event is not :key(:char('l'), :ctrl)
+    some(key) => key is :back | :go_on and old @station.keyboard is not :stopped(_)
+  }
+
   claim @wants_to_hang_up or @has_warned == (is_ctrl_q or (old @has_warned and is_ignored))
 
   // A warning leaves the lock as it is, with any keys that are being held.
@@ -153,7 +161,7 @@ fn Session.handle_event(edit self, event: tui.Event) {
       @has_warned = false
       @repaint()
     }
-    else => if keymap.to_key(@model, event) is some(key) {
+    else => if keymap.to_key(@model, event) is some(key) and not @station.ignores(key) {
       @has_warned = false
       if @station.press(key) is some(sent) { @outbox.append(wire.encode(@model, sent)) }
     }

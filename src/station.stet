@@ -12,7 +12,7 @@ import ./pen { Drawing, Mistake, Pen }
 pub type Command = draw(Drawing) | lock | unlock | bell | message(List<Glyph>) | unknown(List<u8>)
 
 // What the user can press. `function` holds the code that the key sends, and the `missing` ones
-// are those that the model doesn't have.
+// are those that the model doesn't have. `back` and `go_on` are the two ways out of a stop.
 pub type Key =
   | text(List<Glyph>)
   | change(Edit)
@@ -20,6 +20,8 @@ pub type Key =
   | toggle_insert
   | send
   | function(List<u8>)
+  | back
+  | go_on
   | missing_character
   | missing_function
 
@@ -33,7 +35,13 @@ pub type Turn = u64
 //
 // It's `paused` if the host locked it while it was open, and has drawn nothing since. Keys are then
 // held for the form that they were pressed on, and go when that state does.
-pub type Keyboard = locked | opening(Turn) | open | paused(held: List<Key>)
+//
+// It's `stopped` if a key would have sent or lost something by mistake. The form then stays as it
+// is for as long as the stop does, so going on can't send anything but what was stopped.
+pub type Keyboard = locked | opening(Turn) | open | paused(held: List<Key>) | stopped(Stop)
+
+// Why a key was stopped.
+pub type Stop = refused_typing | not_a_number
 
 // Something for the status line to explain.
 pub type Notice =
@@ -80,7 +88,9 @@ pub fn Station.press(edit self, key: Key) -> Transmission? {
       or ((old @form).focus is some(place) and form.covers((old @form).fields[i], place))
   }
 
-  claim if key is not :move(_) | :send { differs_only_at_cursor(@form, old @form) }
+  claim if key is not :move(_) | :send and result is not some(:page(_)) {
+    differs_only_at_cursor(@form, old @form)
+  }
 
   // On an open keyboard, an edit reaches that field, and no other key alters any text.
   claim if old @keyboard is :open {
@@ -101,15 +111,46 @@ pub fn Station.press(edit self, key: Key) -> Transmission? {
     every each_field in @form.fields { not each_field.is_marked }
   } else if old @keyboard is :open and key is :missing_character {
     form.has_mark_at_cursor(@form, old @form, true)
+  } else if old @keyboard is :stopped(:refused_typing | :not_a_number) and key is :back {
+    form.has_mark_at_cursor(@form, old @form, false)
   } else {
     key is :text(_) | :change(_) or has_same_marks(@form, old @form)
   }
 
-  // Unless the keyboard is open, a key does nothing to the form, and sends nothing.
-  claim if old @keyboard is not :open { @form == old @form and result is none }
+  // Under lock, a key does nothing to the form, and sends nothing.
+  claim if old @keyboard is not :open | :stopped(_) { @form == old @form and result is none }
+
+  // Send stops at the first suspect field, and says whether that one is marked.
+  claim if old @keyboard is :open and key is :send and form.has_suspect(old @form) {
+    result is none and @is_ringing and any i in 0..@form.fields.size {
+      form.is_first_suspect(old @form, i)
+        and @form.focus == @form.fields[i].place
+        and @form.fields[i].caret == 0
+        and @keyboard
+          == :stopped(if @form.fields[i].is_marked { :refused_typing } else { :not_a_number })
+    }
+  }
+
+  // During a stop, Esc goes back with the text and the cursor as they were, and Ctrl-Y goes on. Any
+  // other key leaves no trace but the bell, so it can't reach a field or the host later.
+  claim if old @keyboard is :stopped(_) {
+    match key {
+      :back => result is none
+        and @keyboard is :open
+        and has_same_contents(@form, old @form)
+        and every i in 0..@form.fields.size { @form.fields[i].caret == (old @form).fields[i].caret }
+      :go_on => result is not none
+      else => result is none and self == Station { ..old self, is_ringing: true }
+    }
+  }
+
+  // At any other time, those two do nothing at all.
+  claim if old @keyboard is not :stopped(_) and key is :back | :go_on {
+    result is none and self == old self
+  }
 
   // In a pause, a key waits behind those before it, unless it would transmit.
-  claim if old @keyboard is :paused(held) {
+  claim if old @keyboard is :paused(held) and key is not :back | :go_on {
     if key is :send | :function(_) {
       @keyboard is :locked
     } else {
@@ -121,11 +162,14 @@ pub fn Station.press(edit self, key: Key) -> Transmission? {
 
   // No key opens the keyboard, and none is held unless it was paused.
   claim if old @keyboard is :locked | :opening(_) { @keyboard == old @keyboard }
-  claim if old @keyboard is :open and result is none { @keyboard is :open }
+  claim if old @keyboard is :open and key is not :send | :function(_) { @keyboard is :open }
   claim @turn == old @turn
 
-  // Send transmits the changed fields, and no other key transmits any.
-  claim (result is some(:page(_))) == (key is :send and old @keyboard is :open)
+  // Send transmits the changed fields unless one is suspect, and then Ctrl-Y does. No other key
+  // transmits any.
+  claim (result is some(:page(_)))
+    == ((key is :send and old @keyboard is :open and not form.has_suspect(old @form))
+      or (key is :go_on and old @keyboard is :stopped(:refused_typing | :not_a_number)))
   claim if result is some(:page(entries)) { lists_changes(entries, old @form) }
   claim if result is not none { @keyboard is :locked }
   claim @is_unanswered == (old @is_unanswered or result is some(:page(_)))
@@ -140,6 +184,8 @@ pub fn Station.press(edit self, key: Key) -> Transmission? {
       }
   }
 
+  if @ignores(key) { return none }
+  if @keyboard is :stopped(_) { return @press_in_stop(key) }
   if @keyboard is not :open {
     @hold_or_drop(key)
     return none
@@ -156,10 +202,10 @@ pub fn Station.press(edit self, key: Key) -> Transmission? {
       @complain(:missing_key)
     }
     :missing_function => @complain(:missing_key)
+    :back | :go_on => {}
     :send => {
-      @await_host()
-      @is_unanswered = true
-      return :page(@form.take_changes())
+      index = @form.enter_first_suspect() else return @send_page()
+      @stop(if @form.fields[index].is_marked { :refused_typing } else { :not_a_number })
     }
     :function(code) => {
       @await_host()
@@ -168,6 +214,39 @@ pub fn Station.press(edit self, key: Key) -> Transmission? {
   }
 
   none
+}
+
+// Esc and Ctrl-Y mean nothing outside a stop.
+pub fn Station.ignores(self, key: Key) -> Bool {
+  key is :back | :go_on and @keyboard is not :stopped(_)
+}
+
+fn Station.stop(edit self, take stop: Stop) {
+  @keyboard = :stopped(stop)
+  @is_ringing = true
+}
+
+fn Station.press_in_stop(edit self, key: Key) -> Transmission? {
+  match key {
+    :back => {
+      @notice = none
+      @keyboard = :open
+      @form.set_mark(false)
+    }
+    :go_on => {
+      @notice = none
+      return @send_page()
+    }
+    else => @is_ringing = true
+  }
+
+  none
+}
+
+fn Station.send_page(edit self) -> Transmission {
+  @await_host()
+  @is_unanswered = true
+  :page(@form.take_changes())
 }
 
 // Does what the host asks.
@@ -185,6 +264,18 @@ pub fn Station.obey(edit self, command: Command) {
   claim if command is :lock and old @keyboard is :open { @keyboard is :paused(_) }
   claim if old @keyboard is :paused(_) and command is not :draw(_) | :unlock {
     @keyboard == old @keyboard
+  }
+
+  // A drawing or a lock ends a stop, and no key is then held. Any other command leaves the stop and
+  // its form as they are, and none begins one.
+  claim if old @keyboard is :stopped(_) {
+    if command is :draw(_) | :lock {
+      @keyboard is :locked
+    } else {
+      @keyboard == old @keyboard and @form == old @form
+    }
+  } else {
+    @keyboard is not :stopped(_)
   }
 
   // Held keys do just what they would have done on an open keyboard: all of them, in order.
@@ -232,8 +323,8 @@ pub fn Station.obey(edit self, command: Command) {
   // A message alters nothing but its own line.
   claim if command is :message(glyphs) { self == Station { ..old self, message: glyphs } }
 
-  // An unlock is never ignored.
-  claim if command is :unlock { @keyboard is :opening(_) | :open }
+  // An unlock never leaves the keyboard locked.
+  claim if command is :unlock { @keyboard is :opening(_) | :open | :stopped(_) }
 
   // Nothing else answers a page.
   claim @is_unanswered == (old @is_unanswered and command is not :unlock)
@@ -247,7 +338,7 @@ pub fn Station.obey(edit self, command: Command) {
     }
     :lock => match @keyboard {
       :open => @keyboard = :paused([])
-      :opening(_) => @keyboard = :locked
+      :opening(_) | :stopped(_) => @keyboard = :locked
       :locked | :paused(_) => {}
     }
     :unlock => match @keyboard {
@@ -267,7 +358,7 @@ pub fn Station.obey(edit self, command: Command) {
           _ = @press(key)
         }
       }
-      :opening(_) | :open => {}
+      :opening(_) | :open | :stopped(_) => {}
     }
     :bell => @is_ringing = true
     :message(glyphs) => @message = glyphs
@@ -365,9 +456,10 @@ fn Station.complain(edit self, take notice: Notice) {
 }
 
 // The harm that the lock is there to prevent: once the host has drawn anything, neither the form
-// nor the keyboard shows whether a key was pressed while it was locked.
+// nor the keyboard shows whether a key was pressed while it was locked, or dropped during a stop.
 pub fn locked_key_leaves_no_trace(station: Station, key: Key, drawing: Drawing) -> Bool {
   require station.keyboard is not :open
+  require station.keyboard is not :stopped(_) or key is not :back | :go_on
   claim result
 
   var pressed = copy station, untouched = copy station

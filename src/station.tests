@@ -215,12 +215,13 @@ test "in any order of events, a form gets only the keys that were pressed on it"
 }
 
 // A plain version of the terminal, as a flat grid of 2 by 6 cells. `owners` has, for each cell, the
-// cell at which its field begins, or none if it's protected.
+// cell at which its field begins, or none if it's protected. A mark is kept in that first cell.
 type Grid {
   cells: List<u8> = List.filled(12, u8(' ')),
   known: List<u8> = List.filled(12, u8(' ')),
   owners: List<Int?> = List<Int?>.filled(12, none),
   numeric: List<Bool> = List.filled(12, false),
+  marked: List<Bool> = List.filled(12, false),
 }
 
 type Spot = Int where 0 <= it < 12
@@ -235,6 +236,7 @@ fn Grid.define(edit self, start: Spot, width: Span, is_numeric: Bool) {
     is_inside = start <= spot < start + width
     if is_inside or (@owners[spot] is not none and replaced.has(@owners[spot])) {
       (@cells[spot], @known[spot], @numeric[spot]) = (' ', ' ', is_numeric)
+      @marked[spot] = false
       @owners[spot] = if is_inside { start } else { none }
     }
   }
@@ -253,7 +255,19 @@ fn Grid.type_at(edit self, start: Spot, letters: [Letter]) {
 
       @cells[spot] = letter
       spot += 1
+    } else if @owners[start] is some(owner) {
+      @marked[owner] = true
     }
+  }
+}
+
+// A 1 is the only digit, and there are no signs or points.
+fn Grid.has_suspect(self) -> Bool {
+  any start in 0..12 {
+    end = start + @owners.count(owner => owner == start)
+    is_number = @cells[start..end].trim().all(cell => cell == '1')
+    @marked[start]
+      or (@numeric[start] and @cells[start..end] != @known[start..end] and not is_number)
   }
 }
 
@@ -267,6 +281,7 @@ fn Grid.send(edit self) -> List<Entry> {
   }
 
   @known = @cells
+  @marked = List.filled(12, false)
   entries
 }
 
@@ -304,7 +319,9 @@ test "the screen and the pages agree with a plain grid" (actions: List<Action>) 
         grid.type_at(spot, letters)
       }
       :send => {
-        expect station.press(:send) == :page(grid.send())
+        is_stopped = grid.has_suspect()
+        if is_stopped { expect station.press(:send) is none }
+        expect station.press(if is_stopped { :go_on } else { :send }) == :page(grid.send())
         station.obey(:unlock)
         station.confirm(station.turn)
       }

@@ -3,10 +3,12 @@ import codec
 import extra/tui { Frame, Style }
 import ./charset
 import ./form { Form, Look }
-import ./station { Loss, Notice, Station }
+import ./station { Loss, Notice, Station, Stop }
 
 const lines_below_form = 2
 const help = "Tab: next field | Enter: Send"
+const stop_help = "Esc: back | Ctrl-Y: go on"
+const hang_up_help = "Ctrl-Q: hang up"
 
 const field_style = Style { color: :cyan, underline: true }
 const focused_style = Style { color: :white, background: :blue, underline: true, bold: true }
@@ -28,14 +30,14 @@ pub fn draw(station: Station, size: (Size, Size), warning: Loss? = none) -> Fram
   }
 
   var frame = Frame.new(size)
-  frame.put_frame(0, 0, draw_form(station.form, (columns, form_rows), left, top))
+  frame.put_frame(0, 0, draw_form(station, (columns, form_rows), left, top))
   frame.put(0, form_rows, charset.to_text(station.message), Style { color: :yellow, bold: true })
 
   is_cut_off = columns < station.form.columns or form_rows < station.form.rows
   status = status_line(station, is_cut_off, warning).pad_end(columns)
   frame.put(0, form_rows + 1, status, Style { reverse: true })
 
-  if is_ready(station) {
+  if is_ready(station) or station.keyboard is :stopped(_) {
     frame.cursor = cursor.map(((column, row)) => (column - left, row - top))
   }
 
@@ -45,7 +47,7 @@ pub fn draw(station: Station, size: (Size, Size), warning: Loss? = none) -> Fram
 // Returns the form and the message as plain lines, without the blank ones at the end.
 pub fn plain_text(station: Station) -> Text {
   form = station.form
-  rows = draw_form(form, (form.columns, form.rows), 0, 0).text()
+  rows = draw_form(station, (form.columns, form.rows), 0, 0).text()
   text = rows.lines().map(line => line.trim_end()).join("\n")
   "{text.trim_end()}\n{charset.to_text(station.message)}".trim_end()
 }
@@ -57,7 +59,8 @@ fn cursor_of(form: Form) -> (Int, Int)? {
   (min(field.place.column + field.caret, form.columns - 1), field.place.row)
 }
 
-fn draw_form(form: Form, size: (Size, Size), left: Size, top: Size) -> Frame {
+fn draw_form(station: Station, size: (Size, Size), left: Size, top: Size) -> Frame {
+  form = station.form
   var frame = Frame.new(size)
   for row, cells in form.protected {
     for column, cell in cells {
@@ -67,7 +70,8 @@ fn draw_form(form: Form, size: (Size, Size), left: Size, top: Size) -> Frame {
 
   focused = form.focused()
   for index, field in form.fields {
-    style = style_of_field(focused == index, field.is_marked)
+    is_red = if station.keyboard is :stopped(_) { field.is_suspect() } else { field.is_marked }
+    style = style_of_field(focused == index, is_red)
     for offset, glyph in field.cells {
       frame.put(field.place.column + offset - left, field.place.row - top, "{Char(glyph)}", style)
     }
@@ -94,6 +98,12 @@ table style_of(look: Look) -> Style {
 fn is_ready(station: Station) -> Bool { station.keyboard is :open | :opening(_) }
 
 fn status_line(station: Station, is_cut_off: Bool, warning: Loss?) -> Text {
+  // The longest reason fills 80 columns, so there's no room for the modes or the count.
+  if station.keyboard is :stopped(stop) {
+    if warning is some(loss) { return " STOPPED | {warn_of(loss)}" }
+    return " STOPPED | {reason_for(stop)} | {stop_help} | {hang_up_help}"
+  }
+
   form = station.form
   var parts: List<Text> = [if is_ready(station) { "READY" } else { "LOCKED" }]
   if station.is_inserting { parts.push("INS") }
@@ -103,7 +113,7 @@ fn status_line(station: Station, is_cut_off: Bool, warning: Loss?) -> Text {
   if changed > 0 { parts.push("{changed} changed") }
 
   if warning is some(loss) {
-    parts.push("{describe(loss)}. Ctrl-Q again to hang up")
+    parts.push(warn_of(loss))
   } else {
     parts.push(
       if station.notice is some(notice) {
@@ -116,11 +126,18 @@ fn status_line(station: Station, is_cut_off: Bool, warning: Loss?) -> Text {
     )
 
     // This stays beside a notice, since it's the only way out when the host has stopped answering.
-    parts.push("Ctrl-Q: hang up")
+    parts.push(hang_up_help)
   }
 
   " {parts.join(" | ")}"
 }
+
+table reason_for(stop: Stop) -> Str {
+  :refused_typing => "Some typing was refused"
+  :not_a_number   => "Not a number"
+}
+
+fn warn_of(loss: Loss) -> Text { "{describe(loss)}. Ctrl-Q again to hang up" }
 
 table describe(loss: Loss) -> Str {
   :unanswered_page => "Not answered yet"

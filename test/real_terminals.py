@@ -175,6 +175,8 @@ def test_the_largest_form():
     window = Window("--model", "large.table", "sh", "-c", script)
     window.wait_for_unlock()
     window.press(b"xy\t" * 256 + b"\r")
+    window.wait_until(lambda: b"STOPPED" in window.drawn)
+    window.press(b"\x19")
     assert window.exit_code() == 0 and read("page") == page
     assert read("seen") == b"large 256 256\n"
 
