@@ -20,7 +20,7 @@ Any program can be the host, and `--model` chooses the table of control codes. T
 | Insert | Switches between typing over and inserting |
 | Ctrl-K, Ctrl-U | Erases the rest of the field, or all of it |
 | Ctrl-Z | Puts the field back to what the host last wrote or was last sent |
-| F1 to F12 | Sends the model's code for that key, if it has one |
+| F1 to F12 | Sends the model's code for that key, if it has one. If a field is changed, it stops instead |
 | Esc | During a stop, goes back to editing |
 | Ctrl-Y | During a stop, goes on and sends what was stopped |
 | Ctrl-L | Redraws the window |

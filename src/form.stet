@@ -297,6 +297,12 @@ pub spec fn covers(some_field: Field, place: Place) -> Bool {
   start.row == place.row and start.column <= place.column < start.column + some_field.cells.size
 }
 
+pub fn Form.has_changes(self) -> Bool {
+  claim result == any each_field in @fields { each_field.cells != each_field.known }
+
+  @fields.any(each_field => each_field.is_changed())
+}
+
 // Returns the changed fields, which then count as unchanged. No field stays marked.
 pub fn Form.take_changes(edit self) -> List<Entry> {
   claim lists_changes(result, old self)

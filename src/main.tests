@@ -15,6 +15,7 @@ const refused = "Some typing was refused"
 
 const escape = "\x1b"
 const ctrl_y = "\x19"
+const f8 = "\x1b[19~"
 const right = "\x1b[C"
 const insert = "\x1b[2~"
 
@@ -240,7 +241,7 @@ test "with nothing to lose, one Ctrl-Q hangs up" {
 test "a function key leaves a change unsent, so Ctrl-Q warns of it" {
   with_host([:stdout(name_form), :sleep(1h)], 9, () => {
     var window = Window.open("stock")
-    window.press("x\x1bOP\x11")
+    window.press("x\x1bOP{each("", ctrl_y)}\x11")
     expect window.shows(not_sent) and Exec.signals == []
   })
 }
@@ -401,6 +402,25 @@ test "Enter stops at each marked field in turn, even one that's unchanged" {
 
     for keys in [escape, "\r"] { window.press(keys) }
     expect Exec.stdin_of(0) == owned_page("15")
+  })
+}
+
+test "a function key stops if a field is changed, and Esc goes back to send it" {
+  with_stock_form([], window => {
+    window.press("Odette{f8}")
+    expect window.is_stopped("Changes not sent") and window.bells() == 1 and Exec.stdin_of(0) == ""
+    expect window.pane.frame(0).cursor == (11, 0)
+
+    for keys in [escape, "\r"] { window.press(keys) }
+    expect Exec.stdin_of(0) == odette_page
+  })
+}
+
+test "a function key's code is sent after Ctrl-Y, or at once on a fresh form" {
+  (keys, status) = each(("Odette{f8}{ctrl_y}", "LOCKED | 1 changed"), (f8, "LOCKED | Tab"))
+  with_stock_form([], window => {
+    window.press(keys)
+    expect Exec.stdin_of(0) == "\x018" and window.shows(status)
   })
 }
 

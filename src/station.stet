@@ -40,8 +40,8 @@ pub type Turn = u64
 // is for as long as the stop does, so going on can't send anything but what was stopped.
 pub type Keyboard = locked | opening(Turn) | open | paused(held: List<Key>) | stopped(Stop)
 
-// Why a key was stopped.
-pub type Stop = refused_typing | not_a_number
+// Why a key was stopped. The first two stop Send, and the last holds a function key's code.
+pub type Stop = refused_typing | not_a_number | unsent_changes(List<u8>)
 
 // Something for the status line to explain.
 pub type Notice =
@@ -131,6 +131,23 @@ pub fn Station.press(edit self, key: Key) -> Transmission? {
     }
   }
 
+  // A function key stops if a field is changed, and leaves the cursor where it is.
+  claim if old @keyboard is :open and key is :function(code) {
+    @form == old @form
+      and if (old @form).has_changes() {
+        result is none and @is_ringing and @keyboard == :stopped(:unsent_changes(code))
+      } else {
+        result == :function(code)
+      }
+  }
+
+  // Only Ctrl-Y at that stop sends its code later, and the changes stay as they were.
+  claim if result is some(:function(code)) {
+    @form == old @form
+      and (key == :function(code)
+        or (key is :go_on and old @keyboard == :stopped(:unsent_changes(code))))
+  }
+
   // During a stop, Esc goes back with the text and the cursor as they were, and Ctrl-Y goes on. Any
   // other key leaves no trace but the bell, so it can't reach a field or the host later.
   claim if old @keyboard is :stopped(_) {
@@ -185,7 +202,7 @@ pub fn Station.press(edit self, key: Key) -> Transmission? {
   }
 
   if @ignores(key) { return none }
-  if @keyboard is :stopped(_) { return @press_in_stop(key) }
+  if @keyboard is :stopped(stop) { return @press_in_stop(stop, key) }
   if @keyboard is not :open {
     @hold_or_drop(key)
     return none
@@ -207,10 +224,8 @@ pub fn Station.press(edit self, key: Key) -> Transmission? {
       index = @form.enter_first_suspect() else return @send_page()
       @stop(if @form.fields[index].is_marked { :refused_typing } else { :not_a_number })
     }
-    :function(code) => {
-      @await_host()
-      return :function(code)
-    }
+    :function(code) if @form.has_changes() => @stop(:unsent_changes(code))
+    :function(code) => return @send_code(code)
   }
 
   none
@@ -226,16 +241,16 @@ fn Station.stop(edit self, take stop: Stop) {
   @is_ringing = true
 }
 
-fn Station.press_in_stop(edit self, key: Key) -> Transmission? {
+fn Station.press_in_stop(edit self, stop: Stop, key: Key) -> Transmission? {
   match key {
     :back => {
       @notice = none
       @keyboard = :open
-      @form.set_mark(false)
+      if stop is not :unsent_changes(_) { @form.set_mark(false) }
     }
     :go_on => {
       @notice = none
-      return @send_page()
+      return if stop is :unsent_changes(code) { @send_code(code) } else { @send_page() }
     }
     else => @is_ringing = true
   }
@@ -247,6 +262,11 @@ fn Station.send_page(edit self) -> Transmission {
   @await_host()
   @is_unanswered = true
   :page(@form.take_changes())
+}
+
+fn Station.send_code(edit self, code: [u8]) -> Transmission {
+  @await_host()
+  :function(code)
 }
 
 // Does what the host asks.
@@ -416,7 +436,7 @@ pub fn Station.confirm(edit self, turn: Turn) {
 
 pub fn Station.at_stake(self) -> Loss? {
   if @is_unanswered { return :unanswered_page }
-  if @form.fields.any(each_field => each_field.is_changed()) { :unsent_changes } else { none }
+  if @form.has_changes() { :unsent_changes } else { none }
 }
 
 pub fn Station.ring_bell(edit self) { @is_ringing = true }

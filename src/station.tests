@@ -28,7 +28,8 @@ test "Send transmits the changes and locks the keyboard, so a second Send is dro
 test "a function key sends only its code, and the changes wait for the next Send" {
   var station = ready()
   station.type_text("a")
-  expect station.press(:function([1])) == :function([1]) and station.keyboard is :locked
+  expect station.press(:function([1])) is none
+  expect station.press(:go_on) == :function([1]) and station.keyboard is :locked
   station.obey(:unlock)
   station.confirm(station.turn)
   expect station.press(:send) == :page([entry(at(0, 1), "a")])
@@ -106,6 +107,18 @@ test "a mark outlasts a function key and the host's text, but not its field" {
 
   station.obey(:draw(:field(:text, 2, 0)))
   expect not station.is_marked()
+}
+
+test "a function key's stop leaves the cursor, the mark and the message, and so does Esc" {
+  var station = ready()
+  station.type_text("wigs")
+  station.obey(:message(glyphs("Saved")))
+  before = copy station.form
+  for key in [Key.function([1]), :function([2]), :send, :back] {
+    expect station.press(key) is none and station.form == before
+  }
+
+  expect station.is_marked() and station.keyboard is :open and station.message == glyphs("Saved")
 }
 
 test "Insert switches between overwriting and inserting" {
