@@ -416,6 +416,9 @@ table Keystroke | bytes: Str {
   missing       | "\x1b[24~"
   ctrl_l        | "\x0c"
   ignored       | "\x1b[6~"
+  refused       | "鳥"
+  escape        | "\x1b"
+  ctrl_y        | "\x19"
 }
 
 table Remark | bytes: Str     | unlocks: Bool {
@@ -435,16 +438,20 @@ test "one Ctrl-Q hangs up just if there's nothing to lose, and two in a row alwa
 ) {
   var desk = Desk(), known = "_______", is_unanswered = false, was_ctrl_q = false
   desk.host_sends(form_labeled("A"))
-  desk.press(each("", "a", "a\r"))
+  desk.press(each("", "a", "a\r", "a\x1bOP", "鳥\r"))
   for happening in [Happening.key(:ignored)] + happenings {
     match happening {
       :key(key) => {
         // What this would do was tried below, and there'd be nothing left to test.
         if key is :ctrl_q and desk.hangs_up_after("\x11") { continue }
 
+        is_stopped = desk.is_stopped()
         desk.press(key.bytes)
         desk.deliver_all()
-        if key is not :ignored { was_ctrl_q = key is :ctrl_q }
+        if key is :escape { desk.wait(100ms) }
+
+        is_ignored = key is :ignored or (key is :escape | :ctrl_y and not is_stopped)
+        if not is_ignored { was_ctrl_q = key is :ctrl_q }
       }
       :host(remark) => {
         desk.host_sends(remark.bytes)
@@ -559,6 +566,77 @@ test "with lag both ways, only keys pressed on a form reach it or its page, and 
   desk.type_label()
   desk.deliver_all()
   expect desk.form() == "aa______"
+}
+
+fn Desk.is_stopped(self) -> Bool { @window.frame(0).text().contains("STOPPED") }
+
+// Stops Enter or F1 on a form whose field holds its label, and returns what that key would send.
+fn Desk.stop(edit self, is_enter: Bool) -> Text {
+  @host_sends(form_labeled("A"))
+  @press(if is_enter { "A鳥\r" } else { "A\x1bOP" })
+  @deliver_all()
+  expect @is_stopped()
+  if is_enter { "\x02\x1f !A\x03" } else { "\x011" }
+}
+
+test "Esc and Ctrl-Y are ignored outside a stop, even under lock" {
+  var desk = Desk()
+  desk.host_sends(form_labeled("A"))
+  desk.press("鳥")
+  desk.deliver_all()
+  desk.host_sends(each("", "\x1bL", "\r"))
+  before = copy desk.session.station
+
+  desk.session.hear_window(each("\x1b", "\x19"), Clock.monotonic())
+  desk.session.hear_nothing(Clock.monotonic() + 1s)
+  expect desk.session.station == before and desk.session.take_outbox() == ""
+}
+
+test "during a stop, a key rings the bell unless it's Ctrl-L or ignored, and changes nothing" {
+  var desk = Desk()
+  _ = desk.stop(each(true, false))
+  before = copy desk.session.station
+  dropped = ["x", "鳥", "\r", "\t", "\x15", "\x1a", "\x1b[2~", "\x1bOQ", "\x1b[24~", "\x1b[D"]
+  silent = ["\x0c", "\x1b[6~", "\x1bx"]
+  for key in dropped[..] + silent {
+    desk.session.hear_window(key, Clock.monotonic())
+    expect desk.session.render((60, 3), Clock.monotonic()).contains("\x07") == dropped.has(key)
+    expect desk.session.station == before and desk.session.take_outbox() == ""
+  }
+}
+
+type Interruption = card | ctrl_y | host(Remark) | deliver(u8) | show(u8) | wait
+
+// The user types from the next card for as long as the window shows the stop, and both ways lag.
+test "keys pressed during a stop go nowhere, and Ctrl-Y sends what was stopped, or nothing" (
+  is_enter: Bool,
+  interruptions: List<Interruption>,
+) {
+  var desk = Desk(), is_live = true, text = "A______"
+  stopped = desk.stop(is_enter)
+  for interruption in interruptions + [:show(255), :deliver(255)] {
+    match interruption {
+      :card => if desk.is_stopped() { desk.press("x\t3\r") }
+      :ctrl_y => desk.press("\x19")
+      :host(remark) => {
+        desk.session.hear_host(remark.bytes)
+        if remark is :lock | :drawing | :new_form { is_live = false }
+        if remark is :new_form { text = "_______" }
+      }
+      :deliver(count) => {
+        goes_on = is_live and desk.line.first_items(count).has(0x19)
+        desk.read_line(count)
+        expect desk.session.take_outbox() == if goes_on { stopped } else { "" }
+        if goes_on { is_live = false }
+      }
+      :show(count) => desk.show(count)
+      :wait => _ = tasks.sleep(1s)
+    }
+
+    desk.write_frame()
+    expect (desk.session.station.keyboard is :stopped(_)) == is_live
+    expect desk.form()[1..] == text
+  }
 }
 
 // Codes of the model's, whole and broken, and sequences that a modern window would act on.

@@ -58,6 +58,26 @@ test "a marked field is red, with or without the cursor, even if it's empty" {
     == [("ab", :red, false), ("cd", :cyan, false), ("  ", :red, true)]
 }
 
+test "a stop's reason and hints fit in 80 columns, whatever else there is to say" {
+  var station = after(count_form)
+  for key in [Key.toggle_insert, :text(glyphs("7")), :missing_character, :send] {
+    _ = station.press(key)
+  }
+
+  station.obey(:unknown([2]))
+  expect lines(draw(station, (80, 4)))[3]
+    == " STOPPED | Some typing was refused | Esc: back | Ctrl-Y: go on | Ctrl-Q: hang up"
+}
+
+test "what isn't a number is red during any stop, and only then" {
+  var station = after(count_form)
+  _ = station.press(:text(glyphs("1-2")))
+  expect draw(station, (80, 5)).runs()[2].last()?.style == focused_style
+
+  _ = station.press(each(Key.send, :function([1])))
+  expect draw(station, (80, 5)).runs()[2].last()?.style == focused_red_style
+}
+
 test "a form is shown as ready before the window has confirmed it" {
   var station = after("{count_form}\r")
   station.obey(:unlock)

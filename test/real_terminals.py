@@ -111,6 +111,21 @@ def test_the_inventory():
     assert window.exit_code() == 0 and window.drawn.endswith(b"The wardrobe is closed.\r\n")
 
 
+def test_slips_are_stopped_while_the_host_keeps_talking():
+    """Esc is known only by the silence after it, and Ctrl-Z mustn't suspend anything."""
+    form = r"\fName \033T* \nOwned \033N$!12\033U"
+    window = Window("sh", "-c", f"printf '{form}'; cat /dev/zero & head -c 8 > page; kill $!")
+    window.wait_for_unlock()
+    window.press(b"Odette\x1a\t12500\rOdile\t3\r")
+    window.wait_until(lambda: b"STOPPED" in window.drawn)
+
+    start = len(window.drawn)
+    window.press(b"\x1b")
+    window.wait_until(lambda: b"READY" in window.drawn[start:])
+    window.press(b"125\r")
+    assert window.exit_code() == 0 and read("page") == b"\x02\x1f!&125\x03"
+
+
 def test_keys_that_arrive_after_the_next_form():
     script = f"printf '{FORM}'; head -c 2 > /dev/null; printf '{FORM}'; : > next; head -c 8 > page"
     window = Window("sh", "-c", script)
