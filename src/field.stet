@@ -246,6 +246,12 @@ pub spec fn gains_only_numbers_or_known(now: Field, was: Field) -> Bool {
   }
 }
 
+pub proof fn gains_add_up(now: Field, between: Field, was: Field) {
+  require between.kind == was.kind, between.known == was.known
+  require gains_only_numbers_or_known(now, between), gains_only_numbers_or_known(between, was)
+  claim gains_only_numbers_or_known(now, was)
+}
+
 // What a field would be after an edit, for claims about the code that passes one on.
 pub fn after_edit(field: Field, change: Edit) -> Field? {
   var next = copy field

@@ -186,20 +186,11 @@ pub fn Form.ensure_focus(edit self) {
   }
 }
 
-// Takes the cursor to the start of the first suspect field, if there is one, and returns its index.
-pub fn Form.enter_first_suspect(edit self) -> Int? {
-  claim has_same_contents(self, old self) and has_same_marks(self, old self)
-  claim if result is some(index) {
-    is_first_suspect(old self, index)
-      and @focus == @fields[index].place
-      and @fields[index].caret == 0
-  } else {
-    not has_suspect(old self) and self == old self
-  }
+// Returns the index of the first suspect field in screen order.
+pub fn Form.first_suspect(self) -> Int? {
+  claim if result is some(index) { is_first_suspect(self, index) } else { not has_suspect(self) }
 
-  index = try @fields.find_where(each_field => each_field.is_suspect())
-  @enter(index)
-  index
+  @fields.find_where(each_field => each_field.is_suspect())
 }
 
 pub spec fn has_suspect(form: Form) -> Bool {
@@ -212,8 +203,11 @@ pub spec fn is_first_suspect(form: Form, index: Int) -> Bool {
     and every i in 0..index { not field.looks_wrong(form.fields[i]) }
 }
 
-fn Form.enter(edit self, index: Size) {
+// Takes the cursor to this field's first cell.
+pub fn Form.enter(edit self, index: Size) {
   require index < @fields.size
+  claim has_same_contents(self, old self) and has_same_marks(self, old self)
+  claim @focus == @fields[index].place and @fields[index].caret == 0
 
   @focus = @fields[index].place
   @fields[index].set_caret(0)

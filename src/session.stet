@@ -145,8 +145,10 @@ fn Session.handle_event(edit self, event: tui.Event) {
 
   claim @wants_to_hang_up or @has_warned == (is_ctrl_q or (old @has_warned and is_ignored))
 
-  // A warning leaves the lock as it is, with any keys that are being held.
-  claim if is_ctrl_q { @station.keyboard == old @station.keyboard }
+  // A warning or a redraw leaves the lock or the stop as it is, with any keys that are being held.
+  claim if is_ctrl_q or event is :key(:char('l'), :ctrl) {
+    @station.keyboard == old @station.keyboard
+  }
 
   match event {
     :answer(..) => @handle_answer(event)

@@ -105,6 +105,7 @@ pub fn Station.press(edit self, key: Key) -> Transmission? {
   }
 
   claim key is :change(:restore) or gains_only_numbers(@form, old @form)
+  claim gains_only_numbers_or_known(@form, old @form)
 
   // An edit's own claims say what it does to a mark. These are all the other ways to change one.
   claim if result is some(:page(_)) {
@@ -202,8 +203,12 @@ pub fn Station.press(edit self, key: Key) -> Transmission? {
   }
 
   if @ignores(key) { return none }
-  if @keyboard is :stopped(stop) { return @press_in_stop(stop, key) }
-  if @keyboard is not :open {
+  if @keyboard is :stopped(_) and key is not :back | :go_on {
+    @is_ringing = true
+    return none
+  }
+
+  if @keyboard is not :open | :stopped(_) {
     @hold_or_drop(key)
     return none
   }
@@ -219,10 +224,19 @@ pub fn Station.press(edit self, key: Key) -> Transmission? {
       @complain(:missing_key)
     }
     :missing_function => @complain(:missing_key)
-    :back | :go_on => {}
-    :send => {
-      index = @form.enter_first_suspect() else return @send_page()
+    :back => {
+      if @keyboard is :stopped(:refused_typing | :not_a_number) { @form.set_mark(false) }
+      @keyboard = :open
+    }
+    :go_on if @keyboard is :stopped(:unsent_changes(code)) => return @send_code(code)
+    :send if @form.first_suspect() is some(index) => {
+      @form.enter(index)
       @stop(if @form.fields[index].is_marked { :refused_typing } else { :not_a_number })
+    }
+    :send | :go_on => {
+      @await_host()
+      @is_unanswered = true
+      return :page(@form.take_changes())
     }
     :function(code) if @form.has_changes() => @stop(:unsent_changes(code))
     :function(code) => return @send_code(code)
@@ -237,31 +251,10 @@ pub fn Station.ignores(self, key: Key) -> Bool {
 }
 
 fn Station.stop(edit self, take stop: Stop) {
+  proved require @keyboard is :open
+
   @keyboard = :stopped(stop)
   @is_ringing = true
-}
-
-fn Station.press_in_stop(edit self, stop: Stop, key: Key) -> Transmission? {
-  match key {
-    :back => {
-      @notice = none
-      @keyboard = :open
-      if stop is not :unsent_changes(_) { @form.set_mark(false) }
-    }
-    :go_on => {
-      @notice = none
-      return if stop is :unsent_changes(code) { @send_code(code) } else { @send_page() }
-    }
-    else => @is_ringing = true
-  }
-
-  none
-}
-
-fn Station.send_page(edit self) -> Transmission {
-  @await_host()
-  @is_unanswered = true
-  :page(@form.take_changes())
 }
 
 fn Station.send_code(edit self, code: [u8]) -> Transmission {
@@ -374,8 +367,15 @@ pub fn Station.obey(edit self, command: Command) {
         spec opened = self
         for at, key in keys {
           invariant @keyboard is :open and after_keys(opened, keys[..at]) == self
+          invariant gains_only_numbers_or_known(@form, opened.form)
 
+          spec before = @form
           _ = @press(key)
+          prove every i in 0..@form.fields.size {
+            field.gains_only_numbers_or_known(@form.fields[i], opened.form.fields[i])
+          } by {
+            field.gains_add_up(@form.fields[i], before.fields[i], opened.form.fields[i])
+          }
         }
       }
       :opening(_) | :open | :stopped(_) => {}
