@@ -96,11 +96,7 @@ pub fn Session.hear_host(edit self, bytes: [u8]) {
     and station.after_commands(old @station, decoded) == @station
 
   commands = @decoder.push(@model, bytes)
-  for at, command in commands {
-    invariant station.after_commands(old @station, commands[..at]) == @station
-
-    @station.obey(command)
-  }
+  for command in commands { @station.obey(command) }
 }
 
 pub fn Session.hear_window(edit self, bytes: [u8], now: MonotonicTime) {

@@ -367,7 +367,6 @@ pub fn Station.obey(edit self, command: Command) {
         spec opened = self
         for at, key in keys {
           invariant @keyboard is :open and after_keys(opened, keys[..at]) == self
-          invariant gains_only_numbers_or_known(@form, opened.form)
 
           spec before = @form
           _ = @press(key)
