@@ -33,14 +33,21 @@ It exits with the host's code, with 0 after Ctrl-Q, with 2 for a bad table or no
 ## What's proved
 **Typing**
 - No key alters a protected cell, or the text of any field but the one that has the cursor. No two fields share a cell, and each is on the screen.
-- On an open keyboard, typing over the cursor's field works whenever it fits and is allowed there. Inserting pushes only blanks off its end, deleting takes only the cells that it should, and an edit that's refused changes nothing.
-- No key, held or not, adds anything to a numeric field but digits, points, minus signs and the blanks that erasing leaves.
+- On an open keyboard, typing over the cursor's field works whenever it fits and is allowed there. It replaces just those cells, or the whole text if it begins in a numeric field's first cell. Inserting pushes only blanks off its end, deleting takes only the cells that it should, and an edit that's refused leaves the text and the cursor as they were.
+- No key, held or not, adds anything to a numeric field but digits, points, minus signs and the blanks that erasing leaves, except that Ctrl-Z puts back exactly the terminal's record of what the host knows.
 
 **Sending**
-- Send lists exactly the fields that differ from the terminal's record of what the host knows, each with its text, in screen order. The bytes of a page are that list and nothing else. No other key sends a page or changes that record.
+- Send lists exactly the fields that differ from the terminal's record of what the host knows, each with its text, in screen order. The bytes of a page are that list and nothing else. No other key sends a page or changes that record, but for Ctrl-Y at Enter's stop, whose page follows the same rules.
 - No command from the host forgets a change or makes one up. A character replaces one cell, a new field replaces those that it overlaps, and a clear removes them all. Nothing else touches that record, and only the keys that an unlock releases touch the text.
 - A page is kept until the event loop takes it. The loop queues it for the host once, before it next waits, and queues nothing but what it took.
 - Queued bytes wait until the host's line takes them, or is closed. None is lost, repeated or moved ahead of another, even by a later page.
+
+**Marks and stops**
+- A character or paste that's refused marks the cursor's field. No other key marks one. A mark goes just with Ctrl-U or Ctrl-Z in that field, with Esc at Enter's stop there, with a page, or with the field itself.
+- On an open keyboard, Enter sends a page just if no field is suspect. Otherwise it stops in the first cell of the first suspect field, with the reason that fits that field. What counts as a number is proved too.
+- There, a function key that the model has stops just if a field is changed, and otherwise sends its code.
+- During a stop, Esc opens the keyboard with the text and the cursor as they were. Ctrl-Y sends the page or the stopped key's code, and locks the keyboard. At any other time those two do nothing. Ctrl-L and Ctrl-Q leave the stop as it is, and no other key sends anything, alters the form or is held.
+- A drawing or a lock from the host ends a stop, with nothing sent and no key held. Any other command leaves the stop and its form as they are, so Ctrl-Y can't send for a different form.
 
 **The lock**
 - A key that arrives while the keyboard is locked changes nothing on the form, and sends nothing.
@@ -64,13 +71,15 @@ The proofs assume that Stet's libraries do what they say, including that a frame
 ## What's only tested
 - That the window's answer comes after every key that was pressed before it showed the form, and that the positions are drawn at random, so that an old answer has about one chance in four billion of passing for a new one. That is how a key that's pressed under lock, but arrives late, is kept from the next form. It relies on the window answering in order with its keys, as VT100-style terminals do. The tests delay both directions, lose answers, resize the window and start new runs.
 - Reading the table, which commands the host's bytes stand for, where its pen goes, and what it draws on protected cells.
-- Which bytes from the window are which key, where the cursor goes, tab order, and that inserting works when there's room.
+- Which bytes from the window are which key, which characters and pastes the model lacks, where the cursor goes, tab order, and that inserting works when there's room.
 - That Ctrl-Q's warning rings the bell, and shows for just as long as it's true.
-- What a frame shows, that a request only moves the cursor and asks where it is, and that the host's last screen is printed with no control characters.
+- That a key which is pressed during a stop, but arrives after the host has ended it, is dropped. That relies on the window's answer too.
+- What a frame shows, including red fields and a stop's status line, that a request only moves the cursor and asks where it is, and that the host's last screen is printed with no control characters.
 - Carrying bytes over the pseudo-terminal, that those which are waiting go once there's room, that the host isn't handed the window, hanging up, signals and exit codes. test/real_terminals.py tries those on the built program, with the largest form, the largest page, and a page that waits behind it.
 
 ## What isn't covered
 - A page can cross with a new form that the stand-in hasn't read yet, as it could on a serial line. A host that redraws by itself has to allow for that.
 - A message's length is trusted. A host that overstates it loses the bytes that follow, even a clear or an unlock. If it understates it, the rest is read as text and codes, and can overwrite what you typed.
+- A stop lasts only until the host draws or locks. Once it has unlocked again, whatever you're still typing lands on the form.
 - tmux, screen and mosh answer for your window. With one of those at the far end of a slow link, a key that you press while you still see LOCKED can reach the next form.
 - The host runs with your rights. Nothing that it sends down its line can control your window, but it could open the window itself, as any program of yours can.

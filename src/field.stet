@@ -140,7 +140,8 @@ pub fn Field.apply(edit self, change: Edit) -> Refusal? {
   claim has_same_shape(self, old self) and @known == old @known
   claim if result is not none { @cells == old @cells and @caret == old @caret }
 
-  // A refusal marks the field, and only erasing all of it or restoring it takes a mark away.
+  // Only typing is refused. That marks the field, until it's erased whole or restored.
+  claim change is :overwrite(_) | :insert(_) or result is none
   claim @is_marked
     == (result is not none or (old @is_marked and change is not :erase_all | :restore))
 

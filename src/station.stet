@@ -178,7 +178,7 @@ pub fn Station.press(edit self, key: Key) -> Transmission? {
     }
   }
 
-  // No key opens the keyboard, and none is held unless it was paused.
+  // No key opens a locked keyboard, and none is held unless it was paused.
   claim if old @keyboard is :locked | :opening(_) { @keyboard == old @keyboard }
   claim if old @keyboard is :open and key is not :send | :function(_) { @keyboard is :open }
   claim @turn == old @turn
