@@ -96,7 +96,12 @@ pub fn Session.hear_host(edit self, bytes: [u8]) {
     and station.after_commands(old @station, decoded) == @station
 
   commands = @decoder.push(@model, bytes)
-  for command in commands { @station.obey(command) }
+  for at, command in commands {
+    // The station has obeyed just the commands so far. Without this, the proof is a long search.
+    invariant station.after_commands(old @station, commands[..at]) == @station
+
+    @station.obey(command)
+  }
 }
 
 pub fn Session.hear_window(edit self, bytes: [u8], now: MonotonicTime) {
