@@ -97,7 +97,7 @@ pub fn Session.hear_host(edit self, bytes: [u8]) {
 
   commands = @decoder.push(@model, bytes)
   for at, command in commands {
-    // The station has obeyed just the commands so far. Without this, the proof is a long search.
+    // The station has obeyed just the commands so far.
     invariant station.after_commands(old @station, commands[..at]) == @station
 
     @station.obey(command)
