@@ -1,7 +1,7 @@
 # Notes
 
 ## Open questions
-- **Should the keyboard wait for you after the host has ended a stop?** It doesn't: it opens at the host's next unlock, as the ticket says. So if the host redraws a clock during a stop and you type on without looking, the rest of the next card lands on this form.
+- **Should Ctrl-D repeat the host's own `n/a` or `1,250` into a numeric field?** It doesn't. The ticket makes the host's text a last entry, but Ctrl-D types it, and rule 5 lets no letter or comma be typed there. So it's refused as a paste would be, and the field turns red.
 
 ## Rules that always hold
 1. My typing never alters a protected cell.
@@ -16,6 +16,8 @@
 10. Enter never sends a page while a field is suspect.
 11. No key that's dropped during a stop ever reaches a field or the host.
 12. Ctrl-Y sends only what was stopped, once, and never for a different form.
+13. Ctrl-D never brings back an older entry, another place's entry, or typing that I didn't send.
+14. Ctrl-D sends nothing to the host by itself.
 
 ## Other rules
 - The window is the terminal window that the program is started in. It opens no X11 or Wayland window of its own.
@@ -33,8 +35,13 @@
 - A numeric field checks each character as it's typed, and the whole number at Enter. The host may write any text there.
 - Unless Insert is on, a character or non-empty paste that's accepted in a numeric field's first cell replaces the field's whole text.
 - Ctrl-Z puts the cursor's field back to what the host last wrote or was last sent, and goes to its first cell. That isn't typing, so the host's letters return to a numeric field too. Under lock it's held or dropped like other edits.
-- A field is *marked* when a character or paste is refused in it, for any reason, even if the field is unchanged. A key that's dropped marks nothing, and nor does a function key that the model lacks.
-- A mark goes only with Ctrl-U or Ctrl-Z in that field, with Esc at Enter's stop on that field, when a page is sent, or when the host removes the field. Retyping the field leaves it, and so does the host's writing there.
+- Whenever a page is sent, by Enter or Ctrl-Y, each field's text becomes the *last entry* for the row and column where that field begins, without the blanks at its ends. That includes unchanged fields, the host's own text and empty fields.
+- A last entry lasts for the run, until a later page has a field that begins there. It outlives a clear and a function key.
+- Ctrl-D types the last entry for the cursor's field in place of its whole text, wherever the cursor is in it, and even with Insert on. The cursor ends just after the entry, in the same field. An empty entry empties the field. Under lock it's held or dropped like other edits.
+- A last entry goes in whole or not at all, as a paste does. It's refused if it's longer than the field, or if the field is numeric and it has anything but digits, points and minus signs.
+- If there's no last entry, or the form has no fields, Ctrl-D rings the bell and the status line says `Nothing to repeat`. The text and the cursor stay, and nothing is marked.
+- A field is *marked* when a character, a paste or a last entry is refused in it, for any reason, even if the field is unchanged. A key that's dropped marks nothing, and nor does a function key that the model lacks.
+- A mark goes only with Ctrl-U or Ctrl-Z in that field, with Esc at Enter's stop on that field, when a page is sent, or when the host removes the field. Retyping the field leaves it, and so do Ctrl-D and the host's writing there.
 - A field is *suspect* if it's marked, or if it's numeric, changed and not a number. Apart from blanks at its ends, a number is empty, or is an optional minus sign and then at least one digit, with at most one point anywhere after the sign.
 - Marked fields are red, even with the cursor in them. During a stop, so is every suspect field.
 - On an open keyboard, Enter *stops* if a field is suspect: it rings the bell and sends nothing. The cursor goes to the first cell of the first one in screen order. The reason is `Some typing was refused` if that one is marked, and otherwise `Not a number`.
@@ -43,6 +50,7 @@
 - During a stop, Esc returns to editing, with the cursor where it is, and Ctrl-Y sends the changed fields as they stand, or just the function key's code. Ctrl-L and Ctrl-Q work as usual, and the stop stays. Any other key that isn't ignored is dropped with a bell, and leaves the reason showing.
 - A key that arrives within 50 ms of Esc can't be told from that key with Alt. Both are then ignored, and the stop stays.
 - If the host draws or locks during a stop, the stop ends with nothing sent, and keys are dropped, not held, until it unlocks. Nothing else from the host ends a stop.
+- Once the host has ended a stop, the keyboard opens at its next unlock, without waiting for you. README.md gives the limit that this puts on a stop.
 - Send with no changes transmits an empty page. An emptied field is sent with no text. A change is sent once, so a host that refuses a page has to remember it.
 - A function key that goes on from its stop leaves the changes unsent. They're lost if the host then clears the form.
 - A new field replaces the whole of any field that it overlaps. The host's text wraps at the end of a row, and from the bottom to the top. Nothing scrolls.

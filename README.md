@@ -80,6 +80,6 @@ The proofs assume that Stet's libraries do what they say, including that a frame
 ## What isn't covered
 - A page can cross with a new form that the stand-in hasn't read yet, as it could on a serial line. A host that redraws by itself has to allow for that.
 - A message's length is trusted. A host that overstates it loses the bytes that follow, even a clear or an unlock. If it understates it, the rest is read as text and codes, and can overwrite what you typed.
-- A stop lasts only until the host draws or locks. Once it has unlocked again, whatever you're still typing lands on the form.
+- A stop lasts only until the host draws or locks. Once it has unlocked again, whatever you're still typing lands on the form. So if it redraws even a clock during a stop, and you type on without looking, the rest of the next card goes into this one.
 - tmux, screen and mosh answer for your window. With one of those at the far end of a slow link, a key that you press while you still see LOCKED can reach the next form.
 - The host runs with your rights. Nothing that it sends down its line can control your window, but it could open the window itself, as any program of yours can.
