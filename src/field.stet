@@ -25,6 +25,7 @@ pub type Field {
 pub type Edit =
   | overwrite(List<Glyph>)
   | insert(List<Glyph>)
+  | retype(List<Glyph>)
   | backspace
   | delete
   | erase_rest
@@ -141,24 +142,33 @@ pub fn Field.apply(edit self, change: Edit) -> Refusal? {
   claim if result is not none { @cells == old @cells and @caret == old @caret }
 
   // Only typing is refused. That marks the field, until it's erased whole or restored.
-  claim change is :overwrite(_) | :insert(_) or result is none
+  claim change is :overwrite(_) | :insert(_) | :retype(_) or result is none
   claim @is_marked
     == (result is not none or (old @is_marked and change is not :erase_all | :restore))
 
-  // Typing over a field works whenever it fits and is allowed there.
-  claim if change is :overwrite(glyphs) {
+  // Typing over a field, or retyping it, works whenever it fits and is allowed there.
+  claim if change is :overwrite(glyphs) | :retype(glyphs) {
+    start = if change is :retype(_) { 0 } else { old @caret }
     is_allowed = @kind is :text
       or every glyph in glyphs { glyph == '.' or glyph == '-' or '0' <= glyph <= '9' }
-    (result is none) == (is_allowed and old @caret + glyphs.size <= @cells.size)
+    (result is none) == (is_allowed and start + glyphs.size <= @cells.size)
   }
 
-  // It replaces just those cells, but in a numeric field's first cell it replaces the whole text.
+  // Typing over replaces just those cells, but in a numeric field's first cell it replaces the
+  // whole text.
   claim if change is :overwrite(glyphs) and result is none {
     if @kind is :numeric and old @caret == 0 and glyphs.size > 0 {
       @cells[..glyphs.size] == glyphs and every i in glyphs.size..@cells.size { @cells[i] == ' ' }
     } else {
       @cells == (old @cells)[..old @caret] + glyphs + (old @cells)[old @caret + glyphs.size..]
     }
+  }
+
+  // Retyping leaves nothing of the old text, wherever the caret was.
+  claim if change is :retype(glyphs) and result is none {
+    @cells[..glyphs.size] == glyphs
+      and (every i in glyphs.size..@cells.size { @cells[i] == ' ' })
+      and @caret == glyphs.size
   }
 
   // Inserting never loses a character: only blanks fall off the end.
@@ -202,6 +212,7 @@ pub fn Field.apply(edit self, change: Edit) -> Refusal? {
   match change {
     :overwrite(glyphs) => return @type_in(glyphs, shifts: false)
     :insert(glyphs) => return @type_in(glyphs, shifts: true)
+    :retype(glyphs) => return @retype(glyphs)
     :backspace => if @caret > 0 {
       @caret -= 1
       @delete_at_caret()
@@ -282,6 +293,15 @@ fn Field.type_in(edit self, glyphs: [Glyph], shifts: Bool) -> Refusal? {
 
   @cells = @cells[..@caret] + glyphs + after
   @caret += glyphs.size
+  none
+}
+
+fn Field.retype(edit self, glyphs: [Glyph]) -> Refusal? {
+  if not glyphs.all(glyph => @kind.accepts(glyph)) { return @refuse(:not_numeric) }
+  if glyphs.size > @width() { return @refuse(:no_room) }
+
+  @cells = glyphs + List<Glyph>.filled(@width() - glyphs.size, blank)
+  @caret = glyphs.size
   none
 }
 

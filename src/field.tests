@@ -25,6 +25,9 @@ test after {
   "tiara", [:left, :erase_all]                  => "|     "
   "wig", [:right]                               => "wig|  "
   "wig", [:home, :end]                          => "wig|  "
+  "tiara", [:left, :retype(glyphs("wig"))]      => "wig|  "
+  "wig", [:retype(glyphs("tiara"))]             => "tiara|"
+  "wig", [:retype([])]                          => "|     "
 }
 
 fn after_number(changes: [Edit]) -> Text { after("1250", changes, :numeric) }
@@ -48,6 +51,13 @@ test "what doesn't fit is refused whole" {
   var field = typed("tutu")
   expect field.apply(each(Edit.overwrite(glyphs("es")), :insert(glyphs("es")))) == :no_room
   expect field == Field { ..typed("tutu"), is_marked: true }
+}
+
+test "retyping that's refused marks the field, and leaves its text and its caret" {
+  (text, refusal) = each(("123456", Refusal.no_room), ("n/a", :not_numeric), ("1 2", :not_numeric))
+  var field = typed("12", :numeric)
+  expect field.apply(:retype(glyphs(text))) == refusal
+  expect field == Field { ..typed("12", :numeric), is_marked: true }
 }
 
 test "inserting never pushes a character off the end" {
@@ -95,6 +105,8 @@ test keeps_mark {
   :erase_rest       => true
   :delete           => true
   :overwrite(['9']) => true
+  :retype(['9'])    => true
+  :retype([])       => true
 }
 
 // The host wrote the text, and then the user erased the last cell.
