@@ -64,6 +64,12 @@ pub fn Field.used(self) -> Int {
   if @cells.find_last_where(cell => cell != blank) is some(last) { last + 1 } else { 0 }
 }
 
+// Returns the text without the blanks at either end.
+pub fn Field.trimmed_text(self) -> List<Glyph> {
+  start = @cells.find_where(cell => cell != blank) else return []
+  @cells[start..@used()]
+}
+
 // Whether Enter has to stop at this field.
 pub fn Field.is_suspect(self) -> Bool {
   claim result == looks_wrong(self)

@@ -6,6 +6,7 @@ import ./form {
   Entry, Extent, Form, Move, differs_only_at_cursor, has_same_contents, has_same_layout,
   has_same_marks, lists_changes,
 }
+import ./last_entries { LastEntries }
 import ./pen { Drawing, Mistake, Pen }
 
 // What the host can ask for. `unknown` holds bytes that aren't any code of the model's.
@@ -63,6 +64,7 @@ pub type Station {
   pub readonly is_inserting: Bool = false,
   pub readonly is_unanswered: Bool = false,
   pub readonly turn: Turn = 0,
+  last_entries: LastEntries = LastEntries.new(),
   pen: Pen = Pen {},
   is_ringing: Bool = false,
 }
@@ -236,6 +238,7 @@ pub fn Station.press(edit self, key: Key) -> Transmission? {
     :send | :go_on => {
       @await_host()
       @is_unanswered = true
+      @last_entries.record(@form)
       return :page(@form.take_changes())
     }
     :function(code) if @form.has_changes() => @stop(:unsent_changes(code))

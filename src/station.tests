@@ -35,6 +35,21 @@ test "a function key sends only its code, and the changes wait for the next Send
   expect station.press(:send) == :page([entry(at(0, 1), "a")])
 }
 
+test "a page leaves a last entry, and a stop or a function key doesn't" {
+  var station = ready()
+  station.type_text("wigs")
+  (keys, last_entry): (List<Key>, List<Glyph>?) = each(
+    ([Key.send], none),
+    ([Key.send, :go_on], some(glyphs("wig"))),
+    ([Key.send, :back, :send], some(glyphs("wig"))),
+    ([Key.function([1]), :go_on], none),
+  )
+
+  for key in keys { _ = station.press(key) }
+  station.show_form('B')
+  expect station.last_entries.at_cursor(station.form) == last_entry
+}
+
 test "a change outlasts any command from the host that doesn't draw over it" {
   var station = ready()
   station.type_text("wig")
