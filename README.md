@@ -20,13 +20,16 @@ Any program can be the host, and `--model` chooses the table of control codes. T
 | Insert | Switches between typing over and inserting |
 | Ctrl-K, Ctrl-U | Erases the rest of the field, or all of it |
 | Ctrl-Z | Puts the field back to what the host last wrote or was last sent |
+| Ctrl-D | Types the field's last entry in place of its whole text |
 | F1 to F12 | Sends the model's code for that key, if it has one. If a field is changed, it stops instead |
 | Esc | During a stop, goes back to editing |
 | Ctrl-Y | During a stop, goes on and sends what was stopped |
 | Ctrl-L | Redraws the window |
 | Ctrl-Q | Hangs up on the host, and exits. If a field is changed, or the host hasn't answered a page, it warns first, and a second Ctrl-Q hangs up |
 
-Unless you're inserting, typing in a numeric field's first cell replaces the whole number. A field turns red if a character or a paste is refused in it. Such a field is *suspect*, and so is a numeric field that you've changed to something that isn't a number. So a date such as `2027-01-07` in a numeric field needs Ctrl-Y after Enter. During a stop, other typing is dropped with a bell.
+Whenever a page is sent, each field's text becomes the *last entry* for the row and column where that field begins, even if you didn't change it. So Ctrl-D copies a field from the last card, even after a search form. Like a paste, an entry is refused if it doesn't fit, or if a numeric field doesn't allow one of its characters.
+
+Unless you're inserting, typing in a numeric field's first cell replaces the whole number. A field turns red if a character, a paste or a last entry is refused in it. Such a field is *suspect*, and so is a numeric field that you've changed to something that isn't a number. So a date such as `2027-01-07` in a numeric field needs Ctrl-Y after Enter. During a stop, other typing is dropped with a bell.
 
 It exits with the host's code, with 0 after Ctrl-Q, with 2 for a bad table or no window, and as a shell does if the host can't be run or is killed. [NOTES.md](NOTES.md) has the finer rules.
 

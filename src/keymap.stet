@@ -41,6 +41,7 @@ table named_key(key: tui.Key, mods: tui.Mods) -> Key? {
   :char('k') | :ctrl  => :change(:erase_rest)
   :char('u') | :ctrl  => :change(:erase_all)
   :char('z') | :ctrl  => :change(:restore)
+  :char('d') | :ctrl  => :repeat
   :insert    | :plain => :toggle_insert
   _          | _      => none
 }

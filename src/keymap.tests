@@ -27,6 +27,7 @@ test key_for {
   "\x0b"                        => :change(:erase_rest)
   "\x15"                        => :change(:erase_all)
   "\x1a"                        => :change(:restore)
+  "\x04"                        => :repeat
   "\x1b[2~"                     => :toggle_insert
   "\x1bOR"                      => :function([1, '3'])
   "\x1b[24~"                    => :missing_function

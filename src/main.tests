@@ -14,6 +14,7 @@ const not_sent = "Not sent. Ctrl-Q again to hang up"
 const refused = "Some typing was refused"
 
 const escape = "\x1b"
+const ctrl_d = "\x04"
 const ctrl_y = "\x19"
 const f8 = "\x1b[19~"
 const right = "\x1b[C"
@@ -458,6 +459,135 @@ test "a held key that's refused marks its field, and Ctrl-Q works during the sto
     window.press("\x11")
     window.expect_hang_up()
     expect Exec.stdin_of(0) == ""
+  })
+}
+
+// Ballet is an empty text field of ten cells, and Owned is a numeric field of four.
+fn card(ballet: Str = "", owned: Str = "") -> Text {
+  "\x0cBallet \x1bT* {ballet}\nOwned \x1bN$!{owned}\x1bU"
+}
+
+fn ballet_page(text: Str) -> Text { "\x02\x1f '{text}\x03" }
+
+// The host shows each of these forms and waits for its page, and then takes those steps.
+fn with_forms(forms: List<Text>, steps: List<ScriptStep>, scene: fn(edit Window)) {
+  var script = List<ScriptStep>()
+  for shown in forms { script += [:stdout(shown), :read_until("\x03")] }
+  with_host(script + steps + [:sleep(1h)], 9, () => {
+    var window = Window.open("stock")
+    scene(edit window)
+  })
+}
+
+test "Ctrl-D repeats each field of the last card, and sends nothing by itself" {
+  page = "\x02\x1f 'Swan Lake\x1f!&12\x03"
+  with_forms([card(), card()], [], window => {
+    window.press("Swan Lake\t12\r")
+    window.press("{ctrl_d}\t{ctrl_d}")
+    expect Exec.stdin_of(0) == page and window.bells() == 0
+
+    window.press("\r")
+    expect Exec.stdin_of(0) == page + page
+  })
+}
+
+test "on the first card, Ctrl-D has nothing to repeat" {
+  with_forms([card()], [], window => {
+    window.press(ctrl_d)
+    expect window.line(23) == " READY | Nothing to repeat | Ctrl-Q: hang up"
+    expect window.bells() == 1 and window.red_fields() == []
+
+    window.press("\r")
+    expect Exec.stdin_of(0) == "\x02\x03"
+  })
+}
+
+test "Ctrl-D repeats the host's own text without its blanks, and typing goes on after it" {
+  with_forms([card("Giselle", "  12"), card()], [], window => {
+    window.press("\r")
+    window.press("{ctrl_d} II\t{ctrl_d}0\r")
+    expect Exec.stdin_of(0) == "\x02\x03\x02\x1f 'Giselle II\x1f!&120\x03"
+  })
+}
+
+test "Ctrl-D replaces the whole text even while inserting, and Ctrl-Z undoes it" {
+  with_forms([card(), card("Swan Lake")], [], window => {
+    window.press("Giselle\r")
+    window.press("{insert}{right}{right}{ctrl_d}")
+    expect window.line(0) == "Ballet Giselle" and window.pane.frame(0).cursor == (14, 0)
+
+    window.press("\x1a")
+    expect window.line(0) == "Ballet Swan Lake"
+  })
+}
+
+test "repeating what the host wrote isn't a change" {
+  with_forms([card(), card("Giselle")], [], window => {
+    window.press("Giselle\r")
+    window.press("{ctrl_d}\r")
+    expect Exec.stdin_of(0) == ballet_page("Giselle") + "\x02\x03"
+  })
+}
+
+test "a last entry outlives a search form" {
+  with_forms([card(), "\x0c\n\nFind \x1bT* \x1bU", card()], [], window => {
+    window.press("Giselle\r")
+    window.press(ctrl_d)
+    expect window.line(2) == "Find" and window.shows("Nothing to repeat")
+
+    window.press("7\r")
+    window.press(ctrl_d)
+    expect window.line(0) == "Ballet Giselle"
+  })
+}
+
+test "a stop drops Ctrl-D, what wasn't sent isn't repeated, and an empty entry empties a field" {
+  with_forms([card()], [:stdout(card()), :read_until("\x018"), :stdout(card())], window => {
+    window.press("Giselle\r")
+    window.press("Sylvia{f8}{ctrl_d}")
+    expect window.is_stopped("Changes not sent") and window.line(0) == "Ballet Sylvia"
+
+    window.press(ctrl_y)
+    expect Exec.stdin_of(0) == ballet_page("Giselle") + "\x018"
+
+    window.press("{ctrl_d}\t5{ctrl_d}")
+    expect window.line(0) == "Ballet Giselle" and window.line(1) == "Owned"
+  })
+}
+
+test "Ctrl-D is held under lock, and then repeats the latest entry" {
+  pause: List<ScriptStep> = [:sleep(500ms), :stdout("\x1bL"), :sleep(1s), :stdout("\x1bU")]
+  with_forms([card(), card()], [ScriptStep.stdout(card())] + pause, window => {
+    for keys in ["Giselle\r", "Sylvia\r"] { window.press(keys) }
+    window.run_for(1s)
+    window.press(ctrl_d)
+    expect window.line(0) == "Ballet" and window.shows("LOCKED")
+
+    window.run_for(1s)
+    expect window.line(0) == "Ballet Sylvia"
+  })
+}
+
+test "what Ctrl-Y sent is repeated, and Enter stops at it again" {
+  with_forms([card(), card()], [], window => {
+    window.press("\t1-2\r{ctrl_y}")
+    window.press("\t{ctrl_d}\r")
+    expect window.is_stopped("Not a number") and window.line(1) == "Owned 1-2"
+    expect Exec.stdin_of(0) == owned_page("1-2")
+  })
+}
+
+test "an entry that doesn't fit, or has a letter for a numeric field, is refused whole" {
+  (owned, reason) =
+    each(("12500", "That doesn't fit in this field"), ("n/a", "This field takes only numbers"))
+
+  with_forms(["\x0c\nOwned \x1bN* {owned}\x1bU", card(owned: "7")], [], window => {
+    window.press("\r")
+    window.press("\t{ctrl_d}")
+    expect window.shows(reason) and window.bells() == 1 and window.red_fields() == ["7"]
+
+    window.press("\r")
+    expect window.is_stopped(refused)
   })
 }
 

@@ -17,6 +17,7 @@ pub type Command = draw(Drawing) | lock | unlock | bell | message(List<Glyph>) |
 pub type Key =
   | text(List<Glyph>)
   | change(Edit)
+  | repeat
   | move(Move)
   | toggle_insert
   | send
@@ -48,6 +49,7 @@ pub type Stop = refused_typing | not_a_number | unsent_changes(List<u8>)
 pub type Notice =
   | refused(form.Refusal)
   | missing_key
+  | nothing_to_repeat
   | dropped_keys
   | mistake(Mistake)
   | unknown_code(List<u8>)
@@ -100,6 +102,9 @@ pub fn Station.press(edit self, key: Key) -> Transmission? {
       :text(glyphs) if old @is_inserting => form.has_edit(@form, old @form, :insert(glyphs))
       :text(glyphs) => form.has_edit(@form, old @form, :overwrite(glyphs))
       :change(change) => form.has_edit(@form, old @form, change)
+      :repeat if (old @last_entries).at_cursor(old @form) is some(entry) => {
+        form.has_edit(@form, old @form, :retype(entry))
+      }
       else => every i in 0..@form.fields.size {
         @form.fields[i].cells == (old @form).fields[i].cells
       }
@@ -117,7 +122,7 @@ pub fn Station.press(edit self, key: Key) -> Transmission? {
   } else if old @keyboard is :stopped(:refused_typing | :not_a_number) and key is :back {
     form.has_mark_at_cursor(@form, old @form, false)
   } else {
-    key is :text(_) | :change(_) or has_same_marks(@form, old @form)
+    key is :text(_) | :change(_) | :repeat or has_same_marks(@form, old @form)
   }
 
   // Under lock, a key does nothing to the form, and sends nothing.
@@ -219,6 +224,10 @@ pub fn Station.press(edit self, key: Key) -> Transmission? {
   match key {
     :text(glyphs) => @edit_field(if @is_inserting { :insert(glyphs) } else { :overwrite(glyphs) })
     :change(change) => @edit_field(change)
+    :repeat => match @last_entries.at_cursor(@form) {
+      some(entry) => @edit_field(:retype(entry))
+      none => @complain(:nothing_to_repeat)
+    }
     :move(to) => @form.move(to)
     :toggle_insert => @is_inserting = not @is_inserting
     :missing_character => {

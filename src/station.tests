@@ -180,6 +180,40 @@ test "Ctrl-Z is held or dropped like any other edit" {
   expect picture(station.form) == shown
 }
 
+// Returns a station that has sent "wig", and has an empty field in the same place.
+fn ready_to_repeat() -> Station {
+  var station = ready()
+  station.type_text("wig")
+  expect station.press(:send) is not none
+  station.show_form('B')
+  station.confirm(station.turn)
+  station
+}
+
+test "Ctrl-D under lock is dropped if the host draws, before or after it" {
+  var station = ready_to_repeat()
+  station.obey(each(Command.lock, :draw(:carriage_return)))
+  expect station.press(:repeat) is none
+  for command in [Command.draw(:carriage_return), :unlock] { station.obey(command) }
+  expect picture(station.form) == "B___ " and station.notice == :dropped_keys
+}
+
+test "Ctrl-D doesn't clear a mark" {
+  var station = ready_to_repeat()
+  for key in [Key.missing_character, :repeat] { _ = station.press(key) }
+  expect picture(station.form) == "Bwig " and station.is_marked()
+}
+
+test "with no last entry or no field, Ctrl-D leaves the text, the cursor and the mark" {
+  var station = ready()
+  station.type_text(each("wi", "wigs"))
+  if each(false, true) { station.draw_at(0, :clear) }
+  _ = station.take_bell()
+  before = copy station.form
+  expect station.press(:repeat) is none and station.form == before
+  expect station.notice == :nothing_to_repeat and station.take_bell()
+}
+
 test "a long run of held keys lands where it would have on an open keyboard" {
   var station = Station.new(2, 6)
   for spot in [0, 3, 6] { station.draw_at(spot, :field(:text, 3, 0)) }
