@@ -419,6 +419,7 @@ table Keystroke | bytes: Str {
   refused       | "鳥"
   escape        | "\x1b"
   ctrl_y        | "\x19"
+  ctrl_d        | "\x04"
 }
 
 table Remark | bytes: Str     | unlocks: Bool {
@@ -596,7 +597,9 @@ test "during a stop, a key rings the bell unless it's Ctrl-L or ignored, and cha
   var desk = Desk()
   _ = desk.stop(each(true, false))
   before = copy desk.session.station
-  dropped = ["x", "鳥", "\r", "\t", "\x15", "\x1a", "\x1b[2~", "\x1bOQ", "\x1b[24~", "\x1b[D"]
+  dropped = [
+    "x", "鳥", "\r", "\t", "\x15", "\x1a", "\x04", "\x1b[2~", "\x1bOQ", "\x1b[24~", "\x1b[D",
+  ]
   silent = ["\x0c", "\x1b[6~", "\x1bx"]
   for key in dropped[..] + silent {
     desk.session.hear_window(key, Clock.monotonic())

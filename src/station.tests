@@ -278,18 +278,28 @@ test "in any order of events, a form gets only the keys that were pressed on it"
 
 // A plain version of the terminal, as a flat grid of 2 by 6 cells. `owners` has, for each cell, the
 // cell at which its field begins, or none if it's protected. A mark is kept in that first cell.
+// `pages` has every page so far, as the text of each field by its first cell.
 type Grid {
   cells: List<u8> = List.filled(12, u8(' ')),
   known: List<u8> = List.filled(12, u8(' ')),
   owners: List<Int?> = List<Int?>.filled(12, none),
   numeric: List<Bool> = List.filled(12, false),
   marked: List<Bool> = List.filled(12, false),
+  pages: List<Map<Int, List<u8>>> = [],
 }
 
 type Spot = Int where 0 <= it < 12
 type Span = Int where 1 <= it <= 4
 type Letter = u8 where it == ' ' or it == 'a' or it == '1'
-type Action = define(Spot, Span, Bool) | write(Spot, Letter) | type_at(Spot, List<Letter>) | send
+
+type Action =
+  | define(Spot, Span, Bool)
+  | write(Spot, Letter)
+  | type_at(Spot, List<Letter>)
+  | repeat_at(Spot)
+  | send
+  | function
+  | clear
 
 fn Grid.define(edit self, start: Spot, width: Span, is_numeric: Bool) {
   if start % 6 + width > 6 { return }
@@ -323,6 +333,18 @@ fn Grid.type_at(edit self, start: Spot, letters: [Letter]) {
   }
 }
 
+// Looks back for the latest page that had a field beginning where this one does.
+fn Grid.repeat(edit self, start: Int) {
+  page = @pages.last_where(texts => texts.has(start)) else return
+  text = page[start].trim()
+  width = @owners.count(owner => owner == start)
+  if text.size > width or (@numeric[start] and text.any(letter => letter != '1')) {
+    @marked[start] = true
+  } else {
+    for offset in 0..width { @cells[start + offset] = text.get(offset) else ' ' }
+  }
+}
+
 // A 1 is the only digit, and there are no signs or points.
 fn Grid.has_suspect(self) -> Bool {
   any start in 0..12 {
@@ -334,14 +356,16 @@ fn Grid.has_suspect(self) -> Bool {
 }
 
 fn Grid.send(edit self) -> List<Entry> {
-  var entries = List<Entry>()
+  var entries = List<Entry>(), texts = Map<Int, List<u8>>()
   for start in 0..12 {
     end = start + @owners.count(owner => owner == start)
+    if end > start { texts[start] = @cells[start..end] }
     if @cells[start..end] != @known[start..end] {
       entries.push(entry(place_of(start), @cells[start..end].utf8_lossy().trim_end()))
     }
   }
 
+  @pages.push(texts)
   @known = @cells
   @marked = List.filled(12, false)
   entries
@@ -362,10 +386,16 @@ fn Station.draw_at(edit self, spot: Spot, drawing: Drawing) {
   @confirm(@turn)
 }
 
-test "the screen and the pages agree with a plain grid" (actions: List<Action>) {
+test "the screen and the pages agree with a plain grid" (
+  actions: List<Action>,
+  more: List<Action>,
+) {
   var station = Station.new(2, 6), grid = Grid {}
   start: List<Action> = [:define(7, 3, false), :define(1, 2, true), :define(3, 3, false)]
-  for action in start + actions + [Action.send] {
+
+  // At the end, every field is repeated into, so that any wrong entry shows.
+  repeats = List.filled_by(12, spot => Action.repeat_at(spot))
+  for action in start + actions + [Action.send] + more + repeats + [Action.send] {
     match action {
       :define(spot, width, is_numeric) => {
         station.draw_at(spot, :field(if is_numeric { :numeric } else { :text }, width, 0))
@@ -380,6 +410,20 @@ test "the screen and the pages agree with a plain grid" (actions: List<Action>) 
         for letter in letters { _ = station.press(:text([letter])) }
         grid.type_at(spot, letters)
       }
+      :repeat_at(spot) => if grid.owners[spot] is some(owner) {
+        station.draw_at(spot, :cursor)
+        expect station.press(:repeat) is none
+        grid.repeat(owner)
+      }
+      :function => {
+        expect (station.press(:function([1])) else station.press(:go_on)) == :function([1])
+        station.obey(:unlock)
+        station.confirm(station.turn)
+      }
+      :clear => {
+        station.draw_at(0, :clear)
+        grid = Grid { pages: grid.pages }
+      }
       :send => {
         is_stopped = grid.has_suspect()
         if is_stopped { expect station.press(:send) is none }
@@ -390,5 +434,8 @@ test "the screen and the pages agree with a plain grid" (actions: List<Action>) 
     }
 
     expect picture(station.form) == grid.picture()
+    expect station.form.fields.all(each_field => {
+      each_field.is_marked == grid.marked[each_field.place.row * 6 + each_field.place.column]
+    })
   }
 }

@@ -212,6 +212,23 @@ def test_the_largest_page():
     assert window.exit_code() == 0 and read("page") == page
 
 
+def test_every_field_of_the_largest_card_is_repeated():
+    """The host wrote the entries. Ctrl-D mustn't end the window's input, or reach the host."""
+    write("large.table", LARGE_TABLE)
+    texts = [(b"%03d" % row) * 85 for row in range(256)]
+    write("card", b"".join(bytes([0x11, row, 0, 0x12, 255, 0]) + texts[row]
+                           for row in range(256)) + b"\x13")
+    write("form", FULL_ROWS)
+    page = b"\x02" + b"".join(bytes([0x1F, row, 0]) + texts[row] for row in range(256)) + b"\x03"
+
+    script = f"cat card; head -c 2 > pages; cat form; head -c {len(page)} >> pages"
+    window = Window("--model", "large.table", "sh", "-c", script)
+    for keys in [b"\r", b"\x04\t" * 256 + b"\r"]:
+        window.wait_for_unlock()
+        window.press(keys)
+    assert window.exit_code() == 0 and read("pages") == b"\x02\x03" + page
+
+
 def test_a_large_page_reaches_a_host_that_talks_before_it_listens():
     write("large.table", LARGE_TABLE + b"ignore NUL\n")
     write("form", FULL_ROWS)
