@@ -66,6 +66,12 @@ pub fn Field.used(self) -> Int {
 
 // Returns the text without the blanks at either end.
 pub fn Field.trimmed_text(self) -> List<Glyph> {
+  claim result.is_empty() or (result[0] != ' ' and result[result.size - 1] != ' ')
+  claim any first in 0..=@cells.size - result.size {
+    @cells[first..first + result.size] == result
+      and every i in 0..@cells.size { first <= i < first + result.size or @cells[i] == ' ' }
+  }
+
   start = @cells.find_where(cell => cell != blank) else return []
   @cells[start..@used()]
 }

@@ -93,12 +93,12 @@ pub fn Session.hear_host(edit self, bytes: [u8]) {
   // The terminal obeys every command that the bytes stand for, once and in order.
   claim before wire.Decoder.push(_, _, heard) { heard == bytes }
   claim last wire.Decoder.push returned decoded
-    and station.after_commands(old @station, decoded) == @station
+    and identical(station.after_commands(old @station, decoded), some(@station))
 
   commands = @decoder.push(@model, bytes)
   for at, command in commands {
     // The station has obeyed just the commands so far.
-    invariant station.after_commands(old @station, commands[..at]) == @station
+    invariant identical(station.after_commands(old @station, commands[..at]), some(@station))
 
     @station.obey(command)
   }

@@ -6,7 +6,7 @@ import ./form {
   Entry, Extent, Form, Move, differs_only_at_cursor, has_same_contents, has_same_layout,
   has_same_marks, lists_changes,
 }
-import ./last_entries { LastEntries }
+import ./last_entries { LastEntries, has_recorded }
 import ./pen { Drawing, Mistake, Pen }
 
 // What the host can ask for. `unknown` holds bytes that aren't any code of the model's.
@@ -76,9 +76,11 @@ pub type Station {
   claim if @keyboard is :opening(turn) { turn == @turn }
   claim if @is_unanswered { @keyboard is :locked }
   claim every method except [press, obey] { @is_unanswered == old @is_unanswered }
+  claim every method except [press] { identical(@last_entries, old @last_entries) }
 
 pub fn Station.new(rows: Extent, columns: Extent) -> Station {
   claim result.keyboard is :locked and not result.is_unanswered
+  claim result.last_entries.by_place.is_empty()
 
   Station { form: Form.new(rows, columns) }
 }
@@ -209,6 +211,30 @@ pub fn Station.press(edit self, key: Key) -> Transmission? {
       }
   }
 
+  // Only a page leaves last entries, so typing that isn't sent never becomes one.
+  claim if result is some(:page(_)) {
+    has_recorded(@last_entries, old @last_entries, old @form)
+  } else {
+    identical(@last_entries, old @last_entries)
+  }
+
+  // What the host is sent for a place is what Ctrl-D will find there, and never something older.
+  claim if result is some(:page(entries)) {
+    every entry in entries {
+      @last_entries.by_place.get(entry.place) is some(kept)
+        and kept.size <= entry.text.size
+        and entry.text == List<Glyph>.filled(entry.text.size - kept.size, ' ') + kept
+    }
+  }
+
+  // Ctrl-D sends nothing. With nothing to repeat, it only says so.
+  claim if key is :repeat { result is none }
+  claim if old @keyboard is :open
+      and key is :repeat
+      and (old @last_entries).at_cursor(old @form) is none {
+    @form == old @form and @notice == :nothing_to_repeat and @is_ringing
+  }
+
   if @ignores(key) { return none }
   if @keyboard is :stopped(_) and key is not :back | :go_on {
     @is_ringing = true
@@ -305,7 +331,8 @@ pub fn Station.obey(edit self, command: Command) {
 
   // Held keys do just what they would have done on an open keyboard: all of them, in order.
   claim if command is :unlock and old @keyboard is :paused(held) {
-    @keyboard is :open and after_keys(Station { ..old self, keyboard: :open }, held) == self
+    @keyboard is :open
+      and identical(after_keys(Station { ..old self, keyboard: :open }, held), some(self))
   }
 
   // They can't alter a protected cell, or reach another field unless one of them moves there.
@@ -378,7 +405,7 @@ pub fn Station.obey(edit self, command: Command) {
         @keyboard = :open
         spec opened = self
         for at, key in keys {
-          invariant @keyboard is :open and after_keys(opened, keys[..at]) == self
+          invariant @keyboard is :open and identical(after_keys(opened, keys[..at]), some(self))
 
           spec before = @form
           _ = @press(key)
