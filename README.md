@@ -45,8 +45,13 @@ It exits with the host's code, with 0 after Ctrl-Q, with 2 for a bad table or no
 - A page is kept until the event loop takes it. The loop queues it for the host once, before it next waits, and queues nothing but what it took.
 - Queued bytes wait until the host's line takes them, or is closed. None is lost, repeated or moved ahead of another, even by a later page.
 
+**Repeating**
+- A page makes each field's text, without the blanks at its ends, the last entry for the place where that field begins, and leaves every other place's as it was. There are none at first, and no other key and no command from the host makes, alters or removes one.
+- On an open keyboard, Ctrl-D puts the last entry for the cursor's field in place of its whole text, with the cursor just after it, whenever that fits and is allowed there. Otherwise it's refused. With no last entry, it leaves the form as it is.
+- Ctrl-D never sends anything. The rules for typing, marks, stops and the lock cover it too.
+
 **Marks and stops**
-- A character or paste that's refused marks the cursor's field. No other key marks one. A mark goes just with Ctrl-U or Ctrl-Z in that field, with Esc at Enter's stop there, with a page, or with the field itself.
+- A character, paste or last entry that's refused marks the cursor's field. No other key marks one. A mark goes just with Ctrl-U or Ctrl-Z in that field, with Esc at Enter's stop there, with a page, or with the field itself.
 - On an open keyboard, Enter sends a page just if no field is suspect. Otherwise it stops in the first cell of the first suspect field, with the reason that fits that field. What counts as a number is proved too.
 - There, a function key that the model has stops just if a field is changed, and otherwise sends its code.
 - During a stop, Esc opens the keyboard with the text and the cursor as they were. Ctrl-Y sends the page or the stopped key's code, and locks the keyboard. At any other time those two do nothing. Ctrl-L and Ctrl-Q leave the stop as it is, and no other key sends anything, alters the form or is held.
@@ -77,7 +82,7 @@ The proofs assume that Stet's libraries do what they say, including that a frame
 - Which bytes from the window are which key, which characters and pastes the model lacks, where the cursor goes, tab order, and that inserting works when there's room.
 - That Ctrl-Q's warning rings the bell, and shows for just as long as it's true.
 - That a key which is pressed during a stop, but arrives after the host has ended it, is dropped. That relies on the window's answer too.
-- What a frame shows, including red fields and a stop's status line, that a request only moves the cursor and asks where it is, and that the host's last screen is printed with no control characters.
+- What a frame shows, including red fields, a stop's status line and `Nothing to repeat`, that a request only moves the cursor and asks where it is, and that the host's last screen is printed with no control characters.
 - Carrying bytes over the pseudo-terminal, that those which are waiting go once there's room, that the host isn't handed the window, hanging up, signals and exit codes. test/real_terminals.py tries those on the built program, with the largest form, the largest page, and a page that waits behind it.
 
 ## What isn't covered
