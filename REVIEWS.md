@@ -38,3 +38,36 @@ I saw each of these. They follow the rules as written, or are named gaps, but ea
 
 ### What's called proved
 In a scratch copy, I made the session use every key twice, and never open the keyboard after the second unlock. All 188 claims were still proved. So passing the window's keys to the rules, and opening the keyboard at all, rest on tests alone.
+
+## 2027-01-07, at 537ef2f
+One bug, which can lose the host's data at a hang-up. The code is the same as at the review above, so I looked where that one didn't, and don't repeat its findings.
+
+I ran the built program between pseudo-terminals, playing both the window and the host, and also under bash and in tmux. I tried:
+- Hang-ups on hosts that are behind a script, a pipe, `flock` or job control, two hang-ups in a row, and other signals.
+- Suspending and resuming the stand-in, starting it in the background, redirecting its streams, and what the host inherits.
+- Every control key and Alt key just before typing, Latin-1's upper half in tmux, resizing during a stop, a window whose size is misreported, and NO_COLOR.
+- Hosts that rewrite a card without clearing it, print errors, send bad addresses, flood with clears or locks, or end while the window is slow.
+- Odd bytes and numbers in a table, and the wardrobe's refusals with Ctrl-Z and Ctrl-D.
+
+### Bug
+1. **A host that a script started can be killed at once at a hang-up, in the middle of saving.** It happens if the host lets go of the dead line before it saves, as by turning to a log.
+   - Input: put this in the file `host`, run `understudy sh -c 'sh host; true'`, and press Ctrl-Q.
+
+         trap 'exec </dev/null >>log 2>&1; : > stock; sleep 0.2; echo Giselle > stock; exit' HUP
+         echo old > stock; printf '\fName \033T* \033U'; sleep 9 & wait
+
+   - Right: `stock` has `Giselle`. NOTES.md says that the host gets SIGHUP, and is killed 2 s later, and this one needs 0.2 s. The project's own test expects that time for a host that's started this way. With `understudy sh host`, it saved in 10 runs of 10.
+   - Seen: it saved in none of 10. `stock` was left empty in five, and still had `old` in the rest. The stand-in exited with 0 after about 0.1 s, with no warning. SIGTERM, closing the window and `understudy flock lock sh host` lose the save too.
+
+### For the owner to decide
+I saw each of these. They follow the rules as written, or no rule covers them, but each could hurt. The worst are first.
+1. **Typing that I abandon can be sent for the next costume, if the host doesn't clear.** I changed Ballet from `Swan` to `Swan Lake`, typed `12` in Owned, and pressed F8 and Ctrl-Y. The host wrote `Ondine` over `Swan`, and left the cells that it knew as blank. Enter sent `Ondineake` and `12`. Should going on from that stop put the fields back?
+2. **A hang-up doesn't end the host's input.** A host that ignores SIGHUP, and saves when its input ends, was killed without saving: `trap '' HUP; cat > pages; echo saved > stock`. A real line would have closed.
+3. **Ctrl-Q kills the host's `nohup` jobs at once.** A one-second save in the background was lost, though it finishes if the host ends by itself.
+4. **The host's stray text overwrites typing, which then isn't sent.** On the card, I typed `Giselle` and `12`. The host printed `Warning: low disk` as an error, and unlocked. That replaced Owned with no bell or notice, and Enter sent only Ballet. The text after a move to row -1 did the same, with a notice, though after a move below the screen it's left out.
+5. **In a window that doesn't mark its pastes, a paste is just keys.** `Giselle`, a line break and `12` sent the page at the line break. NOTES.md says that a paste goes into one field or is refused, and names no such limit.
+6. **The status line can say READY while every key is dropped.** That lasts for good if the window is one row or column smaller than the system says. It also lasts while a host locks and unlocks faster than the window answers, even with nothing more drawn: every 0.25 s, with 0.3 s of lag.
+7. **A message is cut off at the window's edge, with no sign.** One of 92 characters lost its ending, `NOT saved`.
+8. **A table can't have `#` as a character, and doesn't say so.** `page-field DLE #` loads, and sends only DLE. `unlock ESC #` is refused, but the error points at another line. `0x23` works.
+9. **With NO_COLOR, a marked field looks like any other,** unless it has the cursor.
+10. **SIGUSR1 and SIGALRM aren't hang-ups.** The host is killed with no SIGHUP, and the window is left raw.
