@@ -1,7 +1,7 @@
 # Notes
 
 ## Open questions
-- **Should Ctrl-D repeat the host's own `n/a` or `1,250` into a numeric field?** It doesn't. The ticket makes the host's text a last entry, but Ctrl-D types it, and rule 5 lets no letter or comma be typed there. So it's refused as a paste would be, and the field turns red.
+None.
 
 ## Rules that always hold
 1. My typing never alters a protected cell.
@@ -38,7 +38,7 @@
 - Whenever a page is sent, by Enter or Ctrl-Y, each field's text becomes the *last entry* for the row and column where that field begins, without the blanks at its ends. That includes unchanged fields, the host's own text and empty fields.
 - A last entry lasts for the run, until a later page has a field that begins there. It outlives a clear and a function key.
 - Ctrl-D types the last entry for the cursor's field in place of its whole text, wherever the cursor is in it, and even with Insert on. The cursor ends just after the entry, in the same field. An empty entry empties the field. Under lock it's held or dropped like other edits.
-- A last entry goes in whole or not at all, as a paste does. It's refused if it's longer than the field, or if the field is numeric and it has anything but digits, points and minus signs.
+- A last entry goes in whole or not at all, as a paste does. It's refused if it's longer than the field, or if the field is numeric and it has anything but digits, points and minus signs. That includes the host's own `n/a` or `1,250`.
 - If there's no last entry, or the form has no fields, Ctrl-D rings the bell and the status line says `Nothing to repeat`. The text and the cursor stay, and nothing is marked.
 - A field is *marked* when a character, a paste or a last entry is refused in it, for any reason, even if the field is unchanged. A key that's dropped marks nothing, and nor does a function key that the model lacks.
 - A mark goes only with Ctrl-U or Ctrl-Z in that field, with Esc at Enter's stop on that field, when a page is sent, or when the host removes the field. Retyping the field leaves it, and so do Ctrl-D and the host's writing there.
