@@ -364,6 +364,34 @@ def test_the_host_gets_time_to_tidy_up_whatever_is_on_the_line():
         os.remove("tidied")
 
 
+def start_saving_host(seconds, *launch):
+    """At a hang-up, this host lets go of the line, and then takes that long to save."""
+    save = f"exec </dev/null >>log 2>&1; : > stock; sleep {seconds}; echo Giselle > stock; exit"
+    write("host", f"trap '{save}' HUP\necho old > stock; printf '{FORM}'; sleep 9 & wait\n".encode())
+    window = Window(*launch)
+    window.wait_for_unlock()
+    return window
+
+
+def test_a_host_behind_a_script_finishes_saving():
+    launches = [["sh", "-c", "sh host; true"], ["flock", "lock", "sh", "host"]]
+    for how, launch in itertools.product(HANG_UPS, launches):
+        window = start_saving_host(0.2, *launch)
+        started = time.monotonic()
+        window.hang_up(how)
+        assert read("stock") == b"Giselle\n", (how, launch)
+        assert time.monotonic() - started < 1.5, (how, launch)
+
+
+def test_a_host_behind_a_script_gets_only_two_seconds():
+    window = start_saving_host(4, "sh", "-c", "sh host; true")
+    started = time.monotonic()
+    window.press(b"\x11")
+    assert window.exit_code() == 0 and 2 <= time.monotonic() - started < 3 and read("stock") == b""
+    time.sleep(3)
+    assert read("stock") == b""
+
+
 def test_a_host_that_ignores_a_hang_up_is_killed():
     window = Window("sh", "-c", f"trap '' HUP; echo $$ > pid; printf '{FORM}'; exec sleep 100")
     window.wait_for_unlock()
