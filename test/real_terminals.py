@@ -1,5 +1,6 @@
 #!/usr/bin/env python3
 """Runs the built program, $PROGRAM, between real pseudo-terminals, and plays its window."""
+import concurrent.futures
 import fcntl
 import itertools
 import os
@@ -390,6 +391,66 @@ def test_a_host_behind_a_script_gets_only_two_seconds():
     assert window.exit_code() == 0 and 2 <= time.monotonic() - started < 3 and read("stock") == b""
     time.sleep(3)
     assert read("stock") == b""
+
+
+def test_everything_in_the_hosts_group_gets_its_time():
+    """A process needs most of its 2 s, wherever it's from and whatever it does with the line."""
+    launches = ["exec {}", "{}; true", "{} | cat", "flock $$ {}", "({} &); sleep 9", "{} & exec sleep 9"]
+    line_uses = ["true", "exec </dev/null >/dev/null 2>&1", "head -c 100000 /dev/zero >&2 || exit"]
+
+    def check(number, how, launch, line_use):
+        tidy_up = f'trap "" HUP; sleep 0.4; {line_use}; sleep 0.8; : > saved{number}; exit'
+        write(f"host{number}", f"trap '{tidy_up}' HUP; printf '{FORM}'; sleep 9 & wait".encode())
+        window = Window("sh", "-c", launch.format(f"sh host{number}"))
+        window.wait_for_unlock()
+        window.hang_up(how)
+        assert os.path.exists(f"saved{number}"), (how, launch, line_use)
+
+    cases = list(itertools.product(HANG_UPS, launches, line_uses))
+    with concurrent.futures.ThreadPoolExecutor(9) as pool:
+        list(pool.map(lambda numbered: check(numbered[0], *numbered[1]), enumerate(cases)))
+
+
+def test_a_background_job_gets_its_time_and_no_more():
+    """The host itself ends at once, and neither job ever had the line."""
+    jobs = "".join(f"(trap '' HUP; : > began{seconds}; until [ -e hung_up ]; do sleep 0.05; done; "
+                   f"sleep {seconds}; : > job{seconds}) </dev/null >/dev/null 2>&1 & " for seconds in [1, 4])
+    window = Window("sh", "-c", f"{jobs} printf '{FORM}'; wait")
+    window.wait_for_unlock()
+    wait_until(lambda: os.path.exists("began1") and os.path.exists("began4"))
+    write("hung_up", b"")
+    window.hang_up("key")
+    time.sleep(2.5)
+    assert os.path.exists("job1") and not os.path.exists("job4")
+
+
+def test_a_stopped_host_is_woken_to_tidy_up():
+    script = f"trap ': > woken; exit' HUP; echo $$ > pid; printf '{FORM}'; sleep 9 & wait"
+    window = Window("sh", "-c", script)
+    window.wait_for_unlock()
+    os.kill(int(read("pid")), signal.SIGSTOP)
+    window.hang_up("key")
+    assert os.path.exists("woken")
+
+
+def test_a_signal_during_a_hang_up_does_not_shorten_it():
+    window = start_saving_host(1, "sh", "-c", "sh host; true")
+    window.press(b"\x11")
+    wait_until(lambda: read("stock") == b"")
+    window.hang_up("signal")
+    assert read("stock") == b"Giselle\n"
+
+
+def test_only_a_hang_up_ends_a_job_and_only_in_the_hosts_group():
+    for launch, keys in [("nohup", b"\r"), ("setsid", b"\x11")]:
+        job = f": > began; sleep 2.5; : > {launch}"
+        window = Window("sh", "-c", f"{launch} sh -c '{job}' >/dev/null 2>&1 & printf '{FORM}'; head -c 2")
+        window.wait_for_unlock()
+        wait_until(lambda: os.path.exists("began"))
+        window.press(keys)
+        assert window.exit_code() == 0 and not os.path.exists(launch)
+        wait_until(lambda: os.path.exists(launch))
+        os.remove("began")
 
 
 def test_a_host_that_ignores_a_hang_up_is_killed():
