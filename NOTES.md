@@ -18,6 +18,7 @@ None.
 12. Ctrl-Y sends only what was stopped, once, and never for a different form.
 13. Ctrl-D never brings back an older entry, another place's entry, or typing that I didn't send.
 14. Ctrl-D sends nothing to the host by itself.
+15. At a hang-up, nothing in the host's process group is killed before it has had its 2 s.
 
 ## Other rules
 - The window is the terminal window that the program is started in. It opens no X11 or Wayland window of its own.
@@ -64,5 +65,8 @@ None.
 - Any key that isn't ignored withdraws the warning, and does what it would have done. That includes Ctrl-L, Esc and Ctrl-Y during a stop, and a key that's held, dropped or refused. Nothing from the host, and no answer from the window, makes the next Ctrl-Q ask again.
 - The warning also goes once it's no longer true. The stand-in doesn't then hang up by itself, since the host may have refused the page.
 - A signal or a closed window hangs up without asking.
-- At a hang-up, the host gets SIGHUP at once, and is killed 2 s later. It may not have read the last page, and may find only the start of a very large one.
+- At a hang-up, the host and the rest of its process group get SIGHUP at once, and 2 s to end, whether or not they still hold the line. Whatever is left is then killed. If they all end sooner, the stand-in exits then. A process that has left the group is left alone.
+- During those 2 s the line stays open, and what's written to it is dropped. The host may not have read the last page, and may find only the start of a very large one. Another signal doesn't shorten the time.
+- The group also gets SIGCONT, in case it's stopped. Once its first process has ended, Linux sends the rest a second SIGHUP, and the stand-in sends SIGURG, which programs ignore by default, to find out whether any is left.
+- The stand-in becomes the parent of the host's orphans, for as long as it runs.
 - When the host ends by itself, its last screen is printed. Keys that are still on their way are dropped, for up to 1 s, so that the shell doesn't get them.

@@ -31,6 +31,8 @@ Whenever a page is sent, each field's text becomes the *last entry* for the row 
 
 Unless you're inserting, typing in a numeric field's first cell replaces the whole number. A field turns red if a character, a paste or a last entry is refused in it. Such a field is *suspect*, and so is a numeric field that you've changed to something that isn't a number. So a date such as `2027-01-07` in a numeric field needs Ctrl-Y after Enter. During a stop, other typing is dropped with a bell.
 
+At a hang-up, the host and the rest of its process group get SIGHUP, and 2 s to end. Whatever is left is then killed.
+
 It exits with the host's code, with 0 after Ctrl-Q, with 2 for a bad table or no window, and as a shell does if the host can't be run or is killed. [NOTES.md](NOTES.md) has the finer rules.
 
 ## What's proved
@@ -80,7 +82,7 @@ A field is *changed* if it differs from what the host last wrote there or was la
 - While the host runs, your window is sent only bells, requests for the cursor's position, and *frames*, the pictures of the screen that Stet's display library makes.
 - No other index, sum or conversion in the stand-in's own code can fail, short of a counter reaching 2^64.
 
-The proofs assume that Stet's libraries do what they say, including that a frame's text can't act as an escape sequence. Four `panic` calls are checked as it runs: that the built-in table is valid, that the process library has no input queued for the host, and that an exit code and a signal's number are in range.
+The proofs assume that Stet's libraries do what they say, including that a frame's text can't act as an escape sequence. Five `panic` calls are checked as it runs: that the built-in table is valid, that the process library has no input queued for the host, and that the host's process ID, an exit code and a signal's number are in range.
 
 ## What's only tested
 - That a key which is pressed under lock, but arrives late, is kept from the next form. The stand-in moves the window's cursor to a few random positions, asks where it is at each, and drops keys until the answer comes. That relies on the window answering in order with its keys, as VT100-style terminals do. An old answer has about one chance in four billion of passing for a new one. The tests delay both directions, lose answers, resize the window and start new runs.

@@ -27,11 +27,15 @@ claim never uses station.Station.confirm except [Session.handle_answer]
 claim never uses form.Form.take_changes except [station.Station.press]
 claim never uses pen.Pen.draw except [Session.hear_host]
 
-// A host with input queued there would be killed with no grace.
+// These two would kill the host's group before it had had its grace.
+claim never uses children.Children.stop
+claim never uses children.Children.stop_all
+
+// The bytes that are waiting for the host are all in one queue, which is Host's.
 claim never uses children.Children.send
 
 // Nothing else can write to the host's line, and get ahead of the bytes that are waiting.
-claim never uses net.Net.write except [Host.send, Host.wait, children.Children.stop_all]
+claim never uses net.Net.write except [Host.send, Host.wait]
 
 // Runs a program that was written for a form-filling terminal.
 data Options {
@@ -59,12 +63,14 @@ fn run(options: Options) -> u8 {
   modes = tui.Modes { palette: terminal.palette(:output) }
   var session = Session.new(chosen, modes, seed: Random.bytes(8).load_le64(0))
 
-  (ending, signal) = terminal.full_screen(host.grace + 3s, screen => {
-    var running = Host.start(command, chosen)
-    outcome = event_loop.run(screen, edit session, edit running)
-    running.hang_up()
-    event_loop.leave_window(screen, edit session)
-    outcome
+  (ending, signal) = host.adopting_orphans(() => {
+    terminal.full_screen(host.grace + 3s, screen => {
+      var running = Host.start(command, chosen)
+      outcome = event_loop.run(screen, edit session, edit running)
+      running.hang_up()
+      event_loop.leave_window(screen, edit session)
+      outcome
+    })
   }) catch e {
     fail Failure { exit_code: 2, message: "can't use the window: {e}" }
   }

@@ -440,17 +440,33 @@ def test_a_signal_during_a_hang_up_does_not_shorten_it():
     window.hang_up("signal")
     assert read("stock") == b"Giselle\n"
 
+    for sign in [signal.SIGINT, signal.SIGTERM, signal.SIGHUP, signal.SIGQUIT]:
+        window = start_saving_host(0.8, "sh", "host")
+        for _ in range(2):
+            window.process.send_signal(sign)
+            time.sleep(0.3)
+        assert window.exit_code() == -sign and read("stock") == b"Giselle\n", sign
+
+
+def test_an_orphan_that_has_ended_is_neither_kept_nor_waited_for():
+    script = f"(sleep 0.1 & echo $! > orphan); (sleep 9 &); printf '{FORM}'; sleep 9"
+    window = Window("sh", "-c", script)
+    window.wait_for_unlock()
+    window.wait_until(lambda: not os.path.exists(f"/proc/{int(read('orphan'))}"))
+    started = time.monotonic()
+    window.hang_up("key")
+    assert time.monotonic() - started < 1
+
 
 def test_only_a_hang_up_ends_a_job_and_only_in_the_hosts_group():
     for launch, keys in [("nohup", b"\r"), ("setsid", b"\x11")]:
-        job = f": > began; sleep 2.5; : > {launch}"
+        job = f": > {launch}.began; sleep 2.5; : > {launch}"
         window = Window("sh", "-c", f"{launch} sh -c '{job}' >/dev/null 2>&1 & printf '{FORM}'; head -c 2")
         window.wait_for_unlock()
-        wait_until(lambda: os.path.exists("began"))
+        wait_until(lambda: os.path.exists(f"{launch}.began"))
         window.press(keys)
         assert window.exit_code() == 0 and not os.path.exists(launch)
         wait_until(lambda: os.path.exists(launch))
-        os.remove("began")
 
 
 def test_a_host_that_ignores_a_hang_up_is_killed():
