@@ -91,7 +91,7 @@ The proofs assume that Stet's libraries do what they say, including that a frame
 - That Ctrl-Q's warning rings the bell, and shows for just as long as it's true.
 - That a key which is pressed during a stop, but arrives after the host has ended it, is dropped. That relies on the window's answer too.
 - What a frame shows, including red fields, a stop's status line and `Nothing to repeat`, that a request only moves the cursor and asks where it is, and that the host's last screen is printed with no control characters.
-- Carrying bytes over the pseudo-terminal, that those which are waiting go once there's room, that the host isn't handed the window, hanging up, signals and exit codes. test/real_terminals.py tries those on the built program, with the largest form, the largest page, and a page that waits behind it.
+- Carrying bytes over the pseudo-terminal, that those which are waiting go once there's room, that the host isn't handed the window, hanging up, signals and exit codes. The scripts in test/ try those on the built program, with the largest form, the largest page, and a page that waits behind it.
 
 ## What isn't covered
 - A page counts as sent even if the host refuses it. A function key or one Ctrl-Q can then lose that typing with no warning.
