@@ -591,6 +591,36 @@ test "an entry that doesn't fit, or has a letter for a numeric field, is refused
   })
 }
 
+test "typing that's abandoned at a function key's stop isn't sent for the next costume" {
+  steps: List<ScriptStep> = [:stdout(card("Swan")), :read_until("\x018"), :sleep(1s)]
+  with_forms([], steps + [:stdout("\x1b= 'Ondine\x1bU"), :read_until("\x03")], window => {
+    window.press("\x1b[F Lake\t12{f8}")
+    expect window.line(0) == "Ballet Swan Lake" and window.shows("STOPPED")
+
+    window.press(ctrl_y)
+    expect Exec.stdin_of(0) == "\x018"
+    expect window.line(0) == "Ballet Swan" and window.line(1) == "Owned"
+
+    window.run_for(2s)
+    window.press("\r")
+    expect window.line(0) == "Ballet Ondine" and Exec.stdin_of(0) == "\x018\x02\x03"
+  })
+}
+
+test "Esc at a function key's stop keeps the text and the marks, and Ctrl-Y drops both" {
+  steps: List<ScriptStep> = [:stdout(card()), :read_until("\x011"), :stdout("\x1bU")]
+  with_forms([], steps + [:read_until("\x03")], window => {
+    for keys in ["Giselle\t1x\x1bOP", escape] { window.press(keys) }
+    expect window.line(0) == "Ballet Giselle" and window.red_fields() == ["1"]
+
+    window.press("\x1bOP{ctrl_y}")
+    expect window.line(0) == "Ballet" and window.line(1) == "Owned" and window.red_fields() == []
+
+    window.press("7\r")
+    expect Exec.stdin_of(0) == "\x011{owned_page("7")}"
+  })
+}
+
 test "a resize redraws the form" {
   with_host([:stdout(count_form), :sleep(1h)], 0, () => {
     var window = Window.open("stock")
