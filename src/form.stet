@@ -291,6 +291,18 @@ pub spec fn covers(some_field: Field, place: Place) -> Bool {
   start.row == place.row and start.column <= place.column < start.column + some_field.cells.size
 }
 
+// Whether each field has just what the host knew, with no mark, and the cursor is at the start of
+// the field that it was in.
+pub spec fn is_restored(form: Form, before: Form) -> Bool {
+  has_same_layout(form, before) and form.focus == before.focus and every i in 0..form.fields.size {
+    now = form.fields[i]
+    now.cells == before.fields[i].known
+      and now.known == now.cells
+      and not now.is_marked
+      and now.caret == 0
+  }
+}
+
 pub fn Form.has_changes(self) -> Bool {
   claim result == any each_field in @fields { each_field.cells != each_field.known }
 

@@ -87,14 +87,18 @@ pub fn Station.new(rows: Extent, columns: Extent) -> Station {
 
 // Handles a key, and returns what it sends to the host.
 pub fn Station.press(edit self, key: Key) -> Transmission? {
-  // No key alters a protected cell, and none alters a field but the one that has the cursor.
+  // Going on from a function key's stop leaves no typing and no mark, so none can be sent later.
+  spec abandons = key is :go_on and old @keyboard is :stopped(:unsent_changes(_))
+  claim if abandons { form.is_restored(@form, old @form) }
+
+  // No key alters a protected cell, and no other alters a field but the one that has the cursor.
   claim has_same_layout(@form, old @form)
-  claim every i in 0..@form.fields.size {
+  claim abandons or every i in 0..@form.fields.size {
     @form.fields[i].cells == (old @form).fields[i].cells
       or ((old @form).focus is some(place) and form.covers((old @form).fields[i], place))
   }
 
-  claim if key is not :move(_) | :send and result is not some(:page(_)) {
+  claim if key is not :move(_) | :send and result is not some(:page(_)) and not abandons {
     differs_only_at_cursor(@form, old @form)
   }
 
@@ -113,11 +117,11 @@ pub fn Station.press(edit self, key: Key) -> Transmission? {
     }
   }
 
-  claim key is :change(:restore) or gains_only_numbers(@form, old @form)
+  claim key is :change(:restore) or abandons or gains_only_numbers(@form, old @form)
   claim gains_only_numbers_or_known(@form, old @form)
 
   // An edit's own claims say what it does to a mark. These are all the other ways to change one.
-  claim if result is some(:page(_)) {
+  claim if result is some(:page(_)) or abandons {
     every each_field in @form.fields { not each_field.is_marked }
   } else if old @keyboard is :open and key is :missing_character {
     form.has_mark_at_cursor(@form, old @form, true)
@@ -151,10 +155,10 @@ pub fn Station.press(edit self, key: Key) -> Transmission? {
       }
   }
 
-  // Only Ctrl-Y at that stop sends its code later, and the changes stay as they were.
+  // Only Ctrl-Y at that stop sends its code later. Either way, no change outlasts the code.
   claim if result is some(:function(code)) {
-    @form == old @form
-      and (key == :function(code)
+    not @form.has_changes()
+      and ((key == :function(code) and @form == old @form)
         or (key is :go_on and old @keyboard == :stopped(:unsent_changes(code))))
   }
 
@@ -201,7 +205,7 @@ pub fn Station.press(edit self, key: Key) -> Transmission? {
   claim if result is not none { @keyboard is :locked }
   claim @is_unanswered == (old @is_unanswered or result is some(:page(_)))
 
-  // A change isn't forgotten until it has been sent.
+  // A change never counts as known to the host until it has been sent.
   claim every i in 0..@form.fields.size {
     @form.fields[i].known
       == if result is some(:page(_)) {

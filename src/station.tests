@@ -371,6 +371,11 @@ fn Grid.send(edit self) -> List<Entry> {
   entries
 }
 
+// A function key stops only if something is changed, and going on then puts every field back.
+fn Grid.press_function_key(edit self) {
+  if @cells != @known { (@cells, @marked) = (@known, List.filled(12, false)) }
+}
+
 fn Grid.picture(self) -> Text {
   shown = List.filled_by(12, spot => {
     if @owners[spot] is not none and @cells[spot] == ' ' { u8('_') } else { @cells[spot] }
@@ -417,6 +422,7 @@ test "the screen and the pages agree with a plain grid" (
       }
       :function => {
         expect (station.press(:function([1])) else station.press(:go_on)) == :function([1])
+        grid.press_function_key()
         station.obey(:unlock)
         station.confirm(station.turn)
       }
