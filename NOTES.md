@@ -19,6 +19,7 @@ None.
 13. Ctrl-D never brings back an older entry, another place's entry, or typing that I didn't send.
 14. Ctrl-D sends nothing to the host by itself.
 15. At a hang-up, nothing in the host's process group is killed before it has had its 2 s.
+16. Typing that I abandon at a function key's stop is never sent.
 
 ## Other rules
 - The window is the terminal window that the program is started in. It opens no X11 or Wayland window of its own.
@@ -42,18 +43,18 @@ None.
 - A last entry goes in whole or not at all, as a paste does. It's refused if it's longer than the field, or if the field is numeric and it has anything but digits, points and minus signs. That includes the host's own `n/a` or `1,250`.
 - If there's no last entry, or the form has no fields, Ctrl-D rings the bell and the status line says `Nothing to repeat`. The text and the cursor stay, and nothing is marked.
 - A field is *marked* when a character, a paste or a last entry is refused in it, for any reason, even if the field is unchanged. A key that's dropped marks nothing, and nor does a function key that the model lacks.
-- A mark goes only with Ctrl-U or Ctrl-Z in that field, with Esc at Enter's stop on that field, when a page is sent, or when the host removes the field. Retyping the field leaves it, and so do Ctrl-D and the host's writing there.
+- A mark goes only with Ctrl-U or Ctrl-Z in that field, with Esc at Enter's stop on that field, with Ctrl-Y at a function key's stop, when a page is sent, or when the host removes the field. Retyping the field leaves it, and so do Ctrl-D and the host's writing there.
 - A field is *suspect* if it's marked, or if it's numeric, changed and not a number. Apart from blanks at its ends, a number is empty, or is an optional minus sign and then at least one digit, with at most one point anywhere after the sign.
 - Marked fields are red, even with the cursor in them. During a stop, so is every suspect field.
 - On an open keyboard, Enter *stops* if a field is suspect: it rings the bell and sends nothing. The cursor goes to the first cell of the first one in screen order. The reason is `Some typing was refused` if that one is marked, and otherwise `Not a number`.
-- A function key that the model has stops if a field is changed. The cursor stays, and the reason is `Changes not sent`.
+- A function key that the model has stops if a field is changed. The cursor stays, and the reason is `Changes will be lost`.
 - During a stop, the status line has `STOPPED`, the reason, `Esc: back | Ctrl-Y: go on` and the hint for Ctrl-Q. They fill 80 columns, so `INS`, `NUM` and the count of changes are left out. Ctrl-Q's warning takes the place of the reason and hints.
 - During a stop, Esc returns to editing, with the cursor where it is, and Ctrl-Y sends the changed fields as they stand, or just the function key's code. Ctrl-L and Ctrl-Q work as usual, and the stop stays. Any other key that isn't ignored is dropped with a bell, and leaves the reason showing.
 - A key that arrives within 50 ms of Esc can't be told from that key with Alt. Both are then ignored, and the stop stays.
 - If the host draws or locks during a stop, the stop ends with nothing sent, and keys are dropped, not held, until it unlocks. Nothing else from the host ends a stop.
 - Once the host has ended a stop, the keyboard opens at its next unlock, without waiting for you. README.md gives the limit that this puts on a stop.
 - Send with no changes transmits an empty page. An emptied field is sent with no text. A change is sent once, so a host that refuses a page has to remember it.
-- A function key that goes on from its stop leaves the changes unsent. They're lost if the host then clears the form.
+- Going on from a function key's stop puts every field back, as Ctrl-Z would, and removes every mark, whatever the host does next. The cursor goes to its own field's first cell, and last entries stay as they were.
 - A new field replaces the whole of any field that it overlaps. The host's text wraps at the end of a row, and from the bottom to the top. Nothing scrolls.
 - An unknown code, a field that doesn't fit in its row, and anything drawn off the screen are left out, and the status line says so.
 - The host's message stays until the next one, or until a clear, or until a page or a function key's code is sent. It has exactly as many bytes as its length says, and each control character in it shows as `?`, even one that begins a code.

@@ -23,7 +23,7 @@ Any program can be the host, and `--model` chooses the table of control codes. T
 | Ctrl-D | Types the field's last entry in place of its whole text |
 | F1 to F12 | Sends the model's code for that key, if it has one. If a field is changed, it stops instead |
 | Esc | During a stop, goes back to editing |
-| Ctrl-Y | During a stop, goes on and sends what was stopped |
+| Ctrl-Y | During a stop, goes on and sends what was stopped. After a function key, that puts every field back, so your changes are lost |
 | Ctrl-L | Redraws the window |
 | Ctrl-Q | Hangs up on the host, and exits. If a field is changed, or the host hasn't answered a page, it warns first, and a second Ctrl-Q hangs up |
 
@@ -41,7 +41,7 @@ These rules are about what the terminal does with a key, or with a command from 
 A field is *changed* if it differs from what the host last wrote there or was last sent. The keyboard is *open* when it's neither locked nor stopped.
 
 **Typing**
-- No key alters a protected cell, or the text of any field but the one that has the cursor. No two fields share a cell, and each is on the screen.
+- No key alters a protected cell. None alters the text of any field but the one that has the cursor, except Ctrl-Y at a function key's stop. No two fields share a cell, and each is on the screen.
 - On an open keyboard, typing over a field works whenever it fits and is allowed there. It replaces just those cells, or the whole text if it begins in a numeric field's first cell.
 - Inserting pushes only blanks off a field's end, and deleting takes only the cells that it should. An edit that's refused leaves the text and the cursor as they were.
 - You can type nothing into a numeric field but digits, points and minus signs. Ctrl-Z puts back exactly what the host last wrote or was last sent, even if that has letters.
@@ -57,11 +57,12 @@ A field is *changed* if it differs from what the host last wrote there or was la
 - Ctrl-D never sends anything. The rules for typing, marks, stops and the lock cover it too.
 
 **Marks and stops**
-- A character, paste or last entry that's refused *marks* the cursor's field, and nothing else marks one. The mark stays until you press Ctrl-U or Ctrl-Z in that field, you press Esc when Enter has stopped there, a page is sent, or the host removes the field.
+- A character, paste or last entry that's refused *marks* the cursor's field, and nothing else marks one. The mark stays until you press Ctrl-U or Ctrl-Z in that field, you press Esc when Enter has stopped there, you go on from a function key's stop, a page is sent, or the host removes the field.
 - On an open keyboard, Enter sends a page just if no field is suspect. Otherwise it stops in the first cell of the first suspect field, with the reason that fits that field.
 - Apart from blanks at its ends, a number is empty, or is an optional minus sign and then digits, with at most one point.
 - On an open keyboard, a function key that the model has stops if a field is changed, and otherwise sends its code.
 - During a stop, Esc opens the keyboard with the text and the cursor as they were. Ctrl-Y sends the page or the stopped key's code, and locks the keyboard. At any other time those two do nothing.
+- Going on from a function key's stop puts every field back to what the host last wrote or was last sent, so no page can have that typing. It removes every mark, and the cursor goes to its own field's first cell.
 - No other key ends a stop, sends anything during it, alters the form or is kept for later.
 - If the host draws or locks, the stop ends with nothing sent. Any other command leaves the stop and its form as they are, so Ctrl-Y can't send for a different form.
 

@@ -291,6 +291,13 @@ pub spec fn covers(some_field: Field, place: Place) -> Bool {
   start.row == place.row and start.column <= place.column < start.column + some_field.cells.size
 }
 
+// Puts every field back, as Ctrl-Z does for one.
+pub fn Form.restore(edit self) {
+  claim is_restored(self, old self)
+
+  for edit each_field in @fields { _ = each_field.apply(:restore) }
+}
+
 // Whether each field has just what the host knew, with no mark, and the cursor is at the start of
 // the field that it was in.
 pub spec fn is_restored(form: Form, before: Form) -> Bool {

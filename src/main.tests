@@ -230,7 +230,13 @@ test "Ctrl-Q warns of a changed field, and typing withdraws the warning" {
 }
 
 test "with nothing to lose, one Ctrl-Q hangs up" {
-  (output, keys) = each(("\x0cName \x1bT* ", ""), (name_form, "x\x7f"), (name_form, "\x1bOP"))
+  (output, keys) = each(
+    ("\x0cName \x1bT* ", ""),
+    (name_form, "x\x7f"),
+    (name_form, "\x1bOP"),
+    (name_form, "x\x1bOP{ctrl_y}"),
+  )
+
   with_host([:stdout(output), :sleep(1h)], 9, () => {
     var window = Window.open("stock")
     window.press(keys)
@@ -239,10 +245,10 @@ test "with nothing to lose, one Ctrl-Q hangs up" {
   })
 }
 
-test "a function key leaves a change unsent, so Ctrl-Q warns of it" {
+test "a function key's stop leaves a change unsent, so Ctrl-Q warns of it" {
   with_host([:stdout(name_form), :sleep(1h)], 9, () => {
     var window = Window.open("stock")
-    window.press("x\x1bOP{each("", ctrl_y)}\x11")
+    window.press("x\x1bOP\x11")
     expect window.shows(not_sent) and Exec.signals == []
   })
 }
@@ -409,7 +415,9 @@ test "Enter stops at each marked field in turn, even one that's unchanged" {
 test "a function key stops if a field is changed, and Esc goes back to send it" {
   with_stock_form([], window => {
     window.press("Odette{f8}")
-    expect window.is_stopped("Changes not sent") and window.bells() == 1 and Exec.stdin_of(0) == ""
+    expect window.is_stopped("Changes will be lost")
+      and window.bells() == 1
+      and Exec.stdin_of(0) == ""
     expect window.pane.frame(0).cursor == (11, 0)
 
     for keys in [escape, "\r"] { window.press(keys) }
@@ -418,10 +426,10 @@ test "a function key stops if a field is changed, and Esc goes back to send it" 
 }
 
 test "a function key's code is sent after Ctrl-Y, or at once on a fresh form" {
-  (keys, status) = each(("Odette{f8}{ctrl_y}", "LOCKED | 1 changed"), (f8, "LOCKED | Tab"))
+  keys = each("Odette{f8}{ctrl_y}", f8)
   with_stock_form([], window => {
     window.press(keys)
-    expect Exec.stdin_of(0) == "\x018" and window.shows(status)
+    expect Exec.stdin_of(0) == "\x018" and window.shows("LOCKED | Tab")
   })
 }
 
@@ -545,7 +553,7 @@ test "a stop drops Ctrl-D, what wasn't sent isn't repeated, and an empty entry e
   with_forms([card()], [:stdout(card()), :read_until("\x018"), :stdout(card())], window => {
     window.press("Giselle\r")
     window.press("Sylvia{f8}{ctrl_d}")
-    expect window.is_stopped("Changes not sent") and window.line(0) == "Ballet Sylvia"
+    expect window.is_stopped("Changes will be lost") and window.line(0) == "Ballet Sylvia"
 
     window.press(ctrl_y)
     expect Exec.stdin_of(0) == ballet_page("Giselle") + "\x018"
@@ -595,7 +603,7 @@ test "typing that's abandoned at a function key's stop isn't sent for the next c
   steps: List<ScriptStep> = [:stdout(card("Swan")), :read_until("\x018"), :sleep(1s)]
   with_forms([], steps + [:stdout("\x1b= 'Ondine\x1bU"), :read_until("\x03")], window => {
     window.press("\x1b[F Lake\t12{f8}")
-    expect window.line(0) == "Ballet Swan Lake" and window.shows("STOPPED")
+    expect window.line(0) == "Ballet Swan Lake" and window.is_stopped("Changes will be lost")
 
     window.press(ctrl_y)
     expect Exec.stdin_of(0) == "\x018"

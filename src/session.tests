@@ -631,6 +631,7 @@ test "keys pressed during a stop go nowhere, and Ctrl-Y sends what was stopped, 
         desk.read_line(count)
         expect desk.session.take_outbox() == if goes_on { stopped } else { "" }
         if goes_on { is_live = false }
+        if goes_on and not is_enter { text = "_______" }
       }
       :show(count) => desk.show(count)
       :wait => _ = tasks.sleep(1s)

@@ -269,7 +269,10 @@ pub fn Station.press(edit self, key: Key) -> Transmission? {
       if @keyboard is :stopped(:refused_typing | :not_a_number) { @form.set_mark(false) }
       @keyboard = :open
     }
-    :go_on if @keyboard is :stopped(:unsent_changes(code)) => return @send_code(code)
+    :go_on if @keyboard is :stopped(:unsent_changes(code)) => {
+      @form.restore()
+      return @send_code(code)
+    }
     :send if @form.first_suspect() is some(index) => {
       @form.enter(index)
       @stop(if @form.fields[index].is_marked { :refused_typing } else { :not_a_number })

@@ -25,14 +25,14 @@ test "Send transmits the changes and locks the keyboard, so a second Send is dro
   expect station.press(:send) is none and station.notice == :dropped_keys
 }
 
-test "a function key sends only its code, and the changes wait for the next Send" {
+test "a function key sends only its code, and the changes are lost" {
   var station = ready()
   station.type_text("a")
   expect station.press(:function([1])) is none
   expect station.press(:go_on) == :function([1]) and station.keyboard is :locked
   station.obey(:unlock)
   station.confirm(station.turn)
-  expect station.press(:send) == :page([entry(at(0, 1), "a")])
+  expect station.press(:send) == :page([])
 }
 
 test "a page leaves a last entry, and a stop or a function key doesn't" {
