@@ -61,8 +61,8 @@ fn Window.run_for(edit self, time: Duration) {
   }
 }
 
-fn Window.press(edit self, keys: Str) {
-  @process.type_text(keys)
+fn Window.press(edit self, keys: [u8]) {
+  @process.type_bytes(keys)
   @run_for(100ms)
 }
 
@@ -626,6 +626,15 @@ test "Esc at a function key's stop keeps the text and the marks, and Ctrl-Y drop
 
     window.press("7\r")
     expect Exec.stdin_of(0) == "\x011{owned_page("7")}"
+  })
+}
+
+test "a byte that isn't UTF-8 is refused, and the keys after it still work" {
+  (before, after) = each(("Copp", "lia"), ("Caf", ""))
+  with_forms([card()], [], window => {
+    window.press(concat([before, [0xe9], after, "\r"]))
+    expect window.is_stopped(refused) and window.red_fields() == [before + after]
+    expect window.bells() == 1 and Exec.stdin_of(0) == ""
   })
 }
 

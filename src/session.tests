@@ -39,7 +39,7 @@ fn Desk.host_sends(edit self, bytes: Str) {
   @render()
 }
 
-fn Desk.press(edit self, keys: Str) { @line.extend(keys) }
+fn Desk.press(edit self, keys: [u8]) { @line.extend(keys) }
 
 // The user reads the form's label off the window, and types that letter.
 fn Desk.type_label(edit self) { @press(@window.frame(0).text().first_bytes(1).trim()) }
@@ -367,6 +367,17 @@ test "a key whose bytes arrive apart isn't typed as text" {
   desk.press("Dc")
   desk.deliver_all()
   expect desk.form() == "Aac_____"
+}
+
+test "a character whose bytes arrive apart is sent as one Latin-1 byte" {
+  var desk = Desk()
+  desk.host_sends(form_labeled("A"))
+  desk.press(concat(["Caf", [0xc3]]))
+  desk.deliver_all()
+  desk.wait(each(0s, 200ms))
+  desk.press([0xa9, '\r'])
+  desk.deliver_all()
+  expect desk.session.take_outbox() == concat(["\x02\x1f !Caf", [0xe9, 3]])
 }
 
 test "the end of a long read is heard, from the host and from the window" {
