@@ -34,7 +34,7 @@ fn take_first(edit bytes: List<u8>, count: Size) -> List<u8> {
   replace(edit bytes, rest)
 }
 
-fn Desk.host_sends(edit self, bytes: Str) {
+fn Desk.host_sends(edit self, bytes: [u8]) {
   @session.hear_host(bytes)
   @render()
 }
@@ -378,6 +378,61 @@ test "a character whose bytes arrive apart is sent as one Latin-1 byte" {
   desk.press([0xa9, '\r'])
   desk.deliver_all()
   expect desk.session.take_outbox() == concat(["\x02\x1f !Caf", [0xe9, 3]])
+}
+
+// Any byte but an ASCII control character, or any whole character but one of those.
+type TypedByte = u8 where it >= 0x20 and it != 0x7f
+type Typing = byte(TypedByte) | latin1(TypedByte) | character(Char) | short_pause
+
+test "whatever is typed, each character goes into the field, or rings the bell and marks it" (
+  typings: List<Typing>,
+) {
+  var desk = Desk(), typed = List<u8>()
+  desk.session = Session.new(Model { ..model.built_in(), rows: 1, columns: 223 }, tui.Modes {}, 0)
+  desk.host_sends(concat(["\x1bT", [0xff, ' '], "\x1bU"]))
+  desk.deliver_all()
+  for typing in typings.first_items(223) {
+    bytes: List<u8> = match typing {
+      :byte(byte) => [byte]
+      :latin1(byte) => "{Char(byte)}".into_bytes()
+      :character(character) if Int(character) >= 0x80 => "{character}".into_bytes()
+      :character(_) => continue
+      :short_pause => {
+        desk.session.hear_nothing(Clock.monotonic() + 200ms)
+        continue
+      }
+    }
+
+    typed.extend(bytes)
+    desk.session.hear_window(bytes, Clock.monotonic())
+  }
+
+  desk.session.hear_nothing(Clock.monotonic() + 1s)
+  characters = typed.utf8_lossy().char_list()
+  kept = characters.filter(character => Int(character) is 0x20..=0x7e | 0xa0..=0xff)
+  field = desk.session.station.form.fields[0]
+  expect field.cells[..field.caret] == kept.map(character => u8(Int(character)))
+  expect field.is_marked == (kept != characters)
+  expect desk.session.render((60, 3), Clock.monotonic()).contains("\x07") == field.is_marked
+}
+
+// Returns a desk whose keyboard is open, paused, locked or stopped, once for each.
+fn desk_in_each_state() -> Desk {
+  var desk = Desk()
+  (keys, remark) = each(("", ""), ("", "\x1bL"), ("", "\r"), ("1\x1bOP", ""))
+  desk.host_sends(form_labeled("A"))
+  desk.press(keys)
+  desk.deliver_all()
+  desk.host_sends(remark)
+  desk
+}
+
+test "in any state, a byte that isn't UTF-8 does what a character that the model lacks does" {
+  var stray = desk_in_each_state(), lacking = copy stray
+  stray.session.hear_window([u8(each(0x80, 0xa3, 0xc3, 0xe9, 0xf1, 0xff))], Clock.monotonic())
+  stray.session.hear_nothing(Clock.monotonic() + 1s)
+  lacking.session.hear_window("鳥", Clock.monotonic())
+  expect stray.session.station == lacking.session.station
 }
 
 test "the end of a long read is heard, from the host and from the window" {
