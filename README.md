@@ -1,6 +1,8 @@
 # Understudy
 A stand-in for a dead terminal. It runs a program that was written for a form-filling terminal, the *host*, on a pseudo-terminal, and draws its forms in your terminal window. You edit a form locally, and Send gives the host just the fields that changed.
 
+The window has to use UTF-8. In one that doesn't, accented letters are refused.
+
 To build it, and try it with a small costume inventory:
 
     stet build src/main.stet -o tmp/understudy

@@ -15,6 +15,8 @@ pub fn to_key(model: Model, event: tui.Event) -> Key? {
       :function(model.function_keys.get(number) else return :missing_function)
     }
     :key(key, mods) => named_key(key, mods)
+    // This was typed, but isn't UTF-8 or isn't printable. An unknown key's bytes begin with ESC.
+    :unknown([0x80..=0xff, ..]) => :missing_character
     else => none
   }
 }

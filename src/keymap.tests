@@ -11,6 +11,7 @@ test key_for {
   "é"                           => :text([0xe9])
   "Z"                           => :text(['Z'])
   "鳥"                          => :missing_character
+  "\u{85}"                      => :missing_character
   "\r"                          => :send
   "\x19"                        => :go_on
   "\t"                          => :move(:next)
