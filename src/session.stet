@@ -1,7 +1,6 @@
 // Joins the station to the bytes of the host and of the window. It uses no ports, so its caller
 // does the reading and the writing, and passes the time.
 import random { Rng }
-import system
 import extra/tui
 import ./form { Form }
 import ./keymap
@@ -9,6 +8,7 @@ import ./model { Model }
 import ./question { Question }
 import ./station { Key, Station, Turn }
 import ./view
+import ./window_input { WindowInput }
 import ./wire
 
 const first_patience = 1s
@@ -30,17 +30,15 @@ type Probe {
   was_repainted: Bool = false,
 }
 
-// `flush_at` is when to stop waiting for the rest of a key's bytes. `has_warned` is whether the
-// last key was a Ctrl-Q that didn't hang up. Only another key changes that, so the host can't make
-// the next Ctrl-Q ask again.
+// `has_warned` is whether the last key was a Ctrl-Q that didn't hang up. Only another key changes
+// that, so the host can't make the next Ctrl-Q ask again.
 pub type Session {
   pub readonly station: Station,
   pub readonly wants_to_hang_up: Bool = false,
   has_warned: Bool = false,
   model: Model,
   decoder: wire.Decoder,
-  parser: tui.InputParser,
-  flush_at: MonotonicTime? = none,
+  input: WindowInput,
   display: tui.Display,
   rng: Rng,
   probe: Probe? = none,
@@ -56,13 +54,7 @@ pub type Session {
   // A page stays in the outbox until it's taken.
   claim every method except [take_outbox] { (old @outbox).is_prefix_of(@outbox) }
   // Only what the window sends can hang up, warn, or withdraw a warning.
-  claim every method except [
-    hear_window,
-    hear_nothing,
-    handle_events,
-    handle_event,
-    begin_leaving,
-  ] {
+  claim every method except [hear_window, hear_nothing, handle_event, begin_leaving] {
     @wants_to_hang_up == old @wants_to_hang_up and @has_warned == old @has_warned
   }
 
@@ -72,7 +64,7 @@ pub fn Session.new(model: Model, modes: tui.Modes, seed: u64) -> Session {
     station: Station.new(model.rows, model.columns),
     model,
     decoder: wire.Decoder.new(),
-    parser: tui.InputParser.new(system.no_limit),
+    input: WindowInput.new(),
     display: tui.Display.new(modes),
     rng: random.new(seed),
   }
@@ -105,22 +97,12 @@ pub fn Session.hear_host(edit self, bytes: [u8]) {
 }
 
 pub fn Session.hear_window(edit self, bytes: [u8], now: MonotonicTime) {
-  @parser.push(bytes)
-  @handle_events()
-  @flush_at = @parser.next_timeout().map(timeout => now + timeout)
+  for event in @input.hear(bytes, now) { @handle_event(event) }
 }
 
 // Call this when the window has nothing more to read.
 pub fn Session.hear_nothing(edit self, now: MonotonicTime) {
-  if @flush_at is some(time) and time <= now {
-    @flush_at = none
-    @parser.flush()
-    @handle_events()
-  }
-}
-
-fn Session.handle_events(edit self) {
-  while @parser.next() is some(event) { @handle_event(event) }
+  for event in @input.hear_nothing(now) { @handle_event(event) }
 }
 
 fn Session.handle_event(edit self, event: tui.Event) {
@@ -280,7 +262,7 @@ fn Session.request_confirmation(
 // Returns when there's next something to do, even if nothing arrives.
 pub fn Session.deadline(self) -> MonotonicTime? {
   retry_at = if @station.keyboard is :opening(_) { @probe?.retry_at } else { none }
-  [@flush_at, retry_at].filter_map(time => time).min()
+  [@input.deadline, retry_at].filter_map(time => time).min()
 }
 
 // Stops taking keys, and returns a request for one last answer from the window.
