@@ -435,6 +435,22 @@ test "in any state, a byte that isn't UTF-8 does what a character that the model
   expect stray.session.station == lacking.session.station
 }
 
+test "a character that the model lacks is refused once, at its first byte, before a redraw can come" {
+  var desk = Desk()
+  desk.host_sends(form_labeled("A"))
+  desk.deliver_all()
+  typed: List<u8> = each([0xe9], [0xc4], [0xf1], [0xe9, 0xa0], concat(["鳥"]), concat(["🩰"]))
+  for at, byte in typed {
+    desk.session.hear_window([byte], Clock.monotonic())
+    expect desk.session.render((60, 3), Clock.monotonic()).contains("\x07") == (at == 0)
+  }
+
+  desk.host_sends("\rA\x1bU")
+  desk.press("a\r")
+  desk.deliver_all()
+  expect desk.form() == "Aa______" and desk.session.station.keyboard is :stopped(:refused_typing)
+}
+
 test "the end of a long read is heard, from the host and from the window" {
   var desk = Desk()
   desk.host_sends(form_labeled("A").repeat(1000) + form_labeled("B"))
