@@ -35,7 +35,7 @@ None.
 - The cursor is always in a field, if there is one. It doesn't skip ahead when a field is full. After a clear, it starts in the field of lowest tab rank, unless the host places it. Fields of equal rank go in screen order.
 - A paste goes into one field, whole or not at all. One line break at its end is left out, and a paste with any other, or with a tab, is refused.
 - The character set is Latin-1, both ways. Other characters can't be typed.
-- Typed bytes that aren't UTF-8 are refused like a character that the model lacks, and the keys after them still work. The window's encoding isn't guessed. A byte that could begin a character is refused only when the next one arrives, or after 1 s.
+- Typed bytes that aren't UTF-8 are refused like a character that the model lacks, and the keys after them still work. The window's encoding isn't guessed. They're refused at once, except C2 and C3 (Latin-1's `Â` and `Ã`), which may begin a character that the model has. Those count as arriving with the next byte, or after 1 s.
 - A numeric field checks each character as it's typed, and the whole number at Enter. The host may write any text there.
 - Unless Insert is on, a character or non-empty paste that's accepted in a numeric field's first cell replaces the field's whole text.
 - Ctrl-Z puts the cursor's field back to what the host last wrote or was last sent, and goes to its first cell. That isn't typing, so the host's letters return to a numeric field too. Under lock it's held or dropped like other edits.

@@ -2,17 +2,24 @@
 import system
 import extra/tui { Event, InputParser }
 
-// `deadline` is when to stop waiting for the rest of a key's bytes.
+// `deadline` is when to stop waiting for the rest of a key's bytes. `is_ahead` is whether the
+// parser's next event has already been passed on.
 pub type WindowInput {
   pub readonly deadline: MonotonicTime? = none,
   parser: InputParser = InputParser.new(system.no_limit),
+  is_ahead: Bool = false,
 }
 
 pub fn WindowInput.new() -> WindowInput { WindowInput {} }
 
 pub fn WindowInput.hear(edit self, bytes: [u8], now: MonotonicTime) -> List<Event> {
   @parser.push(bytes)
-  events = @take_events()
+  var events = @take_events()
+  if not @is_ahead and @begun_character() is some(event) {
+    events.push(event)
+    @is_ahead = true
+  }
+
   @deadline = @parser.next_timeout().map(timeout => now + timeout)
   events
 }
@@ -28,6 +35,21 @@ pub fn WindowInput.hear_nothing(edit self, now: MonotonicTime) -> List<Event> {
 
 fn WindowInput.take_events(edit self) -> List<Event> {
   var events = List<Event>()
-  while @parser.next() is some(event) { events.push(event) }
+  while @parser.next() is some(event) {
+    if not replace(edit @is_ahead, false) { events.push(event) }
+  }
+
   events
+}
+
+// Returns the start of a character that can't be in Latin-1, however it ends. That's refused
+// without waiting for the rest, since the host might lock the keyboard meanwhile, and it would mark
+// nothing.
+fn WindowInput.begun_character(self) -> Event? {
+  if not @parser.is_waiting() { return none }
+
+  var flushed = copy @parser
+  flushed.flush()
+  event = try flushed.next()
+  if event is :unknown([0xc4..=0xff, ..]) { event } else { none }
 }
