@@ -638,6 +638,42 @@ test "a byte that isn't UTF-8 is refused, and the keys after it still work" {
   })
 }
 
+// The host shows the card, and then sends this every half second.
+fn with_chatter(output: Str, scene: fn(edit Window)) {
+  var steps: List<ScriptStep> = [:stdout(card())]
+  for _ in 0..20 { steps += [:sleep(500ms), :stdout(output)] }
+  with_forms([], steps, scene)
+}
+
+test "a paste that never ends is refused after 2 s, and what comes later is keys" {
+  with_chatter("\x1bM\"Hi", window => {
+    window.press("\x1b[200~Swan")
+    window.run_for(1800ms)
+    expect window.bells() == 0
+
+    window.run_for(200ms)
+    expect window.bells() == 1 and window.line(0) == "Ballet" and window.red_fields() == [""]
+
+    window.press("\x1b[201~Lake\x11")
+    expect window.line(0) == "Ballet Lake" and window.shows(not_sent)
+
+    window.press("\x11")
+    window.expect_hang_up()
+  })
+}
+
+test "a paste with shorter pauses goes in, however long it takes" {
+  with_forms([card()], [], window => {
+    for piece in ["\x1b[200~Swan", " La", "ke", "\x1b[201~"] {
+      window.press(piece)
+      window.run_for(900ms)
+    }
+
+    window.press("\r")
+    expect Exec.stdin_of(0) == ballet_page("Swan Lake") and window.bells() == 0
+  })
+}
+
 test "a resize redraws the form" {
   with_host([:stdout(count_form), :sleep(1h)], 0, () => {
     var window = Window.open("stock")
