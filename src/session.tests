@@ -61,6 +61,9 @@ fn Desk.wait(edit self, time: Duration) {
   @render()
 }
 
+// Whether the next frame comes with a bell. The window doesn't get that frame.
+fn Desk.rings(edit self) -> Bool { @session.render((60, 3), Clock.monotonic()).contains("\x07") }
+
 fn Desk.form(self) -> Text { picture(@session.station.form) }
 
 fn form_labeled(label: Str) -> Text { "\x0c{label}\x1bT' \x1bU" }
@@ -413,7 +416,7 @@ test "whatever is typed, each character goes into the field, or rings the bell a
   field = desk.session.station.form.fields[0]
   expect field.cells[..field.caret] == kept.map(character => u8(Int(character)))
   expect field.is_marked == (kept != characters)
-  expect desk.session.render((60, 3), Clock.monotonic()).contains("\x07") == field.is_marked
+  expect desk.rings() == field.is_marked
 }
 
 // Returns a desk whose keyboard is open, paused, locked or stopped, once for each.
@@ -442,7 +445,7 @@ test "a character that the model lacks is refused once, at its first byte, befor
   typed: List<u8> = each([0xe9], [0xc4], [0xf1], [0xe9, 0xa0], concat(["鳥"]), concat(["🩰"]))
   for at, byte in typed {
     desk.session.hear_window([byte], Clock.monotonic())
-    expect desk.session.render((60, 3), Clock.monotonic()).contains("\x07") == (at == 0)
+    expect desk.rings() == (at == 0)
   }
 
   desk.host_sends("\rA\x1bU")
@@ -468,6 +471,63 @@ test "a paste that's too long is refused whole, however it's split" {
   desk.deliver_all()
   expect desk.form() == "A_______"
   expect desk.session.station.notice == :refused(:in_field(:no_room))
+}
+
+type Tenths = Int where 0 <= it <= 25
+type DuringPaste = more(Piece) | pause(Tenths) | host(Remark) | redraw | answers | stray_answers
+
+table Piece | bytes: Str {
+  letter    | "a"
+  enter     | "\r"
+  ctrl_q    | "\x11"
+  escape    | "\x1b"
+  half_end  | "\x1b[201"
+  new_start | "\x1b[200~"
+}
+
+// The window answers whatever it's asked, a byte at a time. `stray_answers` were asked for earlier.
+test "a paste is over just when none of it has come for 2 s, and Ctrl-Q then works" (
+  steps: List<DuringPaste>,
+) {
+  var desk = desk_in_each_state(), silence = 0s
+  desk.press("\x1b[200~")
+  desk.deliver_all()
+  for step in steps + [:pause(20)] {
+    match step {
+      :more(piece) => {
+        desk.session.hear_window(piece.bytes, Clock.monotonic())
+        silence = 0s
+      }
+      :pause(tenths) => {
+        desk.wait(100ms * tenths)
+        silence += 100ms * tenths
+      }
+      :host(remark) => desk.host_sends(remark.bytes)
+      :redraw => desk.host_sends("\rA\x1bU")
+      :answers => while not desk.line.is_empty() { desk.read_line(1) }
+      :stray_answers => desk.session.hear_window("\x1b[3;60R\x1b[2;7R", Clock.monotonic())
+    }
+
+    expect not desk.session.station.form.fields[0].cells.has('a')
+    expect desk.hangs_up_after("\x11\x11") == (silence >= 2s)
+    if silence >= 2s { return }
+
+    // The event loop has to wake when it's over, and mustn't spin until then.
+    expect desk.session.deadline() == Clock.monotonic() + (2s - silence)
+  }
+}
+
+test "in any state, a paste that never ends is refused as one with a tab is" {
+  var endless = desk_in_each_state(), tabbed = copy endless
+  endless.session.hear_window("\x1b[200~{each("", "a")}", Clock.monotonic())
+  endless.session.hear_nothing(Clock.monotonic() + 2s)
+  tabbed.session.hear_window("\x1b[200~a\t\x1b[201~", Clock.monotonic())
+  expect endless.rings() == tabbed.rings()
+
+  endless.host_sends("\x1bU")
+  tabbed.host_sends("\x1bU")
+  expect endless.session.station.form == tabbed.session.station.form
+  expect endless.session.station.keyboard == tabbed.session.station.keyboard
 }
 
 test "Esc by itself doesn't swallow a later key" {
@@ -685,7 +745,7 @@ test "during a stop, a key rings the bell unless it's Ctrl-L or ignored, and cha
   silent = ["\x0c", "\x1b[6~", "\x1bx"]
   for key in dropped[..] + silent {
     desk.session.hear_window(key, Clock.monotonic())
-    expect desk.session.render((60, 3), Clock.monotonic()).contains("\x07") == dropped.has(key)
+    expect desk.rings() == dropped.has(key)
     expect desk.session.station == before and desk.session.take_outbox() == ""
   }
 }
