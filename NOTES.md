@@ -34,6 +34,8 @@ None.
 - A key that's dropped or refused rings the bell, and the status line says why until the next key is used. Keys that README.md doesn't list, such as Page Down and Alt with a letter, are ignored in silence. So are Esc and Ctrl-Y outside a stop, even under lock.
 - The cursor is always in a field, if there is one. It doesn't skip ahead when a field is full. After a clear, it starts in the field of lowest tab rank, unless the host places it. Fields of equal rank go in screen order.
 - A paste goes into one field, whole or not at all. One line break at its end is left out, and a paste with any other, or with a tab, is refused.
+- Once nothing more of a paste has arrived for 2 s, it's over, and is refused whole, or held or dropped as any paste would be by then. The status line says `That paste never ended`. Whatever arrives later is keys, and a late end marker is ignored.
+- Nothing from the host extends those 2 s. The window isn't asked for its cursor position during a paste, and an earlier answer doesn't count as more of it, unless it arrives in pieces.
 - The character set is Latin-1, both ways. Other characters can't be typed.
 - Typed bytes that aren't UTF-8 are refused like a character that the model lacks, and the keys after them still work. The window's encoding isn't guessed. They're refused at once, except C2 and C3 (Latin-1's `Â` and `Ã`), which may begin a character that the model has. Those count as arriving with the next byte, or after 1 s.
 - A numeric field checks each character as it's typed, and the whole number at Enter. The host may write any text there.

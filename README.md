@@ -33,6 +33,8 @@ Whenever a page is sent, each field's text becomes the *last entry* for the row 
 
 Unless you're inserting, typing in a numeric field's first cell replaces the whole number. A field turns red if a character, a paste or a last entry is refused in it. Such a field is *suspect*, and so is a numeric field that you've changed to something that isn't a number. So a date such as `2027-01-07` in a numeric field needs Ctrl-Y after Enter. During a stop, other typing is dropped with a bell.
 
+A paste is over once nothing more of it has arrived for 2 s. If the window hasn't marked its end by then, it's refused whole, and whatever arrives later is keys. Until then every key counts as more of the paste, even Ctrl-Q, so if a paste seems stuck, press nothing for 2 s.
+
 At a hang-up, the host and the rest of its process group get SIGHUP, and 2 s to end. Whatever is left is then killed.
 
 It exits with the host's code, with 0 after Ctrl-Q, with 2 for a bad table or no window, and as a shell does if the host can't be run or is killed. [NOTES.md](NOTES.md) has the finer rules.

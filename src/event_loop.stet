@@ -47,6 +47,9 @@ pub fn run(screen: Screen, edit session: Session, edit host: Host) -> Ending {
       () => tasks.sleep(timeout),
     )
 
+    // Obeying the host takes time, in which more may arrive from the window.
+    now = Clock.monotonic()
+
     // The host goes first, so that no page is sent for a form that it has already replaced.
     while host.next() is some(news) {
       match news {
@@ -56,8 +59,8 @@ pub fn run(screen: Screen, edit session: Session, edit host: Host) -> Ending {
     }
 
     match input {
-      :ok(bytes) => session.hear_window(bytes, Clock.monotonic())
-      :timed_out | :canceled => session.hear_nothing(Clock.monotonic())
+      :ok(bytes) => session.hear_window(bytes, now)
+      :timed_out | :canceled => session.hear_nothing(now)
       :closed | :failed(_) | :malformed => return :window_lost
     }
 

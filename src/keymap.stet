@@ -3,6 +3,7 @@ import extra/tui
 import ./charset
 import ./model { Model }
 import ./station { Key }
+import ./window_input
 
 // Returns none for an event that means nothing to the old terminal.
 pub fn to_key(model: Model, event: tui.Event) -> Key? {
@@ -17,6 +18,7 @@ pub fn to_key(model: Model, event: tui.Event) -> Key? {
     :key(key, mods) => named_key(key, mods)
     // This was typed, but isn't UTF-8 or isn't printable. An unknown key's bytes begin with ESC.
     :unknown([0x80..=0xff, ..]) => :missing_character
+    :unknown(bytes) if bytes == window_input.unfinished_paste => :unfinished_paste
     else => none
   }
 }

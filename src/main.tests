@@ -54,11 +54,15 @@ fn Window.open(arguments: Str) -> Window {
 fn Window.run_for(edit self, time: Duration) {
   for _ in 0..5 {
     wait(time / 5)
-    output = @process.terminal_output()
-    answers = @pane.push(output.bytes[@shown..])
-    @shown = output.size
+    answers = @catch_up()
     if not answers.is_empty() { @process.type_text(answers) }
   }
+}
+
+// Draws what the program has written, and returns the answers to its queries.
+fn Window.catch_up(edit self) -> Text {
+  output = @process.terminal_output()
+  @pane.push(output.bytes[replace(edit @shown, output.size)..])
 }
 
 fn Window.press(edit self, keys: [u8]) {
@@ -152,9 +156,15 @@ test "a page of full rows reaches the host whole" {
 test "with nothing else happening, a lost answer is asked for again, and Esc times out" {
   with_host([:sleep(1s), :stdout(count_form), :sleep(1h)], 0, () => {
     var window = Window.open("stock")
-    window.press("\x1b[200~")
-    window.run_for(1200ms)
-    window.press("\x1b[201~")
+    if each(true, false) {
+      window.press("\x1b[200~")
+      window.run_for(1200ms)
+      window.press("\x1b[201~")
+    } else {
+      wait(1200ms)
+      _ = window.catch_up()
+    }
+
     window.run_for(1s)
     for key in ["3", "\x1b", "4"] { window.press(key) }
     expect window.shows("Tutus 34")
@@ -653,12 +663,22 @@ test "a paste that never ends is refused after 2 s, and what comes later is keys
 
     window.run_for(200ms)
     expect window.bells() == 1 and window.line(0) == "Ballet" and window.red_fields() == [""]
+    expect window.shows("That paste never ended")
 
     window.press("\x1b[201~Lake\x11")
     expect window.line(0) == "Ballet Lake" and window.shows(not_sent)
 
     window.press("\x11")
     window.expect_hang_up()
+  })
+}
+
+test "a host that keeps redrawing doesn't prolong a paste, and typing works after it" {
+  with_chatter("\x1b=% 12:00\x1bU", window => {
+    window.press("\x1b[200~Swan")
+    window.run_for(2s)
+    window.press("Lake")
+    expect window.bells() == 1 and window.line(0) == "Ballet Lake"
   })
 }
 

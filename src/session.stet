@@ -240,7 +240,7 @@ fn Session.request_confirmation(
 ) -> Text {
   claim result == "" or (@probe is some(probe) and result == probe.question.request)
 
-  :opening(turn) = @station.keyboard else return ""
+  turn = @turn_to_confirm() else return ""
 
   var patience = first_patience
   if @probe is some(probe) and probe.turn == turn and not probe.was_repainted {
@@ -259,9 +259,16 @@ fn Session.request_confirmation(
   question.request
 }
 
+// The window isn't asked during a paste. Its answer would be lost there, and one that came in
+// pieces would pass for more of the paste, so a host that kept redrawing could make that last for
+// ever.
+fn Session.turn_to_confirm(self) -> Turn? {
+  if @station.keyboard is :opening(turn) and not @input.is_pasting() { turn } else { none }
+}
+
 // Returns when there's next something to do, even if nothing arrives.
 pub fn Session.deadline(self) -> MonotonicTime? {
-  retry_at = if @station.keyboard is :opening(_) { @probe?.retry_at } else { none }
+  retry_at = if @turn_to_confirm() is not none { @probe?.retry_at } else { none }
   [@input.deadline, retry_at].filter_map(time => time).min()
 }
 

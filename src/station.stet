@@ -26,6 +26,7 @@ pub type Key =
   | go_on
   | missing_character
   | missing_function
+  | unfinished_paste
 
 pub type Transmission = page(List<Entry>) | function(List<u8>)
 
@@ -49,6 +50,7 @@ pub type Stop = refused_typing | not_a_number | unsent_changes(List<u8>)
 pub type Notice =
   | refused(form.Refusal)
   | missing_key
+  | unfinished_paste
   | nothing_to_repeat
   | dropped_keys
   | mistake(Mistake)
@@ -123,7 +125,7 @@ pub fn Station.press(edit self, key: Key) -> Transmission? {
   // An edit's own claims say what it does to a mark. These are all the other ways to change one.
   claim if result is some(:page(_)) or abandons {
     every each_field in @form.fields { not each_field.is_marked }
-  } else if old @keyboard is :open and key is :missing_character {
+  } else if old @keyboard is :open and key is :missing_character | :unfinished_paste {
     form.has_mark_at_cursor(@form, old @form, true)
   } else if old @keyboard is :stopped(:refused_typing | :not_a_number) and key is :back {
     form.has_mark_at_cursor(@form, old @form, false)
@@ -260,10 +262,8 @@ pub fn Station.press(edit self, key: Key) -> Transmission? {
     }
     :move(to) => @form.move(to)
     :toggle_insert => @is_inserting = not @is_inserting
-    :missing_character => {
-      @form.set_mark(true)
-      @complain(:missing_key)
-    }
+    :missing_character => @refuse(:missing_key)
+    :unfinished_paste => @refuse(:unfinished_paste)
     :missing_function => @complain(:missing_key)
     :back => {
       if @keyboard is :stopped(:refused_typing | :not_a_number) { @form.set_mark(false) }
@@ -508,6 +508,11 @@ fn Key.transmits(self) -> Bool { self is :send | :function(_) }
 
 fn Station.edit_field(edit self, change: Edit) {
   if @form.apply(change) is some(refusal) { @complain(:refused(refusal)) }
+}
+
+fn Station.refuse(edit self, take notice: Notice) {
+  @form.set_mark(true)
+  @complain(notice)
 }
 
 fn Station.await_host(edit self) {

@@ -151,6 +151,7 @@ fn explain(notice: Notice) -> Text {
     :refused(:in_field(:no_room)) => "That doesn't fit in this field"
     :refused(:in_field(:not_numeric)) => "This field takes only numbers"
     :missing_key => "This terminal has no such key or character"
+    :unfinished_paste => "That paste never ended"
     :nothing_to_repeat => "Nothing to repeat"
     :dropped_keys => "Keys pressed while locked were dropped"
     :mistake(:off_screen) => "The host drew off the screen"

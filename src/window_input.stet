@@ -2,7 +2,13 @@
 import system
 import extra/tui { Event, InputParser }
 
-// `deadline` is when to stop waiting for the rest of a key's bytes. `is_ahead` is whether the
+// A paste is over once nothing more of it has arrived for this long.
+const paste_patience = 2s
+
+// The event for such a paste is this start marker, as an `unknown`. The parser never makes that.
+pub const unfinished_paste = "\x1b[200~"
+
+// `deadline` is when to stop waiting for the rest of a key or a paste. `is_ahead` is whether the
 // parser's next event has already been passed on.
 pub type WindowInput {
   pub readonly deadline: MonotonicTime? = none,
@@ -13,6 +19,8 @@ pub type WindowInput {
 pub fn WindowInput.new() -> WindowInput { WindowInput {} }
 
 pub fn WindowInput.hear(edit self, bytes: [u8], now: MonotonicTime) -> List<Event> {
+  // The host can cause answers, so they don't count as more of a paste.
+  keeps_deadline = @is_pasting() and has_only_answers(bytes)
   @parser.push(bytes)
   var events = @take_events()
   if not @is_ahead and @begun_character() is some(event) {
@@ -20,13 +28,31 @@ pub fn WindowInput.hear(edit self, bytes: [u8], now: MonotonicTime) -> List<Even
     @is_ahead = true
   }
 
-  @deadline = @parser.next_timeout().map(timeout => now + timeout)
+  patience = if @is_pasting() { paste_patience } else { @parser.next_timeout() }
+  if not keeps_deadline { @deadline = patience.map(time => now + time) }
   events
+}
+
+pub fn WindowInput.is_pasting(self) -> Bool { @parser.bytes_to_end_paste() is not none }
+
+fn has_only_answers(bytes: [u8]) -> Bool {
+  var parser = InputParser.new(system.no_limit)
+  parser.push(bytes)
+  while parser.next() is some(event) {
+    if event is not :answer(..) { return false }
+  }
+
+  not parser.is_waiting() and parser.bytes_to_end_paste() is none
 }
 
 // Call this when the window has nothing more to read.
 pub fn WindowInput.hear_nothing(edit self, now: MonotonicTime) -> List<Event> {
   if not (@deadline is some(time) and time <= now) { return [] }
+
+  if @is_pasting() {
+    self = WindowInput.new()
+    return [:unknown(copy unfinished_paste.bytes)]
+  }
 
   @deadline = none
   @parser.flush()

@@ -85,6 +85,30 @@ def test_a_lost_answer_is_asked_for_again():
     assert window.exit_code() == 0 and read("page") == b"\x02\x1f %new\x03"
 
 
+def test_a_huge_paste_that_never_ends_is_refused_while_the_host_keeps_talking():
+    window = Window("sh", "-c", f"printf '{FORM}'; cat /dev/zero & head -c 8 > page; kill $!")
+    window.wait_for_unlock()
+    window.press(b"\x1b[200~" + b"Swan" * 1_000_000)
+    started = time.monotonic()
+    window.wait_until(lambda: b"\x07" in window.drawn)
+    assert 1.9 < time.monotonic() - started < 4
+    window.press(b"\x1b[201~new\r\x19")
+    assert window.exit_code() == 0 and read("page") == b"\x02\x1f %new\x03"
+
+
+def test_a_paste_that_arrived_in_time_goes_in_though_it_is_read_late():
+    """The window takes no output for a while, so the stand-in is held up as it shows the n."""
+    window = Window("sh", "-c", f"printf '{FORM}'; head -c 8 > page")
+    window.wait_for_unlock()
+    termios.tcflow(window.slave, termios.TCOOFF)
+    window.press(b"n\x1b[200~e")
+    time.sleep(0.5)
+    window.press(b"w\x1b[201~\r")
+    time.sleep(2)
+    termios.tcflow(window.slave, termios.TCOON)
+    assert window.exit_code() == 0 and read("page") == b"\x02\x1f %new\x03"
+
+
 def test_the_hosts_errors_are_drawn():
     window = Window("sh", "-c", "printf 'No stock file' >&2")
     assert window.exit_code() == 0 and window.drawn.endswith(b"No stock file\r\n")
