@@ -694,6 +694,19 @@ test "a paste with shorter pauses goes in, however long it takes" {
   })
 }
 
+test "rxvt's Shift-F11 and Shift-F12 take nothing with them" {
+  pause = each(0s, 200ms, 800ms)
+  with_forms([card()], [], window => {
+    for keys in ["\x1b[24$", "Swan", "\t", "\x1b[23$", "125", "\r"] {
+      window.process.type_text(keys)
+      if pause > 0s { window.run_for(pause) }
+    }
+
+    window.run_for(100ms)
+    expect Exec.stdin_of(0) == "\x02\x1f 'Swan\x1f!&125\x03" and window.bells() == 0
+  })
+}
+
 test "a resize redraws the form" {
   with_host([:stdout(count_form), :sleep(1h)], 0, () => {
     var window = Window.open("stock")
