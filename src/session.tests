@@ -530,6 +530,36 @@ test "in any state, a paste that never ends is refused as one with a tab is" {
   expect endless.session.station.keyboard == tabbed.session.station.keyboard
 }
 
+// The numbers that a VT220 gave its keys. rxvt ends one with ~, or with $, ^ or @ for Shift, Ctrl
+// or both, and puts another ESC in front for Alt.
+const key_numbers: List<Int> = [
+  1, 2, 3, 4, 5, 6, 7, 8, 11, 12, 13, 14, 15, 17, 18, 19, 20, 21, 23, 24, 25, 26, 28, 29, 31, 32,
+  33, 34,
+]
+
+test "no unlisted key rings, ends a stop or takes the next key with it, however it's split" {
+  var desk = desk_in_each_state()
+  (alt, endings) = each(("", "$^@"), ("\x1b", "~$^@"))
+  next = each("1", "S", " ", "\r", "\x1b[D")
+  var expected = copy desk.session
+  expected.hear_window(next, Clock.monotonic())
+
+  for number in key_numbers {
+    for ending in endings.chars {
+      bytes = "{alt}\x1b[{number}{ending}{next}"
+      for chunk_size in [1, 4, bytes.size] {
+        var session = copy desk.session
+        for chunk in bytes.bytes.chunks(chunk_size) {
+          session.hear_window(chunk, Clock.monotonic())
+        }
+
+        expect (bytes, session.station, session.outbox)
+          == (bytes, expected.station, expected.outbox)
+      }
+    }
+  }
+}
+
 test "Esc by itself doesn't swallow a later key" {
   var desk = Desk()
   desk.host_sends(form_labeled("A"))
