@@ -31,7 +31,7 @@ None.
 - The keyboard starts out locked, and only the host can unlock it. There's no Reset key, since it could send a page for a form that the host has replaced.
 - After an unlock, keys are dropped until the window has answered a request for its cursor position. It's asked again after 1 s, 2 s, 4 s and so on. In a window that never answers, or has only one row or two cells, only Ctrl-Q and Ctrl-L work.
 - Send and the function keys are never held. Pressing one under lock also drops the keys that were being held.
-- A key that's dropped or refused rings the bell, and the status line says why until the next key is used. Keys that README.md doesn't list, such as Page Down and Alt with a letter, are ignored in silence. So are Esc and Ctrl-Y outside a stop, even under lock.
+- A key that's dropped or refused rings the bell, and the status line says why until the next key is used. Keys that README.md doesn't list, such as Page Down, Alt with a letter and rxvt's Shift-F11, are ignored in silence, and take nothing that follows with them. So are Esc and Ctrl-Y outside a stop, even under lock.
 - The cursor is always in a field, if there is one. It doesn't skip ahead when a field is full. After a clear, it starts in the field of lowest tab rank, unless the host places it. Fields of equal rank go in screen order.
 - A paste goes into one field, whole or not at all. One line break at its end is left out, and a paste with any other, or with a tab, is refused.
 - Once nothing more of a paste has arrived for 2 s, it's over, and is refused whole, or held or dropped as any paste would be by then. The status line says `That paste never ended`. Whatever arrives later is keys, and a late end marker is ignored.

@@ -8,6 +8,12 @@ const paste_patience = 2s
 // The event for such a paste is this start marker, as an `unknown`. The parser never makes that.
 pub const unfinished_paste = "\x1b[200~"
 
+// rxvt ends a numbered key with `$` for Shift, as in Shift-F11, and begins it with another ESC for
+// Alt. None of those means anything here, but the parser would take what follows as part of most.
+const rxvt_shifted_keys: List<Text> = List
+  .filled_by(34, index => index + 1)
+  .flat_map(number => { ["\x1b[{number}$", "\x1b\x1b[{number}$"] })
+
 // `deadline` is when to stop waiting for the rest of a key or a paste. `is_ahead` is whether the
 // parser's next event has already been passed on.
 pub type WindowInput {
@@ -61,11 +67,16 @@ pub fn WindowInput.hear_nothing(edit self, now: MonotonicTime) -> List<Event> {
 
 fn WindowInput.take_events(edit self) -> List<Event> {
   var events = List<Event>()
-  while @parser.next() is some(event) {
+  while @next_event() is some(event) {
     if not replace(edit @is_ahead, false) { events.push(event) }
   }
 
   events
+}
+
+fn WindowInput.next_event(edit self) -> Event? {
+  while rxvt_shifted_keys.any(key => @parser.skip_sequence(key)) {}
+  @parser.next()
 }
 
 // Returns the start of a character that can't be in Latin-1, however it ends. That's refused
