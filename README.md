@@ -47,6 +47,7 @@ A field is *changed* if it differs from what the host last wrote there or was la
 **Typing**
 - No key alters a protected cell. None alters the text of any field but the one that has the cursor, except Ctrl-Y at a function key's stop. No two fields share a cell, and each is on the screen.
 - On an open keyboard, typing over a field works whenever it fits and is allowed there. It replaces just those cells, or the whole text if it begins in a numeric field's first cell.
+- On an open keyboard, a character or a paste either goes into the cursor's field whole, or rings the bell and marks that field.
 - Inserting pushes only blanks off a field's end, and deleting takes only the cells that it should. An edit that's refused leaves the text and the cursor as they were.
 - You can type nothing into a numeric field but digits, points and minus signs. Ctrl-Z puts back exactly what the host last wrote or was last sent, even if that has letters.
 
@@ -92,15 +93,17 @@ The proofs assume that Stet's libraries do what they say, including that a frame
 ## What's only tested
 - That a key which is pressed under lock, but arrives late, is kept from the next form. The stand-in moves the window's cursor to a few random positions, asks where it is at each, and drops keys until the answer comes. That relies on the window answering in order with its keys, as VT100-style terminals do. An old answer has about one chance in four billion of passing for a new one. The tests delay both directions, lose answers, resize the window and start new runs.
 - Reading the table, which commands the host's bytes stand for, where its pen goes, and what it draws on protected cells.
-- Which bytes from the window are which key, which characters and pastes the model lacks, where the cursor goes, tab order, and that inserting works when there's room.
+- Which bytes from the window are which key, that bytes which aren't UTF-8 count as a refused character, that an unlisted key takes no typing with it, and when a paste is over.
+- Which characters and pastes the model lacks, where the cursor goes, tab order, and that inserting works when there's room.
 - That Ctrl-Q's warning rings the bell, and shows for just as long as it's true.
 - That a key which is pressed during a stop, but arrives after the host has ended it, is dropped. That relies on the window's answer too.
 - What a frame shows, including red fields, a stop's status line and `Nothing to repeat`, that a request only moves the cursor and asks where it is, and that the host's last screen is printed with no control characters.
-- Carrying bytes over the pseudo-terminal, that those which are waiting go once there's room, that the host isn't handed the window, hanging up, signals and exit codes. The scripts in test/ try those on the built program, with the largest form, the largest page, and a page that waits behind it.
+- Carrying bytes over the pseudo-terminal, that those which are waiting go once there's room, that the host isn't handed the window, hanging up and its 2 s, signals and exit codes. The scripts in test/ try those on the built program, with the largest form, the largest page, and a page that waits behind it.
 
 ## What isn't covered
 - A page counts as sent even if the host refuses it. A function key or one Ctrl-Q can then lose that typing with no warning.
 - A key that's dropped under lock rings the bell, but marks nothing. If you type on, Enter sends the field without it.
+- If the host draws while a paste or a character is still arriving, that's dropped under lock too. A paste that never ends counts as arriving for 2 s, and a Latin-1 window's `Â` or `Ã` for up to 1 s.
 - A page can cross with a new form that the stand-in hasn't read yet, as it could on a serial line. A host that redraws by itself has to allow for that.
 - A message's length is trusted. A host that overstates it loses the bytes that follow, even a clear or an unlock. If it understates it, the rest is read as text and codes, and can overwrite what you typed.
 - A stop lasts only until the host draws or locks. Once it has unlocked again, whatever you're still typing lands on the form. So if it redraws even a clock during a stop, and you type on without looking, the rest of the next card goes into this one.

@@ -166,6 +166,10 @@ pub fn Field.apply(edit self, change: Edit) -> Refusal? {
     (result is none) == (is_allowed and start + glyphs.size <= @cells.size)
   }
 
+  claim if change is :overwrite(glyphs) | :insert(glyphs) and result is none {
+    has_typed(self, old self, glyphs)
+  }
+
   // Typing over replaces just those cells, but in a numeric field's first cell it replaces the
   // whole text.
   claim if change is :overwrite(glyphs) and result is none {
@@ -249,6 +253,10 @@ pub fn Field.apply(edit self, change: Edit) -> Refusal? {
   }
 
   none
+}
+
+pub spec fn has_typed(now: Field, was: Field, glyphs: [Glyph]) -> Bool {
+  now.caret == was.caret + glyphs.size and now.cells[was.caret..now.caret] == glyphs
 }
 
 // Whether a numeric field has gained nothing but digits, points, minus signs and blanks.

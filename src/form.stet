@@ -249,6 +249,13 @@ pub fn Form.apply(edit self, change: Edit) -> Refusal? {
 
   // The field that has the cursor does get the edit.
   claim has_edit(self, old self, change)
+  claim if change is :overwrite(glyphs) | :insert(glyphs) {
+    if result is none {
+      has_typed(self, old self, glyphs)
+    } else {
+      has_mark_at_cursor(self, old self, true)
+    }
+  }
 
   index = @focused() else return :no_field
   :in_field(try @fields[index].apply(change))
@@ -283,6 +290,15 @@ pub spec fn has_edit(form: Form, before: Form, change: Edit) -> Bool {
     if before.focus is some(place) and covers(before.fields[i], place) {
       field.after_edit(before.fields[i], change) == form.fields[i]
     }
+  }
+}
+
+// Whether the field that had the cursor has these glyphs from where the cursor was to where it is.
+pub spec fn has_typed(form: Form, before: Form, glyphs: [Glyph]) -> Bool {
+  form.fields.size == before.fields.size and any i in 0..form.fields.size {
+    before.focus is some(place)
+      and covers(before.fields[i], place)
+      and field.has_typed(form.fields[i], before.fields[i], glyphs)
   }
 }
 

@@ -122,6 +122,15 @@ pub fn Station.press(edit self, key: Key) -> Transmission? {
   claim key is :change(:restore) or abandons or gains_only_numbers(@form, old @form)
   claim gains_only_numbers_or_known(@form, old @form)
 
+  // On an open keyboard, no typing vanishes: it goes into the field, or rings the bell and marks
+  // it.
+  claim if old @keyboard is :open and key is :text(glyphs) {
+    form.has_typed(@form, old @form, glyphs)
+      or (@is_ringing and form.has_mark_at_cursor(@form, old @form, true))
+  }
+
+  claim if old @keyboard is :open and key is :missing_character | :unfinished_paste { @is_ringing }
+
   // An edit's own claims say what it does to a mark. These are all the other ways to change one.
   claim if result is some(:page(_)) or abandons {
     every each_field in @form.fields { not each_field.is_marked }
