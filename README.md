@@ -108,4 +108,5 @@ The proofs assume that Stet's libraries do what they say, including that a frame
 - A message's length is trusted. A host that overstates it loses the bytes that follow, even a clear or an unlock. If it understates it, the rest is read as text and codes, and can overwrite what you typed.
 - A stop lasts only until the host draws or locks. Once it has unlocked again, whatever you're still typing lands on the form. So if it redraws even a clock during a stop, and you type on without looking, the rest of the next card goes into this one.
 - tmux, screen and mosh answer for your window. With one of those at the far end of a slow link, a key that you press while you still see LOCKED can reach the next form.
+- When a script that started the host ends at a hang-up, Linux sends the host a second SIGHUP, which can interrupt its save. A host should ignore SIGHUP while it saves.
 - The host runs with your rights. Nothing that it sends down its line can control your window, but it could open the window itself, as any program of yours can.

@@ -1,6 +1,8 @@
 #!/usr/bin/env python3
 """Tries what a hang-up does to real processes."""
 import concurrent.futures
+import contextlib
+import glob
 import itertools
 import os
 import signal
@@ -44,12 +46,23 @@ def test_the_host_gets_time_to_tidy_up_whatever_is_on_the_line():
         os.remove("tidied")
 
 
-def start_saving_host(seconds, *launch):
+def is_running_here(command):
+    for process in glob.glob("/proc/[0-9]*"):
+        with contextlib.suppress(OSError):
+            if os.path.samefile(f"{process}/cwd", ".") and read(f"{process}/cmdline") == command:
+                return True
+    return False
+
+
+def start_saving_host(seconds, *launch, first=""):
     """At a hang-up, this host lets go of the line, and then takes that long to save."""
-    save = f"exec </dev/null >>log 2>&1; : > stock; sleep {seconds}; echo Giselle > stock; exit"
+    save = f"{first}exec </dev/null >>log 2>&1; : > stock; sleep {seconds}; echo Giselle > stock; exit"
     write("host", f"trap '{save}' HUP\necho old > stock; printf '{FORM}'; sleep 9 & wait\n".encode())
     window = Window(*launch)
     window.wait_for_unlock()
+
+    # If this began after the hang-up, it would miss SIGHUP, and be waited for.
+    wait_until(lambda: is_running_here(b"sleep\x009\x00"))
     return window
 
 
@@ -113,7 +126,8 @@ def test_a_stopped_host_is_woken_to_tidy_up():
 
 
 def test_a_signal_during_a_hang_up_does_not_shorten_it():
-    window = start_saving_host(1, "sh", "-c", "sh host; true")
+    # Linux sends a second SIGHUP when the script ends, which could make the host save twice over.
+    window = start_saving_host(1, "sh", "-c", "sh host; true", first='trap "" HUP; ')
     window.press(b"\x11")
     wait_until(lambda: read("stock") == b"")
     window.hang_up("signal")
