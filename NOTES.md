@@ -30,7 +30,7 @@ None.
 - There's no pause after an unlock, even inside tmux, screen or mosh, since it would drop quick typing. README.md gives the limit that this puts on rule 4.
 - The keyboard starts out locked, and only the host can unlock it. There's no Reset key, since it could send a page for a form that the host has replaced.
 - After an unlock, keys are dropped until the window has answered a request for its cursor position. It's asked again after 1 s, 2 s, 4 s and so on. In a window that never answers, or has only one row or two cells, only Ctrl-Q and Ctrl-L work.
-- Send and the function keys are never held. Pressing one under lock also drops the keys that were being held.
+- Send and the function keys that the model has are never held. Pressing one under lock also drops the keys that were being held. A function key that the model lacks is held like any other key.
 - A key that's dropped or refused rings the bell, and the status line says why until the next key is used. Keys that README.md doesn't list, such as Page Down, Alt with a letter and rxvt's Shift-F11, are ignored in silence, and take nothing that follows with them. So are Esc and Ctrl-Y outside a stop, even under lock.
 - The cursor is always in a field, if there is one. It doesn't skip ahead when a field is full. After a clear, it starts in the field of lowest tab rank, unless the host places it. Fields of equal rank go in screen order.
 - A paste goes into one field, whole or not at all. One line break at its end is left out, and a paste with any other, or with a tab, is refused.
@@ -69,7 +69,7 @@ None.
 - A page is answered when the host next unlocks the keyboard, even if the page was empty or the host hasn't read it. A function key needs no answer.
 - Any key that isn't ignored withdraws the warning, and does what it would have done. That includes Ctrl-L, Esc and Ctrl-Y during a stop, and a key that's held, dropped or refused. Nothing from the host, and no answer from the window, makes the next Ctrl-Q ask again.
 - The warning also goes once it's no longer true. The stand-in doesn't then hang up by itself, since the host may have refused the page.
-- A signal or a closed window hangs up without asking.
+- SIGHUP, SIGINT, SIGQUIT, SIGTERM and a closed window hang up without asking. No other signal is a hang-up.
 - At a hang-up, the host and the rest of its process group get SIGHUP at once, and 2 s to end, whether or not they still hold the line. Whatever is left is then killed. If they all end sooner, the stand-in exits then. A process that has left the group is left alone.
 - During those 2 s the line stays open, and what's written to it is dropped. The host may not have read the last page, and may find only the start of a very large one. Another signal doesn't shorten the time.
 - The group also gets SIGCONT, in case it's stopped. Once its first process has ended, Linux sends the rest a second SIGHUP, and the stand-in sends SIGURG, which programs ignore by default, to find out whether any is left.
