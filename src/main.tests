@@ -746,3 +746,99 @@ test "the host's last screen stays in the window" {
       .ends_with("No stock file\n  in /costumes\nBye\n")
   })
 }
+
+test "control keys that aren't listed do nothing, and the keypad's Enter sends" {
+  with_forms([card()], [], window => {
+    window.press("Swan\x03\x1c\x13\n Lake")
+    expect window.bells() == 0 and Exec.stdin_of(0) == ""
+
+    window.press("\x1bOM")
+    expect Exec.stdin_of(0) == ballet_page("Swan Lake")
+  })
+}
+
+test "going on from a function key's stop puts back what was last sent, and keeps last entries" {
+  page = "\x02\x1f 'Odile\x1f!&12\x03"
+  steps: List<ScriptStep> = [:stdout("\x1bU"), :read_until("\x018"), :stdout("\x1bU")]
+  with_forms([card("Swan")], steps, window => {
+    window.press("Odile\t12\r")
+    window.press("\tX\t345{f8}{ctrl_y}")
+    expect Exec.stdin_of(0) == page + "\x018"
+    expect window.line(0) == "Ballet Odile" and window.line(1) == "Owned 12"
+    expect window.pane.frame(0).cursor == (6, 1)
+
+    window.press("9{ctrl_d}\r")
+    expect Exec.stdin_of(0) == page + "\x018\x02\x03"
+  })
+}
+
+test "a function key that the model lacks is held, and drops no other key" {
+  pause: List<ScriptStep> = [:sleep(500ms), :stdout("\x1bL"), :sleep(1s), :stdout("\x1bU")]
+  with_forms([], [ScriptStep.stdout(card())] + pause, window => {
+    window.press("Swan")
+    window.run_for(500ms)
+    window.press(" La\x1b[20~ke")
+    expect window.shows("LOCKED") and window.bells() == 0
+
+    window.run_for(1s)
+    expect window.bells() == 1 and window.red_fields() == []
+
+    window.press("\r")
+    expect Exec.stdin_of(0) == ballet_page("Swan Lake")
+  })
+}
+
+test "a byte that may begin a Latin-1 character is refused only after 1 s" {
+  with_forms([card()], [], window => {
+    window.press(concat(["Swan", [0xc3]]))
+    window.run_for(400ms)
+    expect window.bells() == 0 and window.red_fields() == []
+
+    window.run_for(1s)
+    expect window.bells() == 1 and window.red_fields() == ["Swan"]
+    expect window.shows("This terminal has no such key or character")
+  })
+}
+
+test "a host's mistake is explained in silence, until the next key" {
+  (mistake, notice) = each(
+    ("\x1b=6 x", "The host drew off the screen"),
+    ("\x1b=\"o\x1bT\" ", "The host made a field too wide for its row"),
+    ("\x1b=  \x1bC", "The host put the cursor outside any field"),
+  )
+
+  with_forms([], [:stdout(card()), :sleep(500ms), :stdout("{mistake}\x1bU")], window => {
+    window.press("Swan")
+    window.run_for(1s)
+    expect window.bells() == 0 and window.line(23).contains(notice)
+
+    window.press("s")
+    expect not window.shows(notice)
+
+    window.press("\r")
+    expect Exec.stdin_of(0) == ballet_page("Swans")
+  })
+}
+
+test "a form with no fields refuses typing, and is sent as an empty page" {
+  with_forms(["\x0cClosed\x1bU"], [], window => {
+    window.press("a")
+    expect window.bells() == 1 and window.line(23).contains("This form has no fields")
+    expect window.line(0) == "Closed"
+
+    window.press("\r")
+    expect Exec.stdin_of(0) == "\x02\x03"
+  })
+}
+
+test "a long message is cut off at the window's edge, until the window is widened" {
+  message = "{"x".repeat(83)}NOT saved"
+  with_forms([card() + "\x1bM|{message}"], [], window => {
+    expect window.line(22) == "x".repeat(80)
+
+    window.pane.resize(100, 24)
+    window.process.resize(100, 24)
+    window.run_for(100ms)
+    expect window.line(22) == message
+  })
+}

@@ -114,6 +114,12 @@ def test_the_hosts_errors_are_drawn():
     assert window.exit_code() == 0 and window.drawn.endswith(b"No stock file\r\n")
 
 
+def test_a_killed_hosts_last_screen_comes_before_the_reason():
+    window = Window("sh", "-c", 'printf "No stock file"; kill -TERM $$')
+    assert window.exit_code() == 143
+    assert window.drawn.endswith(b"No stock file\r\nunderstudy: sh was killed by signal 15\r\n")
+
+
 def test_the_largest_form():
     """Every cell is a field. With no offset, the addresses also use every byte, both ways."""
     write("large.table", LARGE_TABLE)
