@@ -451,7 +451,8 @@ test "a character that the model lacks is refused once, at its first byte, befor
   desk.host_sends("\rA\x1bU")
   desk.press("a\r")
   desk.deliver_all()
-  expect desk.form() == "Aa______" and desk.session.station.keyboard is :stopped(:refused_typing)
+  expect desk.form() == "Aa______"
+    and desk.session.station.keyboard is :stopped(:send(:refused_typing))
 }
 
 test "the end of a long read is heard, from the host and from the window" {

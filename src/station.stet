@@ -43,8 +43,9 @@ pub type Turn = u64
 // is for as long as the stop does, so going on can't send anything but what was stopped.
 pub type Keyboard = locked | opening(Turn) | open | paused(held: List<Key>) | stopped(Stop)
 
-// Why a key was stopped. The first two stop Send, and the last holds a function key's code.
-pub type Stop = refused_typing | not_a_number | unsent_changes(List<u8>)
+// Which key was stopped: Send, by a suspect field, or the function key with this code, by a change.
+pub type Stop = send(Suspicion) | function(List<u8>)
+pub type Suspicion = refused_typing | not_a_number
 
 // Something for the status line to explain.
 pub type Notice =
@@ -90,7 +91,7 @@ pub fn Station.new(rows: Extent, columns: Extent) -> Station {
 // Handles a key, and returns what it sends to the host.
 pub fn Station.press(edit self, key: Key) -> Transmission? {
   // Going on from a function key's stop leaves no typing and no mark, so none can be sent later.
-  spec abandons = key is :go_on and old @keyboard is :stopped(:unsent_changes(_))
+  spec abandons = key is :go_on and old @keyboard is :stopped(:function(_))
   claim if abandons { form.is_restored(@form, old @form) }
 
   // No key alters a protected cell, and no other alters a field but the one that has the cursor.
@@ -136,7 +137,7 @@ pub fn Station.press(edit self, key: Key) -> Transmission? {
     every each_field in @form.fields { not each_field.is_marked }
   } else if old @keyboard is :open and key is :missing_character | :unfinished_paste {
     form.has_mark_at_cursor(@form, old @form, true)
-  } else if old @keyboard is :stopped(:refused_typing | :not_a_number) and key is :back {
+  } else if old @keyboard is :stopped(:send(_)) and key is :back {
     form.has_mark_at_cursor(@form, old @form, false)
   } else {
     key is :text(_) | :change(_) | :repeat or has_same_marks(@form, old @form)
@@ -151,8 +152,8 @@ pub fn Station.press(edit self, key: Key) -> Transmission? {
       form.is_first_suspect(old @form, i)
         and @form.focus == @form.fields[i].place
         and @form.fields[i].caret == 0
-        and @keyboard
-          == :stopped(if @form.fields[i].is_marked { :refused_typing } else { :not_a_number })
+        and @keyboard is :stopped(:send(suspicion))
+        and suspicion == if @form.fields[i].is_marked { :refused_typing } else { :not_a_number }
     }
   }
 
@@ -160,7 +161,7 @@ pub fn Station.press(edit self, key: Key) -> Transmission? {
   claim if old @keyboard is :open and key is :function(code) {
     @form == old @form
       and if (old @form).has_changes() {
-        result is none and @is_ringing and @keyboard == :stopped(:unsent_changes(code))
+        result is none and @is_ringing and @keyboard == :stopped(:function(code))
       } else {
         result == :function(code)
       }
@@ -170,7 +171,7 @@ pub fn Station.press(edit self, key: Key) -> Transmission? {
   claim if result is some(:function(code)) {
     not @form.has_changes()
       and ((key == :function(code) and @form == old @form)
-        or (key is :go_on and old @keyboard == :stopped(:unsent_changes(code))))
+        or (key is :go_on and old @keyboard == :stopped(:function(code))))
   }
 
   // During a stop, Esc goes back with the text and the cursor as they were, and Ctrl-Y goes on. Any
@@ -211,7 +212,7 @@ pub fn Station.press(edit self, key: Key) -> Transmission? {
   // transmits any.
   claim (result is some(:page(_)))
     == ((key is :send and old @keyboard is :open and not form.has_suspect(old @form))
-      or (key is :go_on and old @keyboard is :stopped(:refused_typing | :not_a_number)))
+      or (key is :go_on and old @keyboard is :stopped(:send(_))))
   claim if result is some(:page(entries)) { lists_changes(entries, old @form) }
   claim if result is not none { @keyboard is :locked }
   claim @is_unanswered == (old @is_unanswered or result is some(:page(_)))
@@ -275,16 +276,16 @@ pub fn Station.press(edit self, key: Key) -> Transmission? {
     :unfinished_paste => @refuse(:unfinished_paste)
     :missing_function => @complain(:missing_key)
     :back => {
-      if @keyboard is :stopped(:refused_typing | :not_a_number) { @form.set_mark(false) }
+      if @keyboard is :stopped(:send(_)) { @form.set_mark(false) }
       @keyboard = :open
     }
-    :go_on if @keyboard is :stopped(:unsent_changes(code)) => {
+    :go_on if @keyboard is :stopped(:function(code)) => {
       @form.restore()
       return @send_code(code)
     }
     :send if @form.first_suspect() is some(index) => {
       @form.enter(index)
-      @stop(if @form.fields[index].is_marked { :refused_typing } else { :not_a_number })
+      @stop(:send(if @form.fields[index].is_marked { :refused_typing } else { :not_a_number }))
     }
     :send | :go_on => {
       @await_host()
@@ -292,7 +293,7 @@ pub fn Station.press(edit self, key: Key) -> Transmission? {
       @last_entries.record(@form)
       return :page(@form.take_changes())
     }
-    :function(code) if @form.has_changes() => @stop(:unsent_changes(code))
+    :function(code) if @form.has_changes() => @stop(:function(code))
     :function(code) => return @send_code(code)
   }
 

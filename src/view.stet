@@ -133,9 +133,9 @@ fn status_line(station: Station, is_cut_off: Bool, warning: Loss?) -> Text {
 }
 
 table reason_for(stop: Stop) -> Str {
-  :refused_typing    => "Some typing was refused"
-  :not_a_number      => "Not a number"
-  :unsent_changes(_) => "Changes will be lost"
+  :send(:refused_typing) => "Some typing was refused"
+  :send(:not_a_number)   => "Not a number"
+  :function(_)           => "Changes will be lost"
 }
 
 fn warn_of(loss: Loss) -> Text { "{describe(loss)}. Ctrl-Q again to hang up" }
