@@ -52,6 +52,11 @@ pub spec fn has_same_contents(a: Form, b: Form) -> Bool {
   }
 }
 
+pub spec fn has_same_text(a: Form, b: Form) -> Bool {
+  a.fields.size == b.fields.size
+    and every i in 0..a.fields.size { a.fields[i].cells == b.fields[i].cells }
+}
+
 pub spec fn has_same_marks(a: Form, b: Form) -> Bool {
   a.fields.size == b.fields.size
     and every i in 0..a.fields.size { a.fields[i].is_marked == b.fields[i].is_marked }

@@ -4,7 +4,7 @@ import ./charset { Glyph }
 import ./field { Edit }
 import ./form {
   Entry, Extent, Form, Move, differs_only_at_cursor, has_same_contents, has_same_layout,
-  has_same_marks, lists_changes,
+  has_same_marks, has_same_text, lists_changes,
 }
 import ./last_entries { LastEntries, has_recorded }
 import ./pen { Drawing, Mistake, Pen }
@@ -78,8 +78,13 @@ pub type Station {
   }
   claim if @keyboard is :opening(turn) { turn == @turn }
   claim if @is_unanswered { @keyboard is :locked }
-  claim every method except [press, obey] { @is_unanswered == old @is_unanswered }
-  claim every method except [press] { identical(@last_entries, old @last_entries) }
+  // The private methods that are listed here are how `press` sends a page.
+  claim every method except [obey, press, press_while_open, press_while_stopped, go_on, send_page] {
+    @is_unanswered == old @is_unanswered
+  }
+  claim every method except [press, press_while_open, press_while_stopped, go_on, send_page] {
+    identical(@last_entries, old @last_entries)
+  }
 
 pub fn Station.new(rows: Extent, columns: Extent) -> Station {
   claim result.keyboard is :locked and not result.is_unanswered
@@ -88,134 +93,36 @@ pub fn Station.new(rows: Extent, columns: Extent) -> Station {
   Station { form: Form.new(rows, columns) }
 }
 
-// Handles a key, and returns what it sends to the host.
+// Handles a key, and returns what it sends to the host. The claims here hold in every state of the
+// keyboard, and the three functions that follow each have the rules for one.
 pub fn Station.press(edit self, key: Key) -> Transmission? {
-  // Going on from a function key's stop leaves no typing and no mark, so none can be sent later.
-  spec abandons = key is :go_on and old @keyboard is :stopped(:function(_))
-  claim if abandons { form.is_restored(@form, old @form) }
-
-  // No key alters a protected cell, and no other alters a field but the one that has the cursor.
-  claim has_same_layout(@form, old @form)
-  claim abandons or every i in 0..@form.fields.size {
-    @form.fields[i].cells == (old @form).fields[i].cells
-      or ((old @form).focus is some(place) and form.covers((old @form).fields[i], place))
-  }
-
-  claim if key is not :move(_) | :send and result is not some(:page(_)) and not abandons {
-    differs_only_at_cursor(@form, old @form)
-  }
-
-  // On an open keyboard, an edit reaches that field, and no other key alters any text.
-  claim if old @keyboard is :open {
-    match key {
-      :text(glyphs) if old @is_inserting => form.has_edit(@form, old @form, :insert(glyphs))
-      :text(glyphs) => form.has_edit(@form, old @form, :overwrite(glyphs))
-      :change(change) => form.has_edit(@form, old @form, change)
-      :repeat if (old @last_entries).at_cursor(old @form) is some(entry) => {
-        form.has_edit(@form, old @form, :retype(entry))
-      }
-      else => every i in 0..@form.fields.size {
-        @form.fields[i].cells == (old @form).fields[i].cells
-      }
-    }
-  }
-
-  claim key is :change(:restore) or abandons or gains_only_numbers(@form, old @form)
-  claim gains_only_numbers_or_known(@form, old @form)
-
-  // On an open keyboard, no typing vanishes: it goes into the field, or rings the bell and marks
-  // it.
-  claim if old @keyboard is :open and key is :text(glyphs) {
-    form.has_typed(@form, old @form, glyphs)
-      or (@is_ringing and form.has_mark_at_cursor(@form, old @form, true))
-  }
-
-  claim if old @keyboard is :open and key is :missing_character | :unfinished_paste { @is_ringing }
-
-  // An edit's own claims say what it does to a mark. These are all the other ways to change one.
-  claim if result is some(:page(_)) or abandons {
-    every each_field in @form.fields { not each_field.is_marked }
-  } else if old @keyboard is :open and key is :missing_character | :unfinished_paste {
-    form.has_mark_at_cursor(@form, old @form, true)
-  } else if old @keyboard is :stopped(:send(_)) and key is :back {
-    form.has_mark_at_cursor(@form, old @form, false)
-  } else {
-    key is :text(_) | :change(_) | :repeat or has_same_marks(@form, old @form)
-  }
-
-  // Under lock, a key does nothing to the form, and sends nothing.
-  claim if old @keyboard is not :open | :stopped(_) { @form == old @form and result is none }
-
-  // Send stops at the first suspect field, and says whether that one is marked.
-  claim if old @keyboard is :open and key is :send and form.has_suspect(old @form) {
-    result is none and @is_ringing and any i in 0..@form.fields.size {
-      form.is_first_suspect(old @form, i)
-        and @form.focus == @form.fields[i].place
-        and @form.fields[i].caret == 0
-        and @keyboard is :stopped(:send(suspicion))
-        and suspicion == if @form.fields[i].is_marked { :refused_typing } else { :not_a_number }
-    }
-  }
-
-  // A function key stops if a field is changed, and leaves the cursor where it is.
-  claim if old @keyboard is :open and key is :function(code) {
-    @form == old @form
-      and if (old @form).has_changes() {
-        result is none and @is_ringing and @keyboard == :stopped(:function(code))
-      } else {
-        result == :function(code)
-      }
-  }
-
-  // Only Ctrl-Y at that stop sends its code later. Either way, no change outlasts the code.
-  claim if result is some(:function(code)) {
-    not @form.has_changes()
-      and ((key == :function(code) and @form == old @form)
-        or (key is :go_on and old @keyboard == :stopped(:function(code))))
-  }
-
-  // During a stop, Esc goes back with the text and the cursor as they were, and Ctrl-Y goes on. Any
-  // other key leaves no trace but the bell, so it can't reach a field or the host later.
-  claim if old @keyboard is :stopped(_) {
-    match key {
-      :back => result is none
-        and @keyboard is :open
-        and has_same_contents(@form, old @form)
-        and every i in 0..@form.fields.size { @form.fields[i].caret == (old @form).fields[i].caret }
-      :go_on => result is not none
-      else => result is none and self == Station { ..old self, is_ringing: true }
-    }
-  }
-
-  // At any other time, those two do nothing at all.
+  // Outside a stop, Esc and Ctrl-Y do nothing at all. Any other key does just what those rules say.
   claim if old @keyboard is not :stopped(_) and key is :back | :go_on {
-    result is none and self == old self
+    result is none and identical(self, old self)
+  } else {
+    identical(some((self, result)), after_rules(old self, key))
   }
 
-  // In a pause, a key waits behind those before it, unless it would transmit.
-  claim if old @keyboard is :paused(held) and key is not :back | :go_on {
-    if key is :send | :function(_) {
-      @keyboard is :locked
-    } else {
-      @keyboard is :paused(longer)
-        and longer == held + [key]
-        and self == Station { ..old self, keyboard: @keyboard }
-    }
-  }
+  // No key alters a protected cell.
+  claim has_same_layout(@form, old @form)
 
-  // No key opens a locked keyboard, and none is held unless it was paused.
-  claim if old @keyboard is :locked | :opening(_) { @keyboard == old @keyboard }
-  claim if old @keyboard is :open and key is not :send | :function(_) { @keyboard is :open }
-  claim @turn == old @turn
+  // Nor does one put a letter in a numeric field, but Ctrl-Z and Ctrl-Y may put back the host's.
+  claim gains_only_numbers_or_known(@form, old @form)
+  claim key is :change(:restore) | :go_on or gains_only_numbers(@form, old @form)
 
-  // Send transmits the changed fields unless one is suspect, and then Ctrl-Y does. No other key
-  // transmits any.
-  claim (result is some(:page(_)))
-    == ((key is :send and old @keyboard is :open and not form.has_suspect(old @form))
-      or (key is :go_on and old @keyboard is :stopped(:send(_))))
-  claim if result is some(:page(entries)) { lists_changes(entries, old @form) }
+  // Sending anything locks the keyboard, and only the host begins a turn.
   claim if result is not none { @keyboard is :locked }
   claim @is_unanswered == (old @is_unanswered or result is some(:page(_)))
+  claim @turn == old @turn
+
+  // A page has just the changed fields, and leaves no mark. No change outlasts a function key's
+  // code.
+  claim if result is some(:page(entries)) {
+    lists_changes(entries, old @form)
+      and every each_field in @form.fields { not each_field.is_marked }
+  }
+
+  claim if result is some(:function(_)) { not @form.has_changes() }
 
   // A change never counts as known to the host until it has been sent.
   claim every i in 0..@form.fields.size {
@@ -243,23 +150,61 @@ pub fn Station.press(edit self, key: Key) -> Transmission? {
     }
   }
 
-  // Ctrl-D sends nothing. With nothing to repeat, it only says so.
-  claim if key is :repeat { result is none }
-  claim if old @keyboard is :open
-      and key is :repeat
-      and (old @last_entries).at_cursor(old @form) is none {
+  if @ignores(key) { return none }
+
+  match @keyboard {
+    :open => return @press_while_open(key)
+    :stopped(stop) => return @press_while_stopped(key, stop)
+    :locked | :opening(_) | :paused(_) => @press_while_locked(key)
+  }
+
+  none
+}
+
+fn Station.press_while_open(edit self, key: Key) -> Transmission? {
+  proved require @keyboard is :open
+
+  // An edit reaches the field that has the cursor, and no other key alters any text.
+  claim match key {
+    :text(glyphs) if old @is_inserting => form.has_edit(@form, old @form, :insert(glyphs))
+    :text(glyphs) => form.has_edit(@form, old @form, :overwrite(glyphs))
+    :change(change) => form.has_edit(@form, old @form, change)
+    :repeat if (old @last_entries).at_cursor(old @form) is some(entry) => {
+      form.has_edit(@form, old @form, :retype(entry))
+    }
+    else => has_same_text(@form, old @form)
+  }
+
+  claim key is :move(_) | :send or differs_only_at_cursor(@form, old @form)
+
+  // No typing vanishes: it goes into the field, or rings the bell and marks it. An edit's own
+  // claims say what it does to a mark, and no other key changes one without sending a page.
+  claim match key {
+    :text(glyphs) => form.has_typed(@form, old @form, glyphs) or has_refused(self, old @form)
+    :missing_character | :unfinished_paste => has_refused(self, old @form)
+    :change(_) | :repeat => true
+    else => result is some(:page(_)) or has_same_marks(@form, old @form)
+  }
+
+  // With nothing to repeat, Ctrl-D only says so.
+  claim if key is :repeat and (old @last_entries).at_cursor(old @form) is none {
     @form == old @form and @notice == :nothing_to_repeat and @is_ringing
   }
 
-  if @ignores(key) { return none }
-  if @keyboard is :stopped(_) and key is not :back | :go_on {
-    @is_ringing = true
-    return none
-  }
-
-  if @keyboard is not :open | :stopped(_) {
-    @hold_or_drop(key)
-    return none
+  // Send stops at the first suspect field. A function key stops if a field is changed, and leaves
+  // the cursor where it is. No other key sends anything, or closes the keyboard.
+  claim match key {
+    :send if form.has_suspect(old @form) =>
+      result is none and is_stopped_at_suspect(self, old @form)
+    :send => result is some(:page(_))
+    :function(code) if (old @form).has_changes() => {
+      result is none
+        and @form == old @form
+        and @is_ringing
+        and @keyboard == :stopped(:function(code))
+    }
+    :function(code) => result == :function(code) and @form == old @form
+    else => result is none and @keyboard is :open
   }
 
   @notice = none
@@ -275,29 +220,117 @@ pub fn Station.press(edit self, key: Key) -> Transmission? {
     :missing_character => @refuse(:missing_key)
     :unfinished_paste => @refuse(:unfinished_paste)
     :missing_function => @complain(:missing_key)
-    :back => {
-      if @keyboard is :stopped(:send(_)) { @form.set_mark(false) }
-      @keyboard = :open
-    }
-    :go_on if @keyboard is :stopped(:function(code)) => {
-      @form.restore()
-      return @send_code(code)
-    }
-    :send if @form.first_suspect() is some(index) => {
+    :send => {
+      index = @form.first_suspect() else return @send_page()
       @form.enter(index)
       @stop(:send(if @form.fields[index].is_marked { :refused_typing } else { :not_a_number }))
     }
-    :send | :go_on => {
-      @await_host()
-      @is_unanswered = true
-      @last_entries.record(@form)
-      return :page(@form.take_changes())
+    :function(code) => {
+      if not @form.has_changes() { return @send_code(code) }
+      @stop(:function(code))
     }
-    :function(code) if @form.has_changes() => @stop(:function(code))
-    :function(code) => return @send_code(code)
+    :back | :go_on => {}
   }
 
   none
+}
+
+spec fn has_refused(station: Station, before: Form) -> Bool {
+  station.is_ringing and form.has_mark_at_cursor(station.form, before, true)
+}
+
+// Whether Send has rung and stopped in the first suspect field, and says if that one is marked.
+spec fn is_stopped_at_suspect(station: Station, before: Form) -> Bool {
+  station.is_ringing and any i in 0..station.form.fields.size {
+    suspect = station.form.fields[i]
+    form.is_first_suspect(before, i)
+      and station.form.focus == suspect.place
+      and suspect.caret == 0
+      and station.keyboard is :stopped(:send(suspicion))
+      and suspicion == if suspect.is_marked { :refused_typing } else { :not_a_number }
+  }
+}
+
+fn Station.press_while_stopped(edit self, key: Key, stop: Stop) -> Transmission? {
+  proved require @keyboard == :stopped(stop)
+
+  // Esc goes back with the text and the cursor as they were, and takes away only the mark that Send
+  // stopped at.
+  claim if key is :back {
+    result is none
+      and @keyboard is :open
+      and has_same_contents(@form, old @form)
+      and differs_only_at_cursor(@form, old @form)
+      and (every i in 0..@form.fields.size { @form.fields[i].caret == (old @form).fields[i].caret })
+      and match stop {
+        :send(_) => form.has_mark_at_cursor(@form, old @form, false)
+        :function(_) => has_same_marks(@form, old @form)
+      }
+  }
+
+  // Ctrl-Y sends what was stopped. A function key's code leaves no typing and no mark, so none can
+  // be sent later.
+  claim if key is :go_on {
+    match stop {
+      :send(_) => result is some(:page(_)) and has_same_text(@form, old @form)
+      :function(code) => result == :function(code) and form.is_restored(@form, old @form)
+    }
+  }
+
+  // Any other key leaves no trace but the bell, so it can't reach a field or the host later.
+  claim if key is not :back | :go_on {
+    result is none and self == Station { ..old self, is_ringing: true }
+  }
+
+  match key {
+    :back => @go_back(stop)
+    :go_on => return @go_on(stop)
+    else => @is_ringing = true
+  }
+
+  none
+}
+
+// A key that transmits is never held, since the host may have moved on by the time that it's sent.
+// The keys after it are meant for the next form, so it ends the holding.
+fn Station.press_while_locked(edit self, key: Key) {
+  proved require @keyboard is :locked | :opening(_) | :paused(_)
+  claim @form == old @form
+
+  // In a pause, a key waits behind those before it. Otherwise none is held, or opens the keyboard.
+  claim match old @keyboard {
+    :paused(_) if key is :send | :function(_) => @keyboard is :locked
+    :paused(held) => @keyboard is :paused(longer)
+      and longer == held + [key]
+      and self == Station { ..old self, keyboard: @keyboard }
+    else => @keyboard == old @keyboard
+  }
+
+  if edit @keyboard is :paused(held) {
+    if not key.transmits() {
+      held.push(key)
+      return
+    }
+
+    @keyboard = :locked
+  }
+
+  @complain(:dropped_keys)
+}
+
+// What the rules for the keyboard's state make of a key, and what they send. It ties `press` to the
+// claims of those three functions, so `press` mustn't call it.
+fn after_rules(station: Station, key: Key) -> (Station, Transmission?)? {
+  var next = copy station, sent: Transmission? = none
+  if station.keyboard is :open {
+    sent = next.press_while_open(key)
+  } else if station.keyboard is :stopped(stop) {
+    sent = next.press_while_stopped(key, stop)
+  } else {
+    next.press_while_locked(key)
+  }
+
+  (next, sent)
 }
 
 // Esc and Ctrl-Y mean nothing outside a stop.
@@ -310,6 +343,32 @@ fn Station.stop(edit self, take stop: Stop) {
 
   @keyboard = :stopped(stop)
   @is_ringing = true
+}
+
+fn Station.go_back(edit self, stop: Stop) {
+  proved require @keyboard == :stopped(stop)
+
+  @notice = none
+  if stop is :send(_) { @form.set_mark(false) }
+  @keyboard = :open
+}
+
+fn Station.go_on(edit self, stop: Stop) -> Transmission {
+  @notice = none
+  match stop {
+    :send(_) => @send_page()
+    :function(code) => {
+      @form.restore()
+      @send_code(code)
+    }
+  }
+}
+
+fn Station.send_page(edit self) -> Transmission {
+  @await_host()
+  @is_unanswered = true
+  @last_entries.record(@form)
+  :page(@form.take_changes())
 }
 
 fn Station.send_code(edit self, code: [u8]) -> Transmission {
@@ -498,21 +557,6 @@ pub fn Station.ring_bell(edit self) { @is_ringing = true }
 
 // Returns whether the bell has rung since the last call.
 pub fn Station.take_bell(edit self) -> Bool { replace(edit @is_ringing, false) }
-
-// A key that transmits is never held, since the host may have moved on by the time that it's sent.
-// The keys after it are meant for the next form, so it ends the holding.
-fn Station.hold_or_drop(edit self, key: Key) {
-  if edit @keyboard is :paused(held) {
-    if not key.transmits() {
-      held.push(key)
-      return
-    }
-
-    @keyboard = :locked
-  }
-
-  @complain(:dropped_keys)
-}
 
 fn Key.transmits(self) -> Bool { self is :send | :function(_) }
 
