@@ -161,8 +161,7 @@ pub fn Field.apply(edit self, change: Edit) -> Refusal? {
   // Typing over a field, or retyping it, works whenever it fits and is allowed there.
   claim if change is :overwrite(glyphs) | :retype(glyphs) {
     start = if change is :retype(_) { 0 } else { old @caret }
-    is_allowed = @kind is :text
-      or every glyph in glyphs { glyph == '.' or glyph == '-' or '0' <= glyph <= '9' }
+    is_allowed = @kind is :text or every glyph in glyphs { belongs_in_number(glyph) }
     (result is none) == (is_allowed and start + glyphs.size <= @cells.size)
   }
 
@@ -195,7 +194,7 @@ pub fn Field.apply(edit self, change: Edit) -> Refusal? {
 
   // Nothing but a digit, a point or a minus sign is added to a numeric field.
   claim if @kind is :numeric and change is :insert(glyphs) and result is none {
-    every glyph in glyphs { glyph == '.' or glyph == '-' or '0' <= glyph <= '9' }
+    every glyph in glyphs { belongs_in_number(glyph) }
   }
 
   claim change is :restore or gains_only_numbers(self, old self)
@@ -259,22 +258,22 @@ pub spec fn has_typed(now: Field, was: Field, glyphs: [Glyph]) -> Bool {
   now.caret == was.caret + glyphs.size and now.cells[was.caret..now.caret] == glyphs
 }
 
-// Whether a numeric field has gained nothing but digits, points, minus signs and blanks.
+// Whether it's a digit, a point or a minus sign. This checks `Kind.accepts`, so keep the two apart.
+pub spec fn belongs_in_number(glyph: Glyph) -> Bool {
+  '0' <= glyph <= '9' or glyph == '.' or glyph == '-'
+}
+
+// Whether a numeric field has gained nothing but those and blanks.
 pub spec fn gains_only_numbers(now: Field, was: Field) -> Bool {
   was.kind is :text or every cell in now.cells {
-    was.cells.has(cell) or cell == ' ' or cell == '.' or cell == '-' or '0' <= cell <= '9'
+    was.cells.has(cell) or cell == ' ' or belongs_in_number(cell)
   }
 }
 
 // The same, apart from what the host knows to be there.
 pub spec fn gains_only_numbers_or_known(now: Field, was: Field) -> Bool {
   was.kind is :text or every cell in now.cells {
-    was.cells.has(cell)
-      or was.known.has(cell)
-      or cell == ' '
-      or cell == '.'
-      or cell == '-'
-      or '0' <= cell <= '9'
+    was.cells.has(cell) or was.known.has(cell) or cell == ' ' or belongs_in_number(cell)
   }
 }
 

@@ -6,7 +6,9 @@ pub type Extent = Int where 1 <= it <= 256
 pub type Look = normal | bright | reverse
 pub data Cell { glyph: Glyph = blank, look: Look = :normal }
 
-// `protected` has a list of cells for each row. `focus` is where the field with the cursor begins.
+// `protected` has a list of cells for each row. The field that covers `focus`, if any, has the
+// cursor. That's its first cell, unless the host has since laid another field over the one that the
+// cursor entered.
 pub type Form {
   pub readonly rows: Extent,
   pub readonly columns: Extent,
@@ -277,22 +279,22 @@ pub fn Form.set_mark(edit self, is_marked: Bool) {
 // Whether the field that had the cursor has this mark or lack of one, and no other's has changed.
 pub spec fn has_mark_at_cursor(form: Form, before: Form, is_marked: Bool) -> Bool {
   form.fields.size == before.fields.size and every i in 0..form.fields.size {
-    has_cursor = before.focus is some(place) and covers(before.fields[i], place)
-    form.fields[i].is_marked == if has_cursor { is_marked } else { before.fields[i].is_marked }
+    was = before.fields[i]
+    form.fields[i].is_marked == if has_cursor(before, was) { is_marked } else { was.is_marked }
   }
 }
 
 // Whether the cursor is in the same field in both, and every other field is the same.
 pub spec fn differs_only_at_cursor(a: Form, b: Form) -> Bool {
-  has_same_layout(a, b) and a.focus == b.focus and every i in 0..a.fields.size {
-    a.fields[i] == b.fields[i] or (b.focus is some(place) and covers(b.fields[i], place))
-  }
+  has_same_layout(a, b)
+    and a.focus == b.focus
+    and every i in 0..a.fields.size { a.fields[i] == b.fields[i] or has_cursor(b, b.fields[i]) }
 }
 
 // Whether the field that had the cursor is as this edit would leave it.
 pub spec fn has_edit(form: Form, before: Form, change: Edit) -> Bool {
   form.fields.size == before.fields.size and every i in 0..form.fields.size {
-    if before.focus is some(place) and covers(before.fields[i], place) {
+    if has_cursor(before, before.fields[i]) {
       field.after_edit(before.fields[i], change) == form.fields[i]
     }
   }
@@ -301,10 +303,13 @@ pub spec fn has_edit(form: Form, before: Form, change: Edit) -> Bool {
 // Whether the field that had the cursor has these glyphs from where the cursor was to where it is.
 pub spec fn has_typed(form: Form, before: Form, glyphs: [Glyph]) -> Bool {
   form.fields.size == before.fields.size and any i in 0..form.fields.size {
-    before.focus is some(place)
-      and covers(before.fields[i], place)
+    has_cursor(before, before.fields[i])
       and field.has_typed(form.fields[i], before.fields[i], glyphs)
   }
+}
+
+pub spec fn has_cursor(form: Form, some_field: Field) -> Bool {
+  form.focus is some(place) and covers(some_field, place)
 }
 
 pub spec fn covers(some_field: Field, place: Place) -> Bool {

@@ -1,7 +1,7 @@
 // What each field held when it was last on a page that was sent, for Ctrl-D to type again.
 import ./charset { Glyph }
 import ./field { Place }
-import ./form { Form, covers }
+import ./form { Form, has_cursor }
 
 // An entry belongs to the cell where its field began, so it outlives that field and its form.
 pub type LastEntries { pub readonly by_place: Map<Place, List<Glyph>> }
@@ -32,15 +32,13 @@ pub spec fn has_recorded(now: LastEntries, was: LastEntries, sent: Form) -> Bool
 
 // Returns the last entry for the field that has the cursor.
 pub fn LastEntries.at_cursor(self, shown: Form) -> List<Glyph>? {
-  claim if shown.focus is some(focus)
-      and shown.fields.any(each_field => covers(each_field, focus)) {
+  claim if shown.fields.any(each_field => has_cursor(shown, each_field)) {
     every each_field in shown.fields {
-      if covers(each_field, focus) { result == @by_place.get(each_field.place) }
+      if has_cursor(shown, each_field) { result == @by_place.get(each_field.place) }
     }
   } else {
     result is none
   }
 
-  // The focus isn't the field's first cell if the host has since laid a wider field over it.
   @by_place.get(shown.fields[try shown.focused()].place)
 }
