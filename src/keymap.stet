@@ -17,15 +17,13 @@ pub fn to_key(model: Model, event: tui.Event) -> Key? {
     }
     :key(key, mods) => named_key(key, mods)
     // This was typed, but isn't UTF-8 or isn't printable. An unknown key's bytes begin with ESC.
-    :unknown([0x80..=0xff, ..]) => :missing_character
+    :unknown([0x80..=0xff, ..]) => :untypable_text
     :unknown(bytes) if bytes == window_input.unfinished_paste => :unfinished_paste
     else => none
   }
 }
 
-fn typed(text: Str) -> Key {
-  :text(charset.to_glyphs(text) else return :missing_character)
-}
+fn typed(text: Str) -> Key { :text(charset.to_glyphs(text) else return :untypable_text) }
 
 table named_key(key: tui.Key, mods: tui.Mods) -> Key? {
   :enter     | :plain => :send

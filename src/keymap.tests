@@ -10,8 +10,8 @@ fn key_for(bytes: Str) -> Key? {
 test key_for {
   "é"                           => :text([0xe9])
   "Z"                           => :text(['Z'])
-  "鳥"                          => :missing_character
-  "\u{85}"                      => :missing_character
+  "鳥"                          => :untypable_text
+  "\u{85}"                      => :untypable_text
   "\r"                          => :send
   "\x19"                        => :go_on
   "\t"                          => :move(:next)
@@ -35,8 +35,8 @@ test key_for {
   "\x1bx"                       => none
   "\x03"                        => none
   "\x1b[200~tutu\r\n\x1b[201~"  => :text(glyphs("tutu"))
-  "\x1b[200~tutu\rwig\x1b[201~" => :missing_character
-  "\x1b[200~tutu\twig\x1b[201~" => :missing_character
-  "\x1b[200~tutu\n\n\x1b[201~"  => :missing_character
+  "\x1b[200~tutu\rwig\x1b[201~" => :untypable_text
+  "\x1b[200~tutu\twig\x1b[201~" => :untypable_text
+  "\x1b[200~tutu\n\n\x1b[201~"  => :untypable_text
   "\x1b[200~tutu \x1b[201~"     => :text(glyphs("tutu "))
 }

@@ -12,8 +12,11 @@ import ./pen { Drawing, Mistake, Pen }
 // What the host can ask for. `unknown` holds bytes that aren't any code of the model's.
 pub type Command = draw(Drawing) | lock | unlock | bell | message(List<Glyph>) | unknown(List<u8>)
 
-// What the user can press. `function` holds the code that the key sends, and the `missing` ones
-// are those that the model doesn't have. `back` and `go_on` are the two ways out of a stop.
+// What the user can press. `function` holds the code that the key sends, and `missing_function` is
+// one that the model doesn't have. `back` and `go_on` are the two ways out of a stop.
+//
+// `untypable_text` is typing or a paste with something that no cell can hold: a character that the
+// model lacks, a tab, a line break, or bytes that aren't UTF-8.
 pub type Key =
   | text(List<Glyph>)
   | change(Edit)
@@ -24,7 +27,7 @@ pub type Key =
   | function(List<u8>)
   | back
   | go_on
-  | missing_character
+  | untypable_text
   | missing_function
   | unfinished_paste
 
@@ -181,7 +184,7 @@ fn Station.press_while_open(edit self, key: Key) -> Transmission? {
   // claims say what it does to a mark, and no other key changes one without sending a page.
   claim match key {
     :text(glyphs) => form.has_typed(@form, old @form, glyphs) or has_refused(self, old @form)
-    :missing_character | :unfinished_paste => has_refused(self, old @form)
+    :untypable_text | :unfinished_paste => has_refused(self, old @form)
     :change(_) | :repeat => true
     else => result is some(:page(_)) or has_same_marks(@form, old @form)
   }
@@ -217,7 +220,7 @@ fn Station.press_while_open(edit self, key: Key) -> Transmission? {
     }
     :move(to) => @form.move(to)
     :toggle_insert => @is_inserting = not @is_inserting
-    :missing_character => @refuse(:missing_key)
+    :untypable_text => @refuse(:missing_key)
     :unfinished_paste => @refuse(:unfinished_paste)
     :missing_function => @complain(:missing_key)
     :send => {

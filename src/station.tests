@@ -98,7 +98,7 @@ fn Station.is_marked(self) -> Bool { @form.fields[0].is_marked }
 test "a refused character or paste marks its field, even if it was held, and no other key does" {
   var station = ready()
   (key, is_refused) = each(
-    (Key.missing_character, true),
+    (Key.untypable_text, true),
     (Key.text(glyphs("tutu")), true),
     (Key.text(glyphs("wig")), false),
     (Key.missing_function, false),
@@ -114,7 +114,7 @@ test "a refused character or paste marks its field, even if it was held, and no 
 
 test "a mark outlasts a function key and the host's text, but not its field" {
   var station = ready()
-  _ = station.press(:missing_character)
+  _ = station.press(:untypable_text)
   expect station.press(:function([1])) == :function([1])
   for drawing in [Drawing.glyph('x'), :cursor, :carriage_return] { station.obey(:draw(drawing)) }
   station.obey(:unlock)
@@ -200,7 +200,7 @@ test "Ctrl-D under lock is dropped if the host draws, before or after it" {
 
 test "Ctrl-D doesn't clear a mark" {
   var station = ready_to_repeat()
-  for key in [Key.missing_character, :repeat] { _ = station.press(key) }
+  for key in [Key.untypable_text, :repeat] { _ = station.press(key) }
   expect picture(station.form) == "Bwig " and station.is_marked()
 }
 

@@ -50,9 +50,7 @@ test "only the field that takes the next key is highlighted, and the cursor is w
 
 test "a marked field is red, with or without the cursor, even if it's empty" {
   var station = after("\x1bT\" ab\x1bT\" cd\x1bT\" \x1bU")
-  for key in [Key.missing_character, :move(:previous), :missing_character] {
-    _ = station.press(key)
-  }
+  for key in [Key.untypable_text, :move(:previous), :untypable_text] { _ = station.press(key) }
 
   expect draw(station, (80, 5)).runs()[0].map(run => (run.text, run.style.color, run.style.reverse))
     == [("ab", :red, false), ("cd", :cyan, false), ("  ", :red, true)]
@@ -60,7 +58,7 @@ test "a marked field is red, with or without the cursor, even if it's empty" {
 
 test "a stop's reason and hints fit in 80 columns, whatever else there is to say" {
   var station = after(count_form)
-  for key in [Key.toggle_insert, :text(glyphs("7")), :missing_character, :send] {
+  for key in [Key.toggle_insert, :text(glyphs("7")), :untypable_text, :send] {
     _ = station.press(key)
   }
 
