@@ -3,11 +3,11 @@ import extra/tui
 import ./charset
 import ./model { Model }
 import ./station { Key }
-import ./window_input
+import ./window_input { Input }
 
-// Returns none for an event that means nothing to the old terminal.
-pub fn to_key(model: Model, event: tui.Event) -> Key? {
-  match event {
+// Returns none for an input that means nothing to the old terminal.
+pub fn to_key(model: Model, input: Input) -> Key? {
+  match input {
     :key(:char(character), :plain) => typed("{character}")
     // A spreadsheet ends a copied cell with a line break. No other one is accepted, so a paste
     // never presses Send.
@@ -16,10 +16,9 @@ pub fn to_key(model: Model, event: tui.Event) -> Key? {
       :function(model.function_keys.get(number) else return :missing_function)
     }
     :key(key, mods) => named_key(key, mods)
-    // This was typed, but isn't UTF-8 or isn't printable. An unknown key's bytes begin with ESC.
-    :unknown([0x80..=0xff, ..]) => :untypable_text
-    :unknown(bytes) if bytes == window_input.unfinished_paste => :unfinished_paste
-    else => none
+    :bad_character => :untypable_text
+    :unfinished_paste => :unfinished_paste
+    :answer(..) => none
   }
 }
 

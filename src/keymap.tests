@@ -2,9 +2,9 @@ import ./helpers { glyphs }
 
 // Returns the key for what a modern terminal sends.
 fn key_for(bytes: Str) -> Key? {
-  var parser = tui.InputParser.new(100)
-  parser.push(bytes)
-  to_key(model.built_in(), try parser.next())
+  var window = window_input.WindowInput.new()
+  inputs = window.hear(bytes, Clock.monotonic())
+  to_key(model.built_in(), try inputs.first())
 }
 
 test key_for {

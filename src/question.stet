@@ -5,7 +5,7 @@
 // late, in part, moved to the edge of a window that has shrunk, or left over from an earlier run.
 // So they're drawn at random, and whatever was asked before can match them only by chance.
 import random { Rng }
-import extra/tui
+import ./window_input { Input }
 
 // That chance is at most one in this many, for each old position that the window reports.
 const odds = 1 << 32
@@ -42,16 +42,16 @@ fn move_to(position: Position) -> Text {
   "\x1b[{i128(row) + 1};{i128(column) + 1}H"
 }
 
-// Call this with each of the window's events, in order.
-pub fn Question.hear(edit self, event: tui.Event) {
+// Call this with each of the window's inputs, in order.
+pub fn Question.hear(edit self, input: Input) {
   claim @request == old @request and @asked == old @asked
 
   // It takes every position that was asked about, in order, with no other between them.
   claim @is_answered()
     == (old @is_answered()
-      or (event is :answer(column, row) and (old @heard + [(column, row)]).ends_with(@asked)))
+      or (input is :answer(column, row) and (old @heard + [(column, row)]).ends_with(@asked)))
 
-  if event is :answer(column, row) and not @is_answered() {
+  if input is :answer(column, row) and not @is_answered() {
     @heard.push((column, row))
     @heard = copy @heard.last_items(@asked.size)
   }

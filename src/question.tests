@@ -1,3 +1,5 @@
+import extra/tui
+
 fn ask(size: (Size, Size), seed: u64 = 0) -> Question? {
   var rng = random.new(seed)
   Question.new(size, (1, 0), edit rng)
@@ -21,11 +23,10 @@ test "every cell below the top row is asked about, and no other" {
 test "only a window with room for the frame answers, and its cursor is put back" (seed: u64) {
   (columns, rows) = each((80, 24), (100, 30), (79, 24), (80, 23))
   var question = ask((80, 24), seed) else panic("there's room")
-  var window = tui.Pane.new(columns, rows, 0), parser = tui.InputParser.new(1000)
-  parser.push(window.push(question.request))
-  while parser.next() is some(event) {
+  var window = tui.Pane.new(columns, rows, 0), reader = window_input.WindowInput.new()
+  for input in reader.hear(window.push(question.request), Clock.monotonic()) {
     expect not question.is_answered()
-    question.hear(event)
+    question.hear(input)
   }
 
   expect question.is_answered() == (columns >= 80 and rows >= 24)

@@ -8,7 +8,7 @@ import ./model { Model }
 import ./question { Question }
 import ./station { Key, Station, Turn }
 import ./view
-import ./window_input { WindowInput }
+import ./window_input { Input, WindowInput }
 import ./wire
 
 const first_patience = 1s
@@ -38,7 +38,7 @@ pub type Session {
   has_warned: Bool = false,
   model: Model,
   decoder: wire.Decoder,
-  input: WindowInput,
+  reader: WindowInput,
   display: tui.Display,
   rng: Rng,
   probe: Probe? = none,
@@ -54,7 +54,7 @@ pub type Session {
   // A page stays in the outbox until it's taken.
   claim every method except [take_outbox] { (old @outbox).is_prefix_of(@outbox) }
   // Only what the window sends can hang up, warn, or withdraw a warning.
-  claim every method except [hear_window, hear_nothing, handle_event, begin_leaving] {
+  claim every method except [hear_window, hear_nothing, handle_input, begin_leaving] {
     @wants_to_hang_up == old @wants_to_hang_up and @has_warned == old @has_warned
   }
 
@@ -64,7 +64,7 @@ pub fn Session.new(model: Model, modes: tui.Modes, seed: u64) -> Session {
     station: Station.new(model.rows, model.columns),
     model,
     decoder: wire.Decoder.new(),
-    input: WindowInput.new(),
+    reader: WindowInput.new(),
     display: tui.Display.new(modes),
     rng: random.new(seed),
   }
@@ -97,17 +97,17 @@ pub fn Session.hear_host(edit self, bytes: [u8]) {
 }
 
 pub fn Session.hear_window(edit self, bytes: [u8], now: MonotonicTime) {
-  for event in @input.hear(bytes, now) { @handle_event(event) }
+  for input in @reader.hear(bytes, now) { @handle_input(input) }
 }
 
 // Call this when the window has nothing more to read.
 pub fn Session.hear_nothing(edit self, now: MonotonicTime) {
-  for event in @input.hear_nothing(now) { @handle_event(event) }
+  for input in @reader.hear_nothing(now) { @handle_input(input) }
 }
 
-fn Session.handle_event(edit self, event: tui.Event) {
+fn Session.handle_input(edit self, input: Input) {
   // A key is pressed once, and what that transmits goes behind what's waiting for the host.
-  claim if not old @wants_to_hang_up and keymap.to_key(@model, event) is some(key) {
+  claim if not old @wants_to_hang_up and keymap.to_key(@model, input) is some(key) {
     station.after_key(old @station, key) == @station
       and @outbox == old @outbox + bytes_sent(@model, old @station, key)
   } else {
@@ -115,26 +115,26 @@ fn Session.handle_event(edit self, event: tui.Event) {
   }
 
   // Ctrl-Q hangs up if it has just warned, or if there's nothing to lose. No other key does.
-  spec is_ctrl_q = event is :key(:char('q'), :ctrl)
+  spec is_ctrl_q = input is :key(:char('q'), :ctrl)
   claim @wants_to_hang_up
     == (old @wants_to_hang_up
       or (is_ctrl_q and (old @has_warned or has_nothing_to_lose(old @station))))
 
   // Otherwise it warns, and that stands until a key that isn't ignored.
-  spec is_ignored = match keymap.to_key(old @model, event) {
-    none => event is not :key(:char('l'), :ctrl)
+  spec is_ignored = match keymap.to_key(old @model, input) {
+    none => input is not :key(:char('l'), :ctrl)
     some(key) => key is :back | :go_on and old @station.keyboard is not :stopped(_)
   }
 
   claim @wants_to_hang_up or @has_warned == (is_ctrl_q or (old @has_warned and is_ignored))
 
   // A warning or a redraw leaves the lock or the stop as it is, with any keys that are being held.
-  claim if is_ctrl_q or event is :key(:char('l'), :ctrl) {
+  claim if is_ctrl_q or input is :key(:char('l'), :ctrl) {
     @station.keyboard == old @station.keyboard
   }
 
-  match event {
-    :answer(..) => @handle_answer(event)
+  match input {
+    :answer(..) => @handle_answer(input)
     _ if @wants_to_hang_up => {}
     :key(:char('q'), :ctrl) => if @has_warned or @station.at_stake() is none {
       @wants_to_hang_up = true
@@ -146,7 +146,7 @@ fn Session.handle_event(edit self, event: tui.Event) {
       @has_warned = false
       @repaint()
     }
-    else => if keymap.to_key(@model, event) is some(key) and not @station.ignores(key) {
+    else => if keymap.to_key(@model, input) is some(key) and not @station.ignores(key) {
       @has_warned = false
       if @station.press(key) is some(sent) { @outbox.append(wire.encode(@model, sent)) }
     }
@@ -165,30 +165,30 @@ fn bytes_sent(model: Model, station: Station, key: Key) -> List<u8> {
   if pressed.press(key) is some(sent) { wire.encode(model, sent) } else { [] }
 }
 
-fn Session.handle_answer(edit self, event: tui.Event) {
+fn Session.handle_answer(edit self, input: Input) {
   // An answer opens the keyboard only for the form that the window was shown and asked about.
   claim if @station != old @station {
     old @probe is some(probe)
       and old @station.keyboard == :opening(probe.turn)
       and @station.form == probe.shown
-      and completes(event, probe.question)
+      and completes(input, probe.question)
   }
 
   claim @station.form == old @station.form and @outbox == old @outbox
 
-  if edit @last_question is some(question) { question.hear(event) }
+  if edit @last_question is some(question) { question.hear(input) }
 
   edit probe = @probe else return
-  probe.question.hear(event)
+  probe.question.hear(input)
   if probe.question.is_answered() {
     @station.confirm(probe.turn)
     @probe = none
   }
 }
 
-fn completes(event: tui.Event, question: Question) -> Bool {
+fn completes(input: Input, question: Question) -> Bool {
   var answered = copy question
-  answered.hear(event)
+  answered.hear(input)
   answered.is_answered()
 }
 
@@ -263,13 +263,13 @@ fn Session.request_confirmation(
 // pieces would pass for more of the paste, so a host that kept redrawing could make that last for
 // ever.
 fn Session.turn_to_confirm(self) -> Turn? {
-  if @station.keyboard is :opening(turn) and not @input.is_pasting() { turn } else { none }
+  if @station.keyboard is :opening(turn) and not @reader.is_pasting() { turn } else { none }
 }
 
 // Returns when there's next something to do, even if nothing arrives.
 pub fn Session.deadline(self) -> MonotonicTime? {
   retry_at = if @turn_to_confirm() is not none { @probe?.retry_at } else { none }
-  [@input.deadline, retry_at].filter_map(time => time).min()
+  [@reader.deadline, retry_at].filter_map(time => time).min()
 }
 
 // Stops taking keys, and returns a request for one last answer from the window.
