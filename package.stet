@@ -5,4 +5,4 @@ limits src/main.stet
   may run $1 *
   may read $--model
   only src/main may use exec.any_program
-  only src/host may use ProcessControl
+  only src/process_group may use ProcessControl

@@ -2,16 +2,9 @@
 import children { Children }
 import exec { Exec }
 import net { Net }
-import sockets
 import tasks
-import unix { ProcessControl }
 import ./model { Model }
-
-// How long the host's process group gets to tidy up after a hang-up, before it's killed.
-pub const grace = 2s
-
-// How long to wait for it to go once it has been killed.
-const time_to_die = 1s
+import ./process_group
 
 const poll_interval = 10ms
 
@@ -22,8 +15,6 @@ const key = 0
 pub type Host { process: Children<Int>, line: net.ConnId?, unsent: List<u8> = [] }
   claim every method { @line == old @line }
   claim every method except [wait, send] { @unsent == old @unsent }
-
-type GroupId = Int where it > 1
 
 pub type News = output(List<u8>) | ended(exec.ExitStatus)
 
@@ -128,40 +119,11 @@ pub fn Host.send(edit self, bytes: [u8]) {
   @unsent.remove_range(0, write_now(@line, @unsent))
 }
 
-// Sends SIGHUP to the host's process group, and kills whatever is left of it after the grace. This
-// does nothing if the host has ended by itself.
-//
-// `Children.stop_all` won't do, since it kills the group once its leader and the line have gone.
+// Ends the host's process group, and keeps the line open until then. This does nothing if the host
+// has ended by itself.
 pub fn Host.hang_up(take self) {
   leader = @process.child(key) else return
-  group = GroupId.of(Exec.pid(leader)) else panic("a child that isn't reaped has its process ID")
-  Exec.defer_reaping(leader, false)
-
-  // A process that's stopped can't act on SIGHUP until it's continued.
-  _ = Exec.signal(leader, :hup, true)
-  _ = Exec.signal(leader, :cont, true)
-
-  // A second SIGINT would end this program at once, and the host with it.
-  (has_ended, _) = sockets.ignore_signals([:int], () => tasks.uncanceled(grace, () => {
-    tasks.race(() => wait_for_group(leader, group), () => discard_output(@line))
-  }))
-
-  if not has_ended {
-    _ = ProcessControl.signal_group(group, :kill)
-    _ = tasks.uncanceled(time_to_die, () => wait_for_group(leader, group))
-  }
-}
-
-// Returns false if time runs out first. Only a signal can ask whether a group has any process left,
-// and SIGURG does nothing to one. Even a process that has exited counts, until it's reaped.
-fn wait_for_group(leader: exec.ChildId, group: GroupId) -> Bool {
-  if exec.wait_for_end(leader) is :timed_out { return false }
-
-  loop {
-    reap_orphans()
-    if ProcessControl.signal_group(group, :urg) is :failed(:missing) { return true }
-    if tasks.sleep(poll_interval) is not :woke { return false }
-  }
+  process_group.hang_up(leader, () => discard_output(@line))
 }
 
 // Runs until it's canceled, so that no process is held up by a full line while it tidies up.
@@ -169,19 +131,4 @@ fn discard_output(line: net.ConnId?) {
   var bytes = List<u8>()
   while line is some(open) and Net.read(open, edit bytes, 65536) is :ok(_) { bytes.clear() }
   _ = tasks.sleep(forever)
-}
-
-// Runs `f`, and reaps the host's orphans meanwhile. A container's init may do that late or never,
-// and a hang-up would then wait for processes that had already ended.
-pub fn adopting_orphans<R: Owned, E>(f: fn() -> R fails E) -> R {
-  _ = Exec.adopt_orphans()
-  sockets.receive_signals([:chld], signals => {
-    tasks.cancel_when(f, () => {
-      while signals.next() is not none { reap_orphans() }
-    })
-  })
-}
-
-fn reap_orphans() {
-  while Exec.reap() is :exited(..) | :killed(..) {}
 }

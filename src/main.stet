@@ -16,6 +16,7 @@ import ./form
 import ./host { Host }
 import ./model { Model }
 import ./pen
+import ./process_group
 import ./session { Session }
 import ./station
 import ./view
@@ -63,8 +64,8 @@ fn run(options: Options) -> u8 {
   modes = tui.Modes { palette: terminal.palette(:output) }
   var session = Session.new(chosen, modes, seed: Random.bytes(8).load_le64(0))
 
-  (ending, signal) = host.adopting_orphans(() => {
-    terminal.full_screen(host.grace + 3s, screen => {
+  (ending, signal) = process_group.adopting_orphans(() => {
+    terminal.full_screen(process_group.grace + 3s, screen => {
       var running = Host.start(command, chosen)
       outcome = event_loop.run(screen, edit session, edit running)
       running.hang_up()
