@@ -8,9 +8,15 @@ import termios
 import time
 import tty
 
-from window import FORM, FULL_ROWS, LARGE_TABLE, TIME_LIMIT, Window, read, run_tests, wait_until, write
+from window import FORM, FULL_ROWS, LARGE_TABLE, TIME_LIMIT, Window, form_of_rows, read, run_tests, wait_until, write
 
-X_PAGE = b"\x02" + b"".join(bytes([0x1F, row, 0]) + b"x" + b"o" * 254 for row in range(256)) + b"\x03"
+
+def page_of_rows(texts):
+    return b"\x02" + b"".join(bytes([0x1F, row, 0]) + text for row, text in enumerate(texts)) + b"\x03"
+
+
+NUMBERED_TEXTS = [(b"%03d" % row) * 85 for row in range(256)]
+X_PAGE = page_of_rows([b"x" + b"o" * 254] * 256)
 
 
 def test_the_inventory():
@@ -141,13 +147,12 @@ def test_the_largest_form():
 def test_the_largest_page():
     """Every row is one full field, so the page is larger than the line's buffer."""
     write("large.table", LARGE_TABLE)
-    write("form", b"".join(bytes([0x11, row, 0, 0x12, 255, 0]) for row in range(256)) + b"\x13")
-    texts = [(b"%03d" % row) * 85 for row in range(256)]
-    page = b"\x02" + b"".join(bytes([0x1F, row, 0]) + texts[row] for row in range(256)) + b"\x03"
+    write("form", form_of_rows([b""] * 256))
+    page = page_of_rows(NUMBERED_TEXTS)
 
     window = Window("--model", "large.table", "sh", "-c", f"cat form; head -c {len(page)} > page")
     window.wait_for_unlock()
-    for text in texts:
+    for text in NUMBERED_TEXTS:
         window.press(text + b"\t")
         window.pump()
     window.press(b"\r")
@@ -157,11 +162,9 @@ def test_the_largest_page():
 def test_every_field_of_the_largest_card_is_repeated():
     """The host wrote the entries. Ctrl-D mustn't end the window's input, or reach the host."""
     write("large.table", LARGE_TABLE)
-    texts = [(b"%03d" % row) * 85 for row in range(256)]
-    write("card", b"".join(bytes([0x11, row, 0, 0x12, 255, 0]) + texts[row]
-                           for row in range(256)) + b"\x13")
+    write("card", form_of_rows(NUMBERED_TEXTS))
     write("form", FULL_ROWS)
-    page = b"\x02" + b"".join(bytes([0x1F, row, 0]) + texts[row] for row in range(256)) + b"\x03"
+    page = page_of_rows(NUMBERED_TEXTS)
 
     script = f"cat card; head -c 2 > pages; cat form; head -c {len(page)} >> pages"
     window = Window("--model", "large.table", "sh", "-c", script)
@@ -186,7 +189,7 @@ def test_a_large_page_reaches_a_host_that_talks_before_it_listens():
 def test_a_page_waits_behind_one_that_the_line_had_no_room_for():
     write("large.table", LARGE_TABLE)
     write("form", FULL_ROWS)
-    pages = X_PAGE + b"\x02\x1f\0\0y" + b"o" * 254 + b"\x03"
+    pages = X_PAGE + page_of_rows([b"y" + b"o" * 254])
     assert len(pages) == 66_310
 
     # The host reads nothing until both pages have been sent, and then looks for extra bytes too.

@@ -15,7 +15,14 @@ HANG_UPS = ["key", "signal", "closed"]
 FORM = r"\fName \033T* \033U"
 LARGE_TABLE = (b"name large\nrows 256\ncolumns 256\noffset 0\nmove DC1\ntext-field DC2\n"
                b"unlock DC3\npage-start STX\npage-field US\npage-end ETX\n")
-FULL_ROWS = b"".join(bytes([0x11, row, 0, 0x12, 255, 0]) + b"o" * 255 for row in range(256)) + b"\x13"
+
+
+def form_of_rows(texts):
+    """For the large table, a form in which each row is one field of 255 cells, with its text."""
+    return b"".join(bytes([0x11, row, 0, 0x12, 255, 0]) + text for row, text in enumerate(texts)) + b"\x13"
+
+
+FULL_ROWS = form_of_rows([b"o" * 255] * 256)
 
 
 class Window:
@@ -61,6 +68,8 @@ class Window:
 
     def hang_up(self, how):
         if how == "key":
+            # Enter leaves the host a page that it hasn't answered, unless it already has one. So the
+            # first Ctrl-Q always warns, and it's the second that hangs up.
             self.press(b"\r\x11\x11")
             assert self.exit_code() == 0
         elif how == "signal":
