@@ -1,24 +1,17 @@
 // These tests run the real main on a simulated machine, with a scripted host.
 import exec { Script, ScriptStep }
 import server/scenarios { CommandResult, HostProcess, run_command, start_command, wait }
+import ./keys {
+  backspace, ctrl_d, ctrl_q, ctrl_u, ctrl_y, ctrl_z, end, escape, f1, f8, f9, insert, keypad_enter,
+  paste_end, paste_start, right,
+}
 
 with scenarios
 
-const count_form = "\x0cTutus \x1bN# 12\x1bU"
-
-const name_form = "\x0cName \x1bT* \x1bU"
-const odette_page = "\x02\x1f %Odette\x03"
 const not_answered = "Not answered yet. Ctrl-Q again to hang up"
 const not_sent = "Not sent. Ctrl-Q again to hang up"
 
 const refused = "Some typing was refused"
-
-const escape = "\x1b"
-const ctrl_d = "\x04"
-const ctrl_y = "\x19"
-const f8 = "\x1b[19~"
-const right = "\x1b[C"
-const insert = "\x1b[2~"
 
 const other_table = """
   name other
@@ -32,13 +25,44 @@ const other_table = """
   page-end CR
   """
 
-fn with_host(steps: List<ScriptStep>, exit_code: Int, scene: fn()) {
+// The program `stock` takes these steps, and then exits with that code. Nothing is started yet.
+fn with_machine(steps: List<ScriptStep>, exit_code: Int, scene: fn()) {
   files: [(Str, [u8])] = [("other.table", other_table), ("bad.table", "\nbeep BEL")]
   scenarios.run(main, autostart: false, files: files, () => {
     Exec.only_scripts = true
     Exec.register("stock", Script { steps, code: exit_code })
     scene()
   })
+}
+
+// Opens a window on a host that takes these steps, and then neither answers nor ends.
+fn with_host(steps: List<ScriptStep>, scene: fn(edit Window)) {
+  with_machine(steps + [:sleep(1h)], 9, () => {
+    var window = Window.open("stock")
+    scene(edit window)
+  })
+}
+
+// Ballet is a text field of ten cells, and Owned is a numeric field of four.
+fn show_card(ballet: Str = "", owned: Str = "") -> ScriptStep {
+  :stdout("\x0cBallet \x1bT* {ballet}\nOwned \x1bN$!{owned}\x1bU")
+}
+
+fn ballet_page(text: Str) -> Text { "\x02\x1f '{text}\x03" }
+
+fn owned_page(text: Str) -> Text { "\x02\x1f!&{text}\x03" }
+
+const read_page: ScriptStep = :read_until("\x03")
+const unlock: ScriptStep = :stdout("\x1bU")
+
+// After half a second, the host locks the keyboard for a second, and draws nothing.
+const brief_lock: List<ScriptStep> = [:sleep(500ms), :stdout("\x1bL"), :sleep(1s), unlock]
+
+// The host sends this every half second.
+fn chatter(output: Str) -> List<ScriptStep> {
+  var steps = List<ScriptStep>()
+  for _ in 0..20 { steps += [:sleep(500ms), :stdout(output)] }
+  steps
 }
 
 // The program in a window that answers its queries. `shown` counts the bytes that it has drawn.
@@ -91,13 +115,13 @@ fn Window.expect_hang_up(self) {
 }
 
 test "a form is edited locally, and the host gets one page" {
-  with_host([:stdout(count_form), :read_until("\x03"), :sleep(1s)], 0, () => {
+  with_machine([show_card(owned: "12"), read_page, :sleep(1s)], 0, () => {
     var window = Window.open("stock --all")
-    window.press("3")
-    expect window.line(0) == "Tutus 3" and Exec.stdin_of(0) == ""
+    window.press("\t3")
+    expect window.line(1) == "Owned 3" and Exec.stdin_of(0) == ""
 
     window.press("\r9\r")
-    expect window.shows("LOCKED") and Exec.stdin_of(0) == "\x02\x1f &3\x03"
+    expect window.shows("LOCKED") and Exec.stdin_of(0) == owned_page("3")
     expect window.process.wait_for_exit(5s) == 0
     expect Exec.calls == [["stock", "--all"]]
   })
@@ -105,8 +129,7 @@ test "a form is edited locally, and the host gets one page" {
 
 test "Enter that's waiting beside the next form sends no page for the old one" {
   next_form = "\x0cWigs \x1bN# 40\x1bU"
-  with_host([:stdout(count_form), :sleep(1s), :stdout(next_form), :sleep(1h)], 0, () => {
-    var window = Window.open("stock")
+  with_host([show_card(owned: "12"), :sleep(1s), :stdout(next_form)], window => {
     window.press("3")
     window.process.signal(:stop)
     wait(2s)
@@ -118,12 +141,12 @@ test "Enter that's waiting beside the next form sends no page for the old one" {
 }
 
 test "the answer to an earlier run doesn't let late keys into this run's form" {
-  with_host([:stdout(count_form), :sleep(1h)], 0, () => {
+  with_machine([show_card(owned: "12"), :sleep(1h)], 0, () => {
     var pane = tui.Pane.new(80, 24, 0)
     earlier = start_command("stock", has_terminal: true)
     wait(100ms)
     late_answer = pane.push(earlier.terminal_output())
-    earlier.type_text("\x11")
+    earlier.type_text(ctrl_q)
     expect earlier.wait_for_exit(5s) == 0
 
     var window = Window { process: start_command("stock", has_terminal: true), pane }
@@ -131,12 +154,12 @@ test "the answer to an earlier run doesn't let late keys into this run's form" {
     window.process.type_text("{late_answer}99")
     window.run_for(100ms)
     window.press("3")
-    expect window.line(0) == "Tutus 3"
+    expect window.line(0) == "Ballet 3"
   })
 }
 
 test "another model's table is followed" {
-  with_host([:stdout("Wig \x0e50\x0f"), :read_until("\r"), :sleep(1s)], 0, () => {
+  with_machine([:stdout("Wig \x0e50\x0f"), :read_until("\r"), :sleep(1s)], 0, () => {
     var window = Window.open("--model other.table stock")
     window.press("red\r")
     expect Exec.stdin_of(0) == "\x11\t04red\r"
@@ -146,7 +169,7 @@ test "another model's table is followed" {
 test "a page of full rows reaches the host whole" {
   rows = List.filled_by(22, row => "{Char(u8(row + 32))}")
   fields = rows.map(row => "\x1b={row} \x1bTp ").join("")
-  with_host([:stdout("{fields}\x1bU"), :read_until("\x03"), :sleep(1s)], 0, () => {
+  with_machine([:stdout("{fields}\x1bU"), read_page, :sleep(1s)], 0, () => {
     var window = Window.open("stock")
     window.press("{"x".repeat(80)}\t".repeat(22) + "\r")
     expect Exec.stdin_of(0) == "\x02{rows.map(row => "\x1f{row} {"x".repeat(80)}").join("")}\x03"
@@ -154,135 +177,122 @@ test "a page of full rows reaches the host whole" {
 }
 
 test "with nothing else happening, a lost answer is asked for again, and Esc times out" {
-  with_host([:sleep(1s), :stdout(count_form), :sleep(1h)], 0, () => {
-    var window = Window.open("stock")
+  with_host([:sleep(1s), show_card(owned: "12")], window => {
     if each(true, false) {
-      window.press("\x1b[200~")
+      window.press(paste_start)
       window.run_for(1200ms)
-      window.press("\x1b[201~")
+      window.press(paste_end)
     } else {
       wait(1200ms)
       _ = window.catch_up()
     }
 
     window.run_for(1s)
-    for key in ["3", "\x1b", "4"] { window.press(key) }
-    expect window.shows("Tutus 34")
+    for key in ["3", escape, "4"] { window.press(key) }
+    expect window.shows("Ballet 34")
   })
 }
 
 test "a window that's resized and put back is drawn afresh" {
-  with_host([:stdout(count_form), :sleep(1h)], 0, () => {
-    var window = Window.open("stock")
+  with_host([show_card(owned: "12")], window => {
     for (columns, rows) in [(3, 3), (80, 24)] {
       window.pane.resize(columns, rows)
       window.process.resize(columns, rows)
     }
 
     window.run_for(100ms)
-    expect window.shows("Tutus 12") and window.shows("READY")
+    expect window.shows("Owned 12") and window.shows("READY")
   })
 }
 
 test "Ctrl-Q hangs up on the host" {
-  with_host([:sleep(1h)], 9, () => {
-    var window = Window.open("stock")
-    window.press("\x11")
+  with_host([], window => {
+    window.press(ctrl_q)
     window.expect_hang_up()
   })
 }
 
 test "Ctrl-Q just after Enter warns, and the warning goes when the host answers" {
-  steps: List<ScriptStep> = [:stdout(name_form), :read_until("\x03"), :sleep(500ms)]
-  with_host(steps + [:stdout("\x1bM%Saved\x1bU"), :sleep(1h)], 9, () => {
-    var window = Window.open("stock")
-    window.press("Odette\r\x11")
-    expect Exec.stdin_of(0) == odette_page and Exec.signals == []
+  with_host([show_card(), read_page, :sleep(500ms), :stdout("\x1bM%Saved\x1bU")], window => {
+    window.press("Odette\r{ctrl_q}")
+    expect Exec.stdin_of(0) == ballet_page("Odette") and Exec.signals == []
     expect window.bells() == 1 and window.line(23) == " LOCKED | {not_answered}"
 
     window.run_for(5s)
     expect window.shows("Saved") and not window.shows("again") and Exec.signals == []
 
-    window.press("\x11")
+    window.press(ctrl_q)
     window.expect_hang_up()
   })
 }
 
 test "a second Ctrl-Q hangs up on a host that draws and never answers" {
-  steps: List<ScriptStep> = [:stdout(name_form), :read_until("\x03"), :sleep(1s)]
-  with_host(steps + [:stdout("Wait"), :sleep(1h)], 9, () => {
-    var window = Window.open("stock")
+  with_host([show_card(), read_page, :sleep(1s), :stdout("Wait")], window => {
     window.press("Odette\r")
-    window.press("\x11")
+    window.press(ctrl_q)
     window.run_for(1s)
     expect window.shows("Wait") and window.shows(not_answered) and Exec.signals == []
 
-    window.press("\x11")
+    window.press(ctrl_q)
     window.expect_hang_up()
   })
 }
 
 test "Ctrl-Q warns of a changed field, and typing withdraws the warning" {
-  with_host([:stdout(name_form), :read_until("\x03"), :sleep(1h)], 9, () => {
-    var window = Window.open("stock")
-    window.press("Odet\x11")
+  with_host([show_card()], window => {
+    window.press("Odet{ctrl_q}")
     expect window.line(23) == " READY | 1 changed | {not_sent}"
 
     window.press("te")
     expect not window.shows("again")
 
-    window.press("\x11")
+    window.press(ctrl_q)
     expect window.shows(not_sent) and window.bells() == 2 and Exec.stdin_of(0) == ""
 
     window.press("\r")
-    expect Exec.stdin_of(0) == odette_page and Exec.signals == []
+    expect Exec.stdin_of(0) == ballet_page("Odette") and Exec.signals == []
   })
 }
 
 test "with nothing to lose, one Ctrl-Q hangs up" {
-  (output, keys) = each(
-    ("\x0cName \x1bT* ", ""),
-    (name_form, "x\x7f"),
-    (name_form, "\x1bOP"),
-    (name_form, "x\x1bOP{ctrl_y}"),
+  (first_step, keys) = each(
+    (ScriptStep.stdout("\x0cBallet \x1bT* "), ""),
+    (show_card(), "x{backspace}"),
+    (show_card(), f1),
+    (show_card(), "x{f1}{ctrl_y}"),
   )
 
-  with_host([:stdout(output), :sleep(1h)], 9, () => {
-    var window = Window.open("stock")
+  with_host([first_step], window => {
     window.press(keys)
-    window.press("\x11")
+    window.press(ctrl_q)
     window.expect_hang_up()
   })
 }
 
 test "a function key's stop leaves a change unsent, so Ctrl-Q warns of it" {
-  with_host([:stdout(name_form), :sleep(1h)], 9, () => {
-    var window = Window.open("stock")
-    window.press("x\x1bOP\x11")
+  with_host([show_card()], window => {
+    window.press("x{f1}{ctrl_q}")
     expect window.shows(not_sent) and Exec.signals == []
   })
 }
 
 test "a warning doesn't drop the keys that are being held" {
-  steps: List<ScriptStep> = [:stdout(name_form), :sleep(1s), :stdout("\x1bL"), :sleep(1s)]
-  with_host(steps + [:stdout("\x1bU"), :read_until("\x03"), :sleep(1h)], 9, () => {
-    var window = Window.open("stock")
+  with_host([show_card(), :sleep(1s), :stdout("\x1bL"), :sleep(1s), unlock], window => {
     window.press("Ode")
     window.run_for(1s)
-    window.press("tte\x11")
-    expect window.line(0) == "Name Ode" and window.shows(not_sent)
+    window.press("tte{ctrl_q}")
+    expect window.line(0) == "Ballet Ode" and window.shows(not_sent)
 
     window.run_for(1s)
-    expect window.line(0) == "Name Odette" and window.shows(not_sent)
+    expect window.line(0) == "Ballet Odette" and window.shows(not_sent)
 
     window.press("\r")
-    expect Exec.stdin_of(0) == odette_page and Exec.signals == []
+    expect Exec.stdin_of(0) == ballet_page("Odette") and Exec.signals == []
   })
 }
 
 test "a signal never asks" {
-  with_host([:stdout(name_form), :sleep(1h)], 9, () => {
-    var window = Window.open("stock")
+  with_host([show_card()], window => {
     window.press(each("Odette", "Odette\r"))
     window.process.signal(each(:term, :hup))
     window.run_for(100ms)
@@ -292,54 +302,43 @@ test "a signal never asks" {
 
 test "a message with control characters leaves what was typed, and the keyboard open" {
   (text, shown) = each(("\x07Back up at 5", "?Back up at 5"), ("Back up\r\nat 5", "Back up??at 5"))
-  steps: List<ScriptStep> = [:stdout(name_form), :sleep(1s), :stdout("\x1bM-{text}")]
-  with_host(steps + [:read_until("\x03"), :sleep(1h)], 0, () => {
-    var window = Window.open("stock")
+  with_host([show_card(), :sleep(1s), :stdout("\x1bM-{text}")], window => {
     window.press("Odette")
     window.run_for(1s)
-    expect window.line(0) == "Name Odette" and window.line(22) == shown and window.shows("READY")
+    expect window.line(0) == "Ballet Odette" and window.line(22) == shown and window.shows("READY")
 
     window.press("\r")
-    expect Exec.stdin_of(0) == odette_page
+    expect Exec.stdin_of(0) == ballet_page("Odette")
   })
 }
 
 test "a clear and an unlock inside a message are only shown, even a byte at a time" {
-  var steps: List<ScriptStep> = [:stdout(name_form), :read_until("\x03")]
+  var steps: List<ScriptStep> = [show_card(), read_page]
   for byte in "\x1bM%a\x0cb\x1bU".bytes { steps += [:stdout("{Char(byte)}"), :sleep(100ms)] }
-  with_host(steps + [:sleep(1s), :stdout("\x1bU"), :sleep(1h)], 0, () => {
-    var window = Window.open("stock")
+  with_host(steps + [:sleep(1s), unlock], window => {
     window.press("\r")
     window.run_for(1s)
-    expect window.line(0) == "Name" and window.line(22) == "a?b?U" and window.shows("LOCKED")
+    expect window.line(0) == "Ballet" and window.line(22) == "a?b?U" and window.shows("LOCKED")
 
     window.run_for(1s)
     window.press("Odette")
-    expect window.line(0) == "Name Odette" and window.shows("READY")
+    expect window.line(0) == "Ballet Odette" and window.shows("READY")
   })
 }
-
-// Name is an empty text field of ten cells, and Owned is a numeric field of four.
-fn stock_form(owned: Str = "12") -> Text { "\x0cName \x1bT* \nOwned \x1bN$!{owned}\x1bU" }
-
-fn owned_page(text: Str) -> Text { "\x02\x1f!&{text}\x03" }
 
 test "typing in a number's first cell replaces it, unless it's inserted" {
   (owned, keys, sent) =
     each(("12", "9", "9"), ("  12", "9", "9"), ("12", "{right}9", "19"), ("12", "{insert}9", "912"))
 
-  with_host([:stdout(stock_form(owned)), :read_until("\x03"), :sleep(1h)], 0, () => {
-    var window = Window.open("stock")
+  with_host([show_card("", owned)], window => {
     window.press("\t{keys}\r")
     expect Exec.stdin_of(0) == owned_page(sent)
   })
 }
 
 test "Ctrl-Z puts back what the host wrote, or was last sent" {
-  answer: List<ScriptStep> = [:read_until("\x03"), :stdout("\x1bU")]
-  with_host([ScriptStep.stdout(stock_form("n/a"))] + answer + answer + [:sleep(1h)], 0, () => {
-    var window = Window.open("stock")
-    window.press("\t1,5\x1a")
+  with_host([show_card(owned: "n/a"), read_page, unlock, read_page, unlock], window => {
+    window.press("\t1,5{ctrl_z}")
     expect window.line(1) == "Owned n/a" and window.red_fields() == []
 
     window.press("\r")
@@ -351,24 +350,15 @@ test "Ctrl-Z puts back what the host wrote, or was last sent" {
     window.press("8")
     expect window.line(1) == "Owned 78"
 
-    window.press("\x1a")
+    window.press(ctrl_z)
     expect window.line(1) == "Owned 7"
   })
 }
 
-// The host shows the stock form, takes those steps, and then only listens.
-fn with_stock_form(steps: List<ScriptStep>, scene: fn(edit Window)) {
-  listening: List<ScriptStep> = [:read_until("\x03"), :read_until("\x03"), :sleep(1h)]
-  with_host([ScriptStep.stdout(stock_form())] + steps + listening, 9, () => {
-    var window = Window.open("stock")
-    scene(edit window)
-  })
-}
-
 test "Enter stops at a number that didn't fit, and the next card's keys are dropped" {
-  with_stock_form([], window => {
+  with_host([show_card(owned: "12")], window => {
     window.press("\t12500\rOdile\t3\r")
-    expect Exec.stdin_of(0) == "" and window.line(0) == "Name" and window.red_fields() == ["1250"]
+    expect Exec.stdin_of(0) == "" and window.line(0) == "Ballet" and window.red_fields() == ["1250"]
     expect window.is_stopped(refused) and window.pane.frame(0).cursor == (6, 1)
 
     for keys in [escape, "125\r"] { window.press(keys) }
@@ -378,7 +368,7 @@ test "Enter stops at a number that didn't fit, and the next card's keys are drop
 
 test "Enter stops at what isn't a number, and Ctrl-Y sends it once" {
   text = each("1-2", "-", ".", "1..2")
-  with_stock_form([], window => {
+  with_host([show_card(owned: "12")], window => {
     window.press("\t{text}\r")
     expect window.is_stopped("Not a number") and window.red_fields() == [text]
     expect window.bells() == 1
@@ -397,20 +387,20 @@ test "Enter stops at what isn't a number, and Ctrl-Y sends it once" {
 }
 
 test "a number or an emptied field is sent at once" {
-  (keys, sent) = each(("-.5", "-.5"), ("5.", "5."), ("007", "007"), ("\x15", ""))
-  with_stock_form([], window => {
+  (keys, sent) = each(("-.5", "-.5"), ("5.", "5."), ("007", "007"), (ctrl_u, ""))
+  with_host([show_card(owned: "12")], window => {
     window.press("\t{keys}\r")
     expect Exec.stdin_of(0) == owned_page(sent)
   })
 }
 
 test "Enter stops at each marked field in turn, even one that's unchanged" {
-  with_stock_form([], window => {
-    window.press("\x1b[200~Odette’s\x1b[201~")
-    expect window.line(0) == "Name" and window.red_fields() == [""]
+  with_host([show_card(owned: "12")], window => {
+    window.press("{paste_start}Odette’s{paste_end}")
+    expect window.line(0) == "Ballet" and window.red_fields() == [""]
 
     window.press("\t1,5\r")
-    expect window.is_stopped(refused) and window.pane.frame(0).cursor == (5, 0)
+    expect window.is_stopped(refused) and window.pane.frame(0).cursor == (7, 0)
     expect window.red_fields() == ["", "15"]
 
     for keys in [escape, "\r"] { window.press(keys) }
@@ -423,21 +413,21 @@ test "Enter stops at each marked field in turn, even one that's unchanged" {
 }
 
 test "a function key stops if a field is changed, and Esc goes back to send it" {
-  with_stock_form([], window => {
+  with_host([show_card(owned: "12")], window => {
     window.press("Odette{f8}")
     expect window.is_stopped("Changes will be lost")
       and window.bells() == 1
       and Exec.stdin_of(0) == ""
-    expect window.pane.frame(0).cursor == (11, 0)
+    expect window.pane.frame(0).cursor == (13, 0)
 
     for keys in [escape, "\r"] { window.press(keys) }
-    expect Exec.stdin_of(0) == odette_page
+    expect Exec.stdin_of(0) == ballet_page("Odette")
   })
 }
 
 test "a function key's code is sent after Ctrl-Y, or at once on a fresh form" {
   keys = each("Odette{f8}{ctrl_y}", f8)
-  with_stock_form([], window => {
+  with_host([show_card(owned: "12")], window => {
     window.press(keys)
     expect Exec.stdin_of(0) == "\x018" and window.shows("LOCKED | Tab")
   })
@@ -445,7 +435,7 @@ test "a function key's code is sent after Ctrl-Y, or at once on a fresh form" {
 
 test "a message and an unlock leave a stop, and a drawing ends it" {
   remarks: List<ScriptStep> = [:sleep(1s), :stdout("\x1bM\"Hi\x1bU"), :sleep(1s)]
-  with_stock_form(remarks + [:stdout("\x1b=% x\x1bU")], window => {
+  with_host([show_card(owned: "12")] + remarks + [:stdout("\x1b=% x\x1bU")], window => {
     window.press("\t1-2\r")
     window.run_for(1s)
     expect window.is_stopped("Not a number") and window.line(22) == "Hi"
@@ -460,7 +450,7 @@ test "a message and an unlock leave a stop, and a drawing ends it" {
 }
 
 test "a held key that's refused marks its field, and Ctrl-Q works during the stop" {
-  with_stock_form([:sleep(500ms), :stdout("\x1bL"), :sleep(1s), :stdout("\x1bU")], window => {
+  with_host([show_card(owned: "12")] + brief_lock, window => {
     window.run_for(1s)
     window.press("\t1,5")
     expect window.line(1) == "Owned 12" and window.red_fields() == []
@@ -471,35 +461,18 @@ test "a held key that's refused marks its field, and Ctrl-Q works during the sto
     window.press("\r")
     expect window.is_stopped(refused)
 
-    window.press("\x11")
+    window.press(ctrl_q)
     expect window.line(23) == " STOPPED | {not_sent}"
 
-    window.press("\x11")
+    window.press(ctrl_q)
     window.expect_hang_up()
     expect Exec.stdin_of(0) == ""
   })
 }
 
-// Ballet is an empty text field of ten cells, and Owned is a numeric field of four.
-fn card(ballet: Str = "", owned: Str = "") -> Text {
-  "\x0cBallet \x1bT* {ballet}\nOwned \x1bN$!{owned}\x1bU"
-}
-
-fn ballet_page(text: Str) -> Text { "\x02\x1f '{text}\x03" }
-
-// The host shows each of these forms and waits for its page, and then takes those steps.
-fn with_forms(forms: List<Text>, steps: List<ScriptStep>, scene: fn(edit Window)) {
-  var script = List<ScriptStep>()
-  for shown in forms { script += [:stdout(shown), :read_until("\x03")] }
-  with_host(script + steps + [:sleep(1h)], 9, () => {
-    var window = Window.open("stock")
-    scene(edit window)
-  })
-}
-
 test "Ctrl-D repeats each field of the last card, and sends nothing by itself" {
   page = "\x02\x1f 'Swan Lake\x1f!&12\x03"
-  with_forms([card(), card()], [], window => {
+  with_host([show_card(), read_page, show_card()], window => {
     window.press("Swan Lake\t12\r")
     window.press("{ctrl_d}\t{ctrl_d}")
     expect Exec.stdin_of(0) == page and window.bells() == 0
@@ -510,7 +483,7 @@ test "Ctrl-D repeats each field of the last card, and sends nothing by itself" {
 }
 
 test "on the first card, Ctrl-D has nothing to repeat" {
-  with_forms([card()], [], window => {
+  with_host([show_card()], window => {
     window.press(ctrl_d)
     expect window.line(23) == " READY | Nothing to repeat | Ctrl-Q: hang up"
     expect window.bells() == 1 and window.red_fields() == []
@@ -521,7 +494,7 @@ test "on the first card, Ctrl-D has nothing to repeat" {
 }
 
 test "Ctrl-D repeats the host's own text without its blanks, and typing goes on after it" {
-  with_forms([card("Giselle", "  12"), card()], [], window => {
+  with_host([show_card("Giselle", "  12"), read_page, show_card()], window => {
     window.press("\r")
     window.press("{ctrl_d} II\t{ctrl_d}0\r")
     expect Exec.stdin_of(0) == "\x02\x03\x02\x1f 'Giselle II\x1f!&120\x03"
@@ -529,18 +502,18 @@ test "Ctrl-D repeats the host's own text without its blanks, and typing goes on 
 }
 
 test "Ctrl-D replaces the whole text even while inserting, and Ctrl-Z undoes it" {
-  with_forms([card(), card("Swan Lake")], [], window => {
+  with_host([show_card(), read_page, show_card("Swan Lake")], window => {
     window.press("Giselle\r")
     window.press("{insert}{right}{right}{ctrl_d}")
     expect window.line(0) == "Ballet Giselle" and window.pane.frame(0).cursor == (14, 0)
 
-    window.press("\x1a")
+    window.press(ctrl_z)
     expect window.line(0) == "Ballet Swan Lake"
   })
 }
 
 test "repeating what the host wrote isn't a change" {
-  with_forms([card(), card("Giselle")], [], window => {
+  with_host([show_card(), read_page, show_card("Giselle")], window => {
     window.press("Giselle\r")
     window.press("{ctrl_d}\r")
     expect Exec.stdin_of(0) == ballet_page("Giselle") + "\x02\x03"
@@ -548,7 +521,8 @@ test "repeating what the host wrote isn't a change" {
 }
 
 test "a last entry outlives a search form" {
-  with_forms([card(), "\x0c\n\nFind \x1bT* \x1bU", card()], [], window => {
+  steps = [show_card(), read_page, :stdout("\x0c\n\nFind \x1bT* \x1bU"), read_page, show_card()]
+  with_host(steps, window => {
     window.press("Giselle\r")
     window.press(ctrl_d)
     expect window.line(2) == "Find" and window.shows("Nothing to repeat")
@@ -560,7 +534,7 @@ test "a last entry outlives a search form" {
 }
 
 test "a stop drops Ctrl-D, what wasn't sent isn't repeated, and an empty entry empties a field" {
-  with_forms([card()], [:stdout(card()), :read_until("\x018"), :stdout(card())], window => {
+  with_host([show_card(), read_page, show_card(), :read_until("\x018"), show_card()], window => {
     window.press("Giselle\r")
     window.press("Sylvia{f8}{ctrl_d}")
     expect window.is_stopped("Changes will be lost") and window.line(0) == "Ballet Sylvia"
@@ -574,8 +548,7 @@ test "a stop drops Ctrl-D, what wasn't sent isn't repeated, and an empty entry e
 }
 
 test "Ctrl-D is held under lock, and then repeats the latest entry" {
-  pause: List<ScriptStep> = [:sleep(500ms), :stdout("\x1bL"), :sleep(1s), :stdout("\x1bU")]
-  with_forms([card(), card()], [ScriptStep.stdout(card())] + pause, window => {
+  with_host([show_card(), read_page, show_card(), read_page, show_card()] + brief_lock, window => {
     for keys in ["Giselle\r", "Sylvia\r"] { window.press(keys) }
     window.run_for(1s)
     window.press(ctrl_d)
@@ -587,7 +560,7 @@ test "Ctrl-D is held under lock, and then repeats the latest entry" {
 }
 
 test "what Ctrl-Y sent is repeated, and Enter stops at it again" {
-  with_forms([card(), card()], [], window => {
+  with_host([show_card(), read_page, show_card()], window => {
     window.press("\t1-2\r{ctrl_y}")
     window.press("\t{ctrl_d}\r")
     expect window.is_stopped("Not a number") and window.line(1) == "Owned 1-2"
@@ -599,7 +572,8 @@ test "an entry that doesn't fit, or has a letter for a numeric field, is refused
   (owned, reason) =
     each(("12500", "That doesn't fit in this field"), ("n/a", "This field takes only numbers"))
 
-  with_forms(["\x0c\nOwned \x1bN* {owned}\x1bU", card(owned: "7")], [], window => {
+  steps = [ScriptStep.stdout("\x0c\nOwned \x1bN* {owned}\x1bU"), read_page, show_card(owned: "7")]
+  with_host(steps, window => {
     window.press("\r")
     window.press("\t{ctrl_d}")
     expect window.shows(reason) and window.bells() == 1 and window.red_fields() == ["7"]
@@ -610,9 +584,9 @@ test "an entry that doesn't fit, or has a letter for a numeric field, is refused
 }
 
 test "typing that's abandoned at a function key's stop isn't sent for the next costume" {
-  steps: List<ScriptStep> = [:stdout(card("Swan")), :read_until("\x018"), :sleep(1s)]
-  with_forms([], steps + [:stdout("\x1b= 'Ondine\x1bU"), :read_until("\x03")], window => {
-    window.press("\x1b[F Lake\t12{f8}")
+  steps = [show_card("Swan"), :read_until("\x018"), :sleep(1s), :stdout("\x1b= 'Ondine\x1bU")]
+  with_host(steps, window => {
+    window.press("{end} Lake\t12{f8}")
     expect window.line(0) == "Ballet Swan Lake" and window.is_stopped("Changes will be lost")
 
     window.press(ctrl_y)
@@ -626,12 +600,11 @@ test "typing that's abandoned at a function key's stop isn't sent for the next c
 }
 
 test "Esc at a function key's stop keeps the text and the marks, and Ctrl-Y drops both" {
-  steps: List<ScriptStep> = [:stdout(card()), :read_until("\x011"), :stdout("\x1bU")]
-  with_forms([], steps + [:read_until("\x03")], window => {
-    for keys in ["Giselle\t1x\x1bOP", escape] { window.press(keys) }
+  with_host([show_card(), :read_until("\x011"), unlock], window => {
+    for keys in ["Giselle\t1x{f1}", escape] { window.press(keys) }
     expect window.line(0) == "Ballet Giselle" and window.red_fields() == ["1"]
 
-    window.press("\x1bOP{ctrl_y}")
+    window.press("{f1}{ctrl_y}")
     expect window.line(0) == "Ballet" and window.line(1) == "Owned" and window.red_fields() == []
 
     window.press("7\r")
@@ -641,23 +614,16 @@ test "Esc at a function key's stop keeps the text and the marks, and Ctrl-Y drop
 
 test "a byte that isn't UTF-8 is refused, and the keys after it still work" {
   (before, after) = each(("Copp", "lia"), ("Caf", ""))
-  with_forms([card()], [], window => {
+  with_host([show_card()], window => {
     window.press(concat([before, [0xe9], after, "\r"]))
     expect window.is_stopped(refused) and window.red_fields() == [before + after]
     expect window.bells() == 1 and Exec.stdin_of(0) == ""
   })
 }
 
-// The host shows the card, and then sends this every half second.
-fn with_chatter(output: Str, scene: fn(edit Window)) {
-  var steps: List<ScriptStep> = [:stdout(card())]
-  for _ in 0..20 { steps += [:sleep(500ms), :stdout(output)] }
-  with_forms([], steps, scene)
-}
-
 test "a paste that never ends is refused after 2 s, and what comes later is keys" {
-  with_chatter("\x1bM\"Hi", window => {
-    window.press("\x1b[200~Swan")
+  with_host([show_card()] + chatter("\x1bM\"Hi"), window => {
+    window.press("{paste_start}Swan")
     window.run_for(1800ms)
     expect window.bells() == 0
 
@@ -665,17 +631,17 @@ test "a paste that never ends is refused after 2 s, and what comes later is keys
     expect window.bells() == 1 and window.line(0) == "Ballet" and window.red_fields() == [""]
     expect window.shows("That paste never ended")
 
-    window.press("\x1b[201~Lake\x11")
+    window.press("{paste_end}Lake{ctrl_q}")
     expect window.line(0) == "Ballet Lake" and window.shows(not_sent)
 
-    window.press("\x11")
+    window.press(ctrl_q)
     window.expect_hang_up()
   })
 }
 
 test "a host that keeps redrawing doesn't prolong a paste, and typing works after it" {
-  with_chatter("\x1b=% 12:00\x1bU", window => {
-    window.press("\x1b[200~Swan")
+  with_host([show_card()] + chatter("\x1b=% 12:00\x1bU"), window => {
+    window.press("{paste_start}Swan")
     window.run_for(2s)
     window.press("Lake")
     expect window.bells() == 1 and window.line(0) == "Ballet Lake"
@@ -683,8 +649,8 @@ test "a host that keeps redrawing doesn't prolong a paste, and typing works afte
 }
 
 test "a paste with shorter pauses goes in, however long it takes" {
-  with_forms([card()], [], window => {
-    for piece in ["\x1b[200~Swan", " La", "ke", "\x1b[201~"] {
+  with_host([show_card()], window => {
+    for piece in ["{paste_start}Swan", " La", "ke", paste_end] {
       window.press(piece)
       window.run_for(900ms)
     }
@@ -696,7 +662,7 @@ test "a paste with shorter pauses goes in, however long it takes" {
 
 test "rxvt's Shift-F11 and Shift-F12 take nothing with them" {
   pause = each(0s, 200ms, 800ms)
-  with_forms([card()], [], window => {
+  with_host([show_card()], window => {
     for keys in ["\x1b[24$", "Swan", "\t", "\x1b[23$", "125", "\r"] {
       window.process.type_text(keys)
       if pause > 0s { window.run_for(pause) }
@@ -708,17 +674,16 @@ test "rxvt's Shift-F11 and Shift-F12 take nothing with them" {
 }
 
 test "a resize redraws the form" {
-  with_host([:stdout(count_form), :sleep(1h)], 0, () => {
-    var window = Window.open("stock")
+  with_host([show_card(owned: "12")], window => {
     window.pane.resize(60, 10)
     window.process.resize(60, 10)
     window.run_for(100ms)
-    expect window.shows("Tutus 12") and window.shows("Enlarge the window to 80x24")
+    expect window.shows("Owned 12") and window.shows("Enlarge the window to 80x24")
   })
 }
 
 test "the exit code is the host's, or says why there's none" {
-  with_host([], 7, () => {
+  with_machine([], 7, () => {
     expect Window.open("stock").process.wait_for_exit(5s) == 7
 
     missing = Window.open("nothing").process
@@ -728,7 +693,7 @@ test "the exit code is the host's, or says why there's none" {
 }
 
 test "a bad table or no window stops it before the host starts" {
-  with_host([], 0, () => {
+  with_machine([], 0, () => {
     stderr = "understudy: bad.table:2: there's no setting or code called beep\n"
     expect run_command("--model bad.table stock") == CommandResult { exit_code: 2, stderr }
     expect run_command("--model none.table stock").exit_code == 2
@@ -738,7 +703,7 @@ test "a bad table or no window stops it before the host starts" {
 }
 
 test "the host's last screen stays in the window" {
-  with_host([:stdout("\x0cNo stock file\n  in /costumes\n\x1bM#Bye")], 1, () => {
+  with_machine([:stdout("\x0cNo stock file\n  in /costumes\n\x1bM#Bye")], 1, () => {
     window = Window.open("stock")
     expect window.process.wait_for_exit(5s) == 1
     expect window.process.terminal_output()
@@ -748,19 +713,18 @@ test "the host's last screen stays in the window" {
 }
 
 test "control keys that aren't listed do nothing, and the keypad's Enter sends" {
-  with_forms([card()], [], window => {
+  with_host([show_card()], window => {
     window.press("Swan\x03\x1c\x13\n Lake")
     expect window.bells() == 0 and Exec.stdin_of(0) == ""
 
-    window.press("\x1bOM")
+    window.press(keypad_enter)
     expect Exec.stdin_of(0) == ballet_page("Swan Lake")
   })
 }
 
 test "going on from a function key's stop puts back what was last sent, and keeps last entries" {
   page = "\x02\x1f 'Odile\x1f!&12\x03"
-  steps: List<ScriptStep> = [:stdout("\x1bU"), :read_until("\x018"), :stdout("\x1bU")]
-  with_forms([card("Swan")], steps, window => {
+  with_host([show_card("Swan"), read_page, unlock, :read_until("\x018"), unlock], window => {
     window.press("Odile\t12\r")
     window.press("\tX\t345{f8}{ctrl_y}")
     expect Exec.stdin_of(0) == page + "\x018"
@@ -773,11 +737,10 @@ test "going on from a function key's stop puts back what was last sent, and keep
 }
 
 test "a function key that the model lacks is held, and drops no other key" {
-  pause: List<ScriptStep> = [:sleep(500ms), :stdout("\x1bL"), :sleep(1s), :stdout("\x1bU")]
-  with_forms([], [ScriptStep.stdout(card())] + pause, window => {
+  with_host([show_card()] + brief_lock, window => {
     window.press("Swan")
     window.run_for(500ms)
-    window.press(" La\x1b[20~ke")
+    window.press(" La{f9}ke")
     expect window.shows("LOCKED") and window.bells() == 0
 
     window.run_for(1s)
@@ -789,7 +752,7 @@ test "a function key that the model lacks is held, and drops no other key" {
 }
 
 test "a byte that may begin a Latin-1 character is refused only after 1 s" {
-  with_forms([card()], [], window => {
+  with_host([show_card()], window => {
     window.press(concat(["Swan", [0xc3]]))
     window.run_for(400ms)
     expect window.bells() == 0 and window.red_fields() == []
@@ -807,7 +770,7 @@ test "a host's mistake is explained in silence, until the next key" {
     ("\x1b=  \x1bC", "The host put the cursor outside any field"),
   )
 
-  with_forms([], [:stdout(card()), :sleep(500ms), :stdout("{mistake}\x1bU")], window => {
+  with_host([show_card(), :sleep(500ms), :stdout("{mistake}\x1bU")], window => {
     window.press("Swan")
     window.run_for(1s)
     expect window.bells() == 0 and window.line(23).contains(notice)
@@ -821,7 +784,7 @@ test "a host's mistake is explained in silence, until the next key" {
 }
 
 test "a form with no fields refuses typing, and is sent as an empty page" {
-  with_forms(["\x0cClosed\x1bU"], [], window => {
+  with_host([:stdout("\x0cClosed\x1bU")], window => {
     window.press("a")
     expect window.bells() == 1 and window.line(23).contains("This form has no fields")
     expect window.line(0) == "Closed"
@@ -833,7 +796,7 @@ test "a form with no fields refuses typing, and is sent as an empty page" {
 
 test "a long message is cut off at the window's edge, until the window is widened" {
   message = "{"x".repeat(83)}NOT saved"
-  with_forms([card() + "\x1bM|{message}"], [], window => {
+  with_host([show_card(), :stdout("\x1bM|{message}")], window => {
     expect window.line(22) == "x".repeat(80)
 
     window.pane.resize(100, 24)
