@@ -1,72 +1,9 @@
 import tasks
-import ./helpers { picture }
-
-// A session in a simulated window. `line` has the bytes that the window has sent, and that the
-// session hasn't read yet, and `unshown` has those that go the other way. So a test chooses how
-// late they are.
-type Desk { session: Session, window: tui.Pane, line: List<u8> = [], unshown: List<u8> = [] }
-
-fn Desk.new(seed: u64 = 0) -> Desk {
-  small = Model { ..model.built_in(), rows: 1, columns: 8 }
-  Desk { session: Session.new(small, tui.Modes {}, seed), window: tui.Pane.new(60, 3, 0) }
+import ./desk { Desk, desk_in_each_state, form_labeled }
+import ./keys {
+  backspace, ctrl_d, ctrl_l, ctrl_q, ctrl_u, ctrl_y, ctrl_z, escape, f1, f12, f2, f3, insert, left,
+  page_down, paste_end, paste_start,
 }
-
-fn Desk.write_frame(edit self) {
-  @unshown.extend(@session.render((@window.columns, @window.rows), Clock.monotonic()))
-}
-
-fn Desk.resize(edit self, columns: tui.Dimension, rows: tui.Dimension) {
-  @window.resize(columns, rows)
-  @session.repaint()
-}
-
-fn Desk.show(edit self, count: Size) {
-  @line.extend(@window.push(take_first(edit @unshown, count)))
-}
-
-fn Desk.render(edit self) {
-  @write_frame()
-  @show(@unshown.size)
-}
-
-fn take_first(edit bytes: List<u8>, count: Size) -> List<u8> {
-  rest = bytes.split_off(min(count, bytes.size))
-  replace(edit bytes, rest)
-}
-
-fn Desk.host_sends(edit self, bytes: [u8]) {
-  @session.hear_host(bytes)
-  @render()
-}
-
-fn Desk.press(edit self, keys: [u8]) { @line.extend(keys) }
-
-// The user reads the form's label off the window, and types that letter.
-fn Desk.type_label(edit self) { @press(@window.frame(0).text().first_bytes(1).trim()) }
-
-fn Desk.read_line(edit self, count: Size) {
-  @session.hear_window(take_first(edit @line, count), Clock.monotonic())
-}
-
-fn Desk.deliver(edit self, count: Size) {
-  @read_line(count)
-  @render()
-}
-
-fn Desk.deliver_all(edit self) { @deliver(@line.size) }
-
-fn Desk.wait(edit self, time: Duration) {
-  _ = tasks.sleep(time)
-  @session.hear_nothing(Clock.monotonic())
-  @render()
-}
-
-// Whether the next frame comes with a bell. The window doesn't get that frame.
-fn Desk.rings(edit self) -> Bool { @session.render((60, 3), Clock.monotonic()).contains("\x07") }
-
-fn Desk.form(self) -> Text { picture(@session.station.form) }
-
-fn form_labeled(label: Str) -> Text { "\x0c{label}\x1bT' \x1bU" }
 
 test "a form is filled in and sent" {
   var desk = Desk()
@@ -74,7 +11,7 @@ test "a form is filled in and sent" {
   desk.press("wig\r")
   desk.deliver_all()
   expect desk.session.take_outbox() == "\x02\x1f !wig\x03" and desk.session.take_outbox() == ""
-  expect desk.window.frame(0).text().contains("LOCKED")
+  expect desk.shows("LOCKED")
 }
 
 test "Tab follows the host's order, and Send follows the screen's" {
@@ -89,10 +26,10 @@ test "Tab follows the host's order, and Send follows the screen's" {
 test "a function key sends its code, if the model has one" {
   var desk = Desk()
   desk.host_sends(form_labeled("A"))
-  desk.press("\x1b[24~")
+  desk.press(f12)
   desk.deliver_all()
-  expect desk.window.frame(0).text().contains("no such key")
-  desk.press("\x1bOR")
+  expect desk.shows("no such key")
+  desk.press(f3)
   desk.deliver_all()
   expect desk.session.take_outbox() == "\x013"
 }
@@ -107,7 +44,7 @@ test "Ctrl-L mends a window that something else has written on" {
   var desk = Desk()
   desk.host_sends(form_labeled("A"))
   _ = desk.window.push("\x1b[Hjunk")
-  desk.press("\x0c")
+  desk.press(ctrl_l)
   desk.deliver_all()
   expect desk.window.frame(0).text().lines()[0].trim_end() == "A"
 }
@@ -119,7 +56,7 @@ test "keys that are still on their way when the next form is drawn don't reach i
   desk.deliver_all()
   _ = desk.session.take_outbox()
 
-  desk.press(each("a", "\r", "\x1bOP", "\x1b[200~a\x1b[201~"))
+  desk.press(each("a", "\r", f1, "{paste_start}a{paste_end}"))
   desk.deliver(each(0..3))
   desk.host_sends(form_labeled("B"))
   desk.press("b")
@@ -144,7 +81,7 @@ test "keys that are pressed while the next form trickles into the window don't r
   desk.session.hear_host(form_labeled("B"))
   desk.write_frame()
   while not desk.unshown.is_empty() {
-    if not desk.window.frame(0).text().contains("B") { desk.press("a") }
+    if not desk.shows("B") { desk.press("a") }
     desk.show(1)
   }
 
@@ -261,16 +198,16 @@ test "whatever was asked before, only the answer to the latest request opens the
 
 test "an answer that's lost in a paste is asked for again" {
   var desk = Desk()
-  desk.press("\x1b[200~a")
+  desk.press("{paste_start}a")
   desk.host_sends(form_labeled("A"))
-  desk.press("a\x1b[201~a")
+  desk.press("a{paste_end}a")
   desk.deliver_all()
-  expect desk.session.deadline() == Clock.monotonic() + 1s
+  expect desk.time_to_deadline() == 1s
 
   desk.wait(1s)
   desk.press("b")
   desk.deliver_all()
-  expect desk.form() == "Ab______" and desk.session.deadline() is none
+  expect desk.form() == "Ab______" and desk.time_to_deadline() is none
 }
 
 test "the keyboard opens even if the answers for very many forms are lost" {
@@ -288,7 +225,7 @@ test "a window that doesn't answer is asked less and less often, and at once aft
   desk.host_sends(form_labeled("A"))
   for patience in [1s, 2s, 4s] {
     desk.line.clear()
-    expect desk.session.deadline() == Clock.monotonic() + patience
+    expect desk.time_to_deadline() == patience
     desk.wait(patience / 2)
     expect desk.line.is_empty()
     desk.wait(patience / 2)
@@ -296,18 +233,19 @@ test "a window that doesn't answer is asked less and less often, and at once aft
   }
 
   desk.line.clear()
-  desk.press("\x0c")
+  desk.press(ctrl_l)
   desk.deliver_all()
-  expect not desk.line.is_empty() and desk.session.deadline() == Clock.monotonic() + 1s
+  expect not desk.line.is_empty() and desk.time_to_deadline() == 1s
 
   desk.host_sends("\x1bL")
-  expect desk.session.deadline() is none
+  expect desk.time_to_deadline() is none
 }
 
 test "a window that's resized before it answers is asked about its new size" {
   var desk = Desk()
   desk.session.hear_host(form_labeled("A"))
-  desk.unshown.extend(desk.session.render(each((80, 24), (60, 1)), Clock.monotonic()))
+  frame = desk.take_frame(each((80, 24), (60, 1)))
+  desk.unshown.extend(frame)
   desk.session.repaint()
   desk.render()
   desk.deliver_all()
@@ -352,7 +290,7 @@ test "a code from the host may be split anywhere, whatever happens in between" {
   var desk = Desk()
   for byte in form_labeled("A").bytes {
     desk.session.hear_host([byte])
-    desk.press("\x0c")
+    desk.press(ctrl_l)
     desk.deliver_all()
   }
 
@@ -390,8 +328,7 @@ type Typing = byte(TypedByte) | latin1(TypedByte) | character(Char) | short_paus
 test "whatever is typed, each character goes into the field, or rings the bell and marks it" (
   typings: List<Typing>,
 ) {
-  var desk = Desk(), typed = List<u8>()
-  desk.session = Session.new(Model { ..model.built_in(), rows: 1, columns: 223 }, tui.Modes {}, 0)
+  var desk = Desk(columns: 223), typed = List<u8>()
   desk.host_sends(concat(["\x1bT", [0xff, ' '], "\x1bU"]))
   desk.deliver_all()
   for typing in typings.first_items(223) {
@@ -401,16 +338,16 @@ test "whatever is typed, each character goes into the field, or rings the bell a
       :character(character) if Int(character) >= 0x80 => "{character}".into_bytes()
       :character(_) => continue
       :short_pause => {
-        desk.session.hear_nothing(Clock.monotonic() + 200ms)
+        desk.hear_nothing(200ms)
         continue
       }
     }
 
     typed.extend(bytes)
-    desk.session.hear_window(bytes, Clock.monotonic())
+    desk.hear(bytes)
   }
 
-  desk.session.hear_nothing(Clock.monotonic() + 1s)
+  desk.hear_nothing(1s)
   characters = typed.utf8_lossy().char_list()
   kept = characters.filter(character => Int(character) is 0x20..=0x7e | 0xa0..=0xff)
   field = desk.session.station.form.fields[0]
@@ -419,22 +356,11 @@ test "whatever is typed, each character goes into the field, or rings the bell a
   expect desk.rings() == field.is_marked
 }
 
-// Returns a desk whose keyboard is open, paused, locked or stopped, once for each.
-fn desk_in_each_state() -> Desk {
-  var desk = Desk()
-  (keys, remark) = each(("", ""), ("", "\x1bL"), ("", "\r"), ("1\x1bOP", ""))
-  desk.host_sends(form_labeled("A"))
-  desk.press(keys)
-  desk.deliver_all()
-  desk.host_sends(remark)
-  desk
-}
-
 test "in any state, a byte that isn't UTF-8 does what a character that the model lacks does" {
   var stray = desk_in_each_state(), lacking = copy stray
-  stray.session.hear_window([u8(each(0x80, 0xa3, 0xc3, 0xe9, 0xf1, 0xff))], Clock.monotonic())
-  stray.session.hear_nothing(Clock.monotonic() + 1s)
-  lacking.session.hear_window("鳥", Clock.monotonic())
+  stray.hear([u8(each(0x80, 0xa3, 0xc3, 0xe9, 0xf1, 0xff))])
+  stray.hear_nothing(1s)
+  lacking.hear("鳥")
   expect stray.session.station == lacking.session.station
 }
 
@@ -444,7 +370,7 @@ test "a character that the model lacks is refused once, at its first byte, befor
   desk.deliver_all()
   typed: List<u8> = each([0xe9], [0xc4], [0xf1], [0xe9, 0xa0], concat(["鳥"]), concat(["🩰"]))
   for at, byte in typed {
-    desk.session.hear_window([byte], Clock.monotonic())
+    desk.hear([byte])
     expect desk.rings() == (at == 0)
   }
 
@@ -458,7 +384,7 @@ test "a character that the model lacks is refused once, at its first byte, befor
 test "the end of a long read is heard, from the host and from the window" {
   var desk = Desk()
   desk.host_sends(form_labeled("A").repeat(1000) + form_labeled("B"))
-  desk.press("x\x7f".repeat(2100) + "b\r")
+  desk.press("x{backspace}".repeat(2100) + "b\r")
   desk.deliver_all()
   expect desk.form() == "Bb______" and desk.session.take_outbox() == "\x02\x1f !b\x03"
 }
@@ -466,9 +392,9 @@ test "the end of a long read is heard, from the host and from the window" {
 test "a paste that's too long is refused whole, however it's split" {
   var desk = Desk()
   desk.host_sends(form_labeled("A"))
-  desk.press("\x1b[200~{"a".repeat(each(8, 65, 10_000))}")
+  desk.press("{paste_start}{"a".repeat(each(8, 65, 10_000))}")
   while not desk.line.is_empty() { desk.deliver(1000) }
-  desk.press("b\x1b[201~")
+  desk.press("b{paste_end}")
   desk.deliver_all()
   expect desk.form() == "A_______"
   expect desk.session.station.notice == :refused(:in_field(:no_room))
@@ -480,10 +406,10 @@ type DuringPaste = more(Piece) | pause(Tenths) | host(Remark) | redraw | answers
 table Piece | bytes: Str {
   letter    | "a"
   enter     | "\r"
-  ctrl_q    | "\x11"
-  escape    | "\x1b"
+  ctrl_q    | ctrl_q
+  escape    | escape
   half_end  | "\x1b[201"
-  new_start | "\x1b[200~"
+  new_start | paste_start
 }
 
 // The window answers whatever it's asked, a byte at a time. `stray_answers` were asked for earlier.
@@ -491,12 +417,12 @@ test "a paste is over just when none of it has come for 2 s, and Ctrl-Q then wor
   steps: List<DuringPaste>,
 ) {
   var desk = desk_in_each_state(), silence = 0s
-  desk.press("\x1b[200~")
+  desk.press(paste_start)
   desk.deliver_all()
   for step in steps + [:pause(20)] {
     match step {
       :more(piece) => {
-        desk.session.hear_window(piece.bytes, Clock.monotonic())
+        desk.hear(piece.bytes)
         silence = 0s
       }
       :pause(tenths) => {
@@ -506,23 +432,23 @@ test "a paste is over just when none of it has come for 2 s, and Ctrl-Q then wor
       :host(remark) => desk.host_sends(remark.bytes)
       :redraw => desk.host_sends("\rA\x1bU")
       :answers => while not desk.line.is_empty() { desk.read_line(1) }
-      :stray_answers => desk.session.hear_window("\x1b[3;60R\x1b[2;7R", Clock.monotonic())
+      :stray_answers => desk.hear("\x1b[3;60R\x1b[2;7R")
     }
 
     expect not desk.session.station.form.fields[0].cells.has('a')
-    expect desk.hangs_up_after("\x11\x11") == (silence >= 2s)
+    expect desk.hangs_up_after("{ctrl_q}{ctrl_q}") == (silence >= 2s)
     if silence >= 2s { return }
 
     // The event loop has to wake when it's over, and mustn't spin until then.
-    expect desk.session.deadline() == Clock.monotonic() + (2s - silence)
+    expect desk.time_to_deadline() == 2s - silence
   }
 }
 
 test "in any state, a paste that never ends is refused as one with a tab is" {
   var endless = desk_in_each_state(), tabbed = copy endless
-  endless.session.hear_window("\x1b[200~{each("", "a")}", Clock.monotonic())
-  endless.session.hear_nothing(Clock.monotonic() + 2s)
-  tabbed.session.hear_window("\x1b[200~a\t\x1b[201~", Clock.monotonic())
+  endless.hear("{paste_start}{each("", "a")}")
+  endless.hear_nothing(2s)
+  tabbed.hear("{paste_start}a\t{paste_end}")
   expect endless.rings() == tabbed.rings()
 
   endless.host_sends("\x1bU")
@@ -539,23 +465,21 @@ const key_numbers: List<Int> = [
 ]
 
 test "no unlisted key rings, ends a stop or takes the next key with it, however it's split" {
-  var desk = desk_in_each_state()
+  desk = desk_in_each_state()
   (alt, endings) = each(("", "$^@"), ("\x1b", "~$^@"))
-  next = each("1", "S", " ", "\r", "\x1b[D")
-  var expected = copy desk.session
-  expected.hear_window(next, Clock.monotonic())
+  next = each("1", "S", " ", "\r", left)
+  var expected = copy desk
+  expected.hear(next)
+  sent = expected.session.take_outbox()
 
   for number in key_numbers {
     for ending in endings.chars {
       bytes = "{alt}\x1b[{number}{ending}{next}"
       for chunk_size in [1, 4, bytes.size] {
-        var session = copy desk.session
-        for chunk in bytes.bytes.chunks(chunk_size) {
-          session.hear_window(chunk, Clock.monotonic())
-        }
-
-        expect (bytes, session.station, session.outbox)
-          == (bytes, expected.station, expected.outbox)
+        var trial = copy desk
+        for chunk in bytes.bytes.chunks(chunk_size) { trial.hear(chunk) }
+        expect (bytes, trial.session.take_outbox()) == (bytes, sent)
+        expect (bytes, trial.session.station) == (bytes, expected.session.station)
       }
     }
   }
@@ -564,7 +488,7 @@ test "no unlisted key rings, ends a stop or takes the next key with it, however 
 test "Esc by itself doesn't swallow a later key" {
   var desk = Desk()
   desk.host_sends(form_labeled("A"))
-  desk.press("\x1b")
+  desk.press(escape)
   desk.deliver_all()
   desk.wait(100ms)
   desk.press("a")
@@ -575,24 +499,24 @@ test "Esc by itself doesn't swallow a later key" {
 test "Ctrl-Q hangs up even under lock, and nothing after it is sent" {
   var desk = Desk()
   desk.host_sends(each("", form_labeled("A")))
-  desk.press("\x11\r")
+  desk.press("{ctrl_q}\r")
   desk.deliver_all()
   expect desk.session.wants_to_hang_up and desk.session.take_outbox() == ""
 }
 
 table Keystroke | bytes: Str {
-  ctrl_q        | "\x11"
+  ctrl_q        | ctrl_q
   letter        | "a"
-  erase         | "\x15"
+  erase         | ctrl_u
   enter         | "\r"
-  f1            | "\x1bOP"
-  missing       | "\x1b[24~"
-  ctrl_l        | "\x0c"
-  ignored       | "\x1b[6~"
+  f1            | f1
+  missing       | f12
+  ctrl_l        | ctrl_l
+  ignored       | page_down
   refused       | "鳥"
-  escape        | "\x1b"
-  ctrl_y        | "\x19"
-  ctrl_d        | "\x04"
+  escape        | escape
+  ctrl_y        | ctrl_y
+  ctrl_d        | ctrl_d
 }
 
 table Remark | bytes: Str     | unlocks: Bool {
@@ -612,12 +536,12 @@ test "one Ctrl-Q hangs up just if there's nothing to lose, and two in a row alwa
 ) {
   var desk = Desk(), known = "_______", is_unanswered = false, was_ctrl_q = false
   desk.host_sends(form_labeled("A"))
-  desk.press(each("", "a", "a\r", "a\x1bOP", "鳥\r"))
+  desk.press(each("", "a", "a\r", "a{f1}", "鳥\r"))
   for happening in [Happening.key(:ignored)] + happenings {
     match happening {
       :key(key) => {
         // What this would do was tried below, and there'd be nothing left to test.
-        if key is :ctrl_q and desk.hangs_up_after("\x11") { continue }
+        if key is :ctrl_q and desk.hangs_up_after(ctrl_q) { continue }
 
         is_stopped = desk.is_stopped()
         desk.press(key.bytes)
@@ -641,21 +565,12 @@ test "one Ctrl-Q hangs up just if there's nothing to lose, and two in a row alwa
     }
 
     is_unsent = desk.form()[1..] != known
-    expect not desk.session.wants_to_hang_up and desk.hangs_up_after("\x11\x11")
-    expect desk.hangs_up_after("\x11") == (was_ctrl_q or not (is_unanswered or is_unsent))
+    expect not desk.session.wants_to_hang_up and desk.hangs_up_after("{ctrl_q}{ctrl_q}")
+    expect desk.hangs_up_after(ctrl_q) == (was_ctrl_q or not (is_unanswered or is_unsent))
 
-    shown = desk.window.frame(0).text()
-    expect shown.contains("Not answered yet. Ctrl-Q again") == (was_ctrl_q and is_unanswered)
-    expect shown.contains("Not sent. Ctrl-Q again") == (was_ctrl_q and is_unsent)
+    expect desk.shows("Not answered yet. Ctrl-Q again") == (was_ctrl_q and is_unanswered)
+    expect desk.shows("Not sent. Ctrl-Q again") == (was_ctrl_q and is_unsent)
   }
-}
-
-// Tries the keys on a copy, and expects them to send nothing.
-fn Desk.hangs_up_after(self, keys: Str) -> Bool {
-  var session = copy @session
-  session.hear_window(concat([@line, keys]), Clock.monotonic())
-  expect session.take_outbox() == ""
-  session.wants_to_hang_up
 }
 
 type Step = type_label | send | lock | unlock | next_form | deliver(u8) | wait
@@ -722,14 +637,14 @@ test "with lag both ways, only keys pressed on a form reach it or its page, and 
     expect desk.session.take_outbox().all(byte => byte == label or not byte.is_letter())
 
     if round.is_slow { _ = tasks.sleep(1s) }
-    desk.session.hear_nothing(Clock.monotonic())
+    desk.hear_nothing()
     desk.write_frame()
     desk.show(bytes_passed(round.showing))
     for stroke in round.keys {
       match stroke {
         :label => desk.type_label()
         :send => desk.press("\r")
-        :redraw => desk.press("\x0c")
+        :redraw => desk.press(ctrl_l)
       }
     }
   }
@@ -742,14 +657,12 @@ test "with lag both ways, only keys pressed on a form reach it or its page, and 
   expect desk.form() == "aa______"
 }
 
-fn Desk.is_stopped(self) -> Bool { @window.frame(0).text().contains("STOPPED") }
-
 // Stops Enter or F1 on a form whose field holds its label, and returns what that key would send.
-fn Desk.stop(edit self, is_enter: Bool) -> Text {
-  @host_sends(form_labeled("A"))
-  @press(if is_enter { "A鳥\r" } else { "A\x1bOP" })
-  @deliver_all()
-  expect @is_stopped()
+fn cause_stop(edit desk: Desk, is_enter: Bool) -> Text {
+  desk.host_sends(form_labeled("A"))
+  desk.press(if is_enter { "A鳥\r" } else { "A{f1}" })
+  desk.deliver_all()
+  expect desk.is_stopped()
   if is_enter { "\x02\x1f !A\x03" } else { "\x011" }
 }
 
@@ -761,21 +674,19 @@ test "Esc and Ctrl-Y are ignored outside a stop, even under lock" {
   desk.host_sends(each("", "\x1bL", "\r"))
   before = copy desk.session.station
 
-  desk.session.hear_window(each("\x1b", "\x19"), Clock.monotonic())
-  desk.session.hear_nothing(Clock.monotonic() + 1s)
+  desk.hear(each(escape, ctrl_y))
+  desk.hear_nothing(1s)
   expect desk.session.station == before and desk.session.take_outbox() == ""
 }
 
 test "during a stop, a key rings the bell unless it's Ctrl-L or ignored, and changes nothing" {
   var desk = Desk()
-  _ = desk.stop(each(true, false))
+  _ = cause_stop(edit desk, each(true, false))
   before = copy desk.session.station
-  dropped = [
-    "x", "鳥", "\r", "\t", "\x15", "\x1a", "\x04", "\x1b[2~", "\x1bOQ", "\x1b[24~", "\x1b[D",
-  ]
-  silent = ["\x0c", "\x1b[6~", "\x1bx"]
+  dropped = ["x", "鳥", "\r", "\t", ctrl_u, ctrl_z, ctrl_d, insert, f2, f12, left]
+  silent = [ctrl_l, page_down, "\x1bx"]
   for key in dropped[..] + silent {
-    desk.session.hear_window(key, Clock.monotonic())
+    desk.hear(key)
     expect desk.rings() == dropped.has(key)
     expect desk.session.station == before and desk.session.take_outbox() == ""
   }
@@ -789,18 +700,18 @@ test "keys pressed during a stop go nowhere, and Ctrl-Y sends what was stopped, 
   interruptions: List<Interruption>,
 ) {
   var desk = Desk(), is_live = true, text = "A______"
-  stopped = desk.stop(is_enter)
+  stopped = cause_stop(edit desk, is_enter)
   for interruption in interruptions + [:show(255), :deliver(255)] {
     match interruption {
       :card => if desk.is_stopped() { desk.press("x\t3\r") }
-      :ctrl_y => desk.press("\x19")
+      :ctrl_y => desk.press(ctrl_y)
       :host(remark) => {
         desk.session.hear_host(remark.bytes)
         if remark is :lock | :drawing | :new_form { is_live = false }
         if remark is :new_form { text = "_______" }
       }
       :deliver(count) => {
-        goes_on = is_live and desk.line.first_items(count).has(0x19)
+        goes_on = is_live and desk.line.first_items(count).contains(ctrl_y)
         desk.read_line(count)
         expect desk.session.take_outbox() == if goes_on { stopped } else { "" }
         if goes_on { is_live = false }
@@ -872,7 +783,7 @@ test "whatever the host sends, the window is only drawn on, now and at the end" 
   desk.render()
   for piece in noise {
     desk.session.hear_host(piece.bytes())
-    output = desk.session.render((60, 3), Clock.monotonic())
+    output = desk.take_frame()
     expect tui.is_drawing_only(output.replace("\x07", "").replace("\x1b[6n", ""))
 
     last_screen = view.plain_text(desk.session.station)
@@ -883,14 +794,10 @@ test "whatever the host sends, the window is only drawn on, now and at the end" 
 test "the bell rings once, for the host or for a key that's dropped" {
   var desk = Desk()
   desk.render()
-  if each(true, false) {
-    desk.session.hear_host("\x07\x07")
-  } else {
-    desk.session.hear_window("a", Clock.monotonic())
-  }
+  if each(true, false) { desk.session.hear_host("\x07\x07") } else { desk.hear("a") }
 
-  expect desk.session.render((60, 3), Clock.monotonic()).count("\x07") == 1
-  expect desk.session.render((60, 3), Clock.monotonic()) == ""
+  expect desk.take_frame().count("\x07") == 1
+  expect desk.take_frame() == ""
 }
 
 test "leaving waits for the keys and answers that are on their way, and uses none of them" {
@@ -898,9 +805,7 @@ test "leaving waits for the keys and answers that are on their way, and uses non
   desk.host_sends(form_labeled("A"))
   desk.press("rm\r")
   desk.line.extend(desk.window.push(desk.session.begin_leaving((60, 3))))
-  while not desk.session.has_left() {
-    desk.session.hear_window([desk.line.remove(0)], Clock.monotonic())
-  }
+  while not desk.session.has_left() { desk.read_line(1) }
 
   expect desk.line.is_empty() and desk.form() == "A_______" and desk.session.take_outbox() == ""
 }
