@@ -8,8 +8,14 @@ import ./model { Model }
 import ./session { Session }
 
 // `line` has the bytes that the window has sent, and that the session hasn't read yet, and
-// `unshown` has those that go the other way.
-pub data Desk { session: Session, window: tui.Pane, line: List<u8> = [], unshown: List<u8> = [] }
+// `unshown` has those that go the other way. `label` is the letter that `host_does` draws.
+pub data Desk {
+  session: Session,
+  window: tui.Pane,
+  line: List<u8> = [],
+  unshown: List<u8> = [],
+  label: u8 = 'A',
+}
 
 // The terminal has one row of this many columns.
 pub fn Desk.new(seed: u64 = 0, columns: Extent = 8) -> Desk {
@@ -35,6 +41,37 @@ pub fn form_labeled(label: Str) -> Text { "\x0c{label}\x1bT' \x1bU" }
 pub fn Desk.host_sends(edit self, bytes: [u8]) {
   @session.hear_host(bytes)
   @render()
+}
+
+// For generated tests. The two that begin with `next` move on to another label.
+pub table Remark | draws: Bool | empties_field: Bool | unlocks: Bool {
+  lock           | false       | false               | false
+  unlock         | false       | false               | true
+  message        | false       | false               | false
+  unknown        | false       | false               | false
+  same_label     | true        | false               | false
+  same_form      | true        | true                | false
+  next_label     | true        | true                | true
+  next_form      | true        | true                | true
+}
+
+// The session hears the remark, and draws no frame.
+pub fn Desk.host_does(edit self, remark: Remark) {
+  if remark is :next_label | :next_form {
+    @label = if @label == 'Z' { 'A' } else { @label + 1 }
+  }
+
+  label = "{Char(@label)}"
+  @session.hear_host(match remark {
+    :lock => "\x1bL"
+    :unlock => "\x1bU"
+    :message => "\x1bM\"\x1bU"
+    :unknown => "\x1bZ"
+    :same_label => "\r{label}"
+    :same_form => "\x0c{label}\x1bT' "
+    :next_label => "\r{label}       \x1bU"
+    :next_form => form_labeled(label)
+  })
 }
 
 // What the user does.
@@ -106,6 +143,11 @@ fn take_first(edit bytes: List<u8>, count: Size) -> List<u8> {
 // What a test looks at.
 
 pub fn Desk.form(self) -> Text { picture(@session.station.form) }
+
+// Whether the form has nothing but its own label, in its field too.
+pub fn Desk.has_only_label(self) -> Bool {
+  @form().bytes.all(cell => cell == @label or cell == '_')
+}
 
 pub fn Desk.shows(self, text: Str) -> Bool { @window.frame(0).text().contains(text) }
 

@@ -27,3 +27,19 @@ pub const f12 = "\x1b[24~"
 
 pub const paste_start = "\x1b[200~"
 pub const paste_end = "\x1b[201~"
+
+// One key of each kind, for generated tests.
+pub table Keystroke | bytes: Str {
+  ctrl_q            | ctrl_q
+  letter            | "a"
+  erase             | ctrl_u
+  enter             | "\r"
+  f1                | f1
+  missing           | f12
+  ctrl_l            | ctrl_l
+  ignored           | page_down
+  refused           | "鳥"
+  escape            | escape
+  ctrl_y            | ctrl_y
+  ctrl_d            | ctrl_d
+}

@@ -1,8 +1,8 @@
 import tasks
-import ./desk { Desk, desk_in_each_state, form_labeled }
+import ./desk { Desk, Remark, desk_in_each_state, form_labeled }
 import ./keys {
-  backspace, ctrl_d, ctrl_l, ctrl_q, ctrl_u, ctrl_y, ctrl_z, escape, f1, f12, f2, f3, insert, left,
-  page_down, paste_end, paste_start,
+  Keystroke, backspace, ctrl_d, ctrl_l, ctrl_q, ctrl_u, ctrl_y, ctrl_z, escape, f1, f12, f2, f3,
+  insert, left, page_down, paste_end, paste_start,
 }
 
 test "a form is filled in and sent" {
@@ -429,7 +429,10 @@ test "a paste is over just when none of it has come for 2 s, and Ctrl-Q then wor
         desk.wait(100ms * tenths)
         silence += 100ms * tenths
       }
-      :host(remark) => desk.host_sends(remark.bytes)
+      :host(remark) => {
+        desk.host_does(remark)
+        desk.render()
+      }
       :redraw => desk.host_sends("\rA\x1bU")
       :answers => while not desk.line.is_empty() { desk.read_line(1) }
       :stray_answers => desk.hear("\x1b[3;60R\x1b[2;7R")
@@ -504,30 +507,6 @@ test "Ctrl-Q hangs up even under lock, and nothing after it is sent" {
   expect desk.session.wants_to_hang_up and desk.session.take_outbox() == ""
 }
 
-table Keystroke | bytes: Str {
-  ctrl_q        | ctrl_q
-  letter        | "a"
-  erase         | ctrl_u
-  enter         | "\r"
-  f1            | f1
-  missing       | f12
-  ctrl_l        | ctrl_l
-  ignored       | page_down
-  refused       | "鳥"
-  escape        | escape
-  ctrl_y        | ctrl_y
-  ctrl_d        | ctrl_d
-}
-
-table Remark | bytes: Str     | unlocks: Bool {
-  lock       | "\x1bL"        | false
-  unlock     | "\x1bU"        | true
-  drawing    | "\rB"          | false
-  new_form   | "\x0cA\x1bT' " | false
-  message    | "\x1bM\"\x1bU" | false
-  unknown    | "\x1bZ"        | false
-}
-
 type Happening = key(Keystroke) | host(Remark) | lose_answers | wait
 
 // The test works out what there is to lose from the form and from what has crossed the line.
@@ -552,9 +531,10 @@ test "one Ctrl-Q hangs up just if there's nothing to lose, and two in a row alwa
         if not is_ignored { was_ctrl_q = key is :ctrl_q }
       }
       :host(remark) => {
-        desk.host_sends(remark.bytes)
+        desk.host_does(remark)
+        desk.render()
         if remark.unlocks { is_unanswered = false }
-        if remark is :new_form { known = "_______" }
+        if remark.empties_field { known = "_______" }
       }
       :lose_answers => desk.line.clear()
       :wait => desk.wait(1s)
@@ -578,7 +558,7 @@ type Step = type_label | send | lock | unlock | next_form | deliver(u8) | wait
 test "however late keys arrive, a form gets only those that were pressed on it" (
   steps: List<Step>,
 ) {
-  var desk = Desk(), label: u8 = 'A'
+  var desk = Desk()
   desk.host_sends(form_labeled("A"))
   for step in steps {
     match step {
@@ -587,14 +567,14 @@ test "however late keys arrive, a form gets only those that were pressed on it" 
       :lock => desk.host_sends("\x1bL")
       :unlock => desk.host_sends("\x1bU")
       :next_form => {
-        label = if label == 'Z' { 'A' } else { label + 1 }
-        desk.host_sends(form_labeled("{Char(label)}"))
+        desk.host_does(:next_form)
+        desk.render()
       }
       :deliver(count) => desk.deliver(count)
       :wait => desk.wait(1s)
     }
 
-    expect desk.form().bytes.all(cell => cell == label or cell == '_')
+    expect desk.has_only_label()
   }
 }
 
@@ -602,9 +582,8 @@ type Lag = caught_up | bytes(u8) | stalled
 
 // A turn of the event loop, which may hear both the host and the window before its one frame.
 // Meanwhile the window catches up a little, and the user presses keys.
-data Round { news: List<News>, reading: Lag, showing: Lag, keys: List<Stroke>, is_slow: Bool }
-type News = lock | unlock | message | next_form | next_label
-type Stroke = label | send | redraw
+data Round { remarks: List<Remark>, reading: Lag, showing: Lag, keys: List<FormKey>, is_slow: Bool }
+type FormKey = Keystroke where it is :letter | :enter | :ctrl_l
 
 table bytes_passed(lag: Lag) -> Size {
   :caught_up    => 1_000_000
@@ -615,37 +594,20 @@ table bytes_passed(lag: Lag) -> Size {
 test "with lag both ways, only keys pressed on a form reach it or its page, and typing resumes" (
   rounds: List<Round>,
 ) {
-  var desk = Desk(), label: u8 = 'A'
+  var desk = Desk()
   desk.host_sends(form_labeled("A"))
   for round in rounds {
-    for news in round.news {
-      if news is :next_form | :next_label {
-        label = if label == 'Z' { 'A' } else { label + 1 }
-      }
-
-      desk.session.hear_host(match news {
-        :lock => "\x1bL"
-        :unlock => "\x1bU"
-        :message => "\x1bM\"Hi"
-        :next_form => form_labeled("{Char(label)}")
-        :next_label => "\r{Char(label)}       \x1bU"
-      })
-    }
-
+    for remark in round.remarks { desk.host_does(remark) }
     desk.read_line(bytes_passed(round.reading))
-    expect desk.form().bytes.all(cell => cell == label or cell == '_')
-    expect desk.session.take_outbox().all(byte => byte == label or not byte.is_letter())
+    expect desk.has_only_label()
+    expect desk.session.take_outbox().all(byte => byte == desk.label or not byte.is_letter())
 
     if round.is_slow { _ = tasks.sleep(1s) }
     desk.hear_nothing()
     desk.write_frame()
     desk.show(bytes_passed(round.showing))
-    for stroke in round.keys {
-      match stroke {
-        :label => desk.type_label()
-        :send => desk.press("\r")
-        :redraw => desk.press(ctrl_l)
-      }
+    for key in round.keys {
+      if key is :letter { desk.type_label() } else { desk.press(key.bytes) }
     }
   }
 
@@ -706,9 +668,9 @@ test "keys pressed during a stop go nowhere, and Ctrl-Y sends what was stopped, 
       :card => if desk.is_stopped() { desk.press("x\t3\r") }
       :ctrl_y => desk.press(ctrl_y)
       :host(remark) => {
-        desk.session.hear_host(remark.bytes)
-        if remark is :lock | :drawing | :new_form { is_live = false }
-        if remark is :new_form { text = "_______" }
+        desk.host_does(remark)
+        if remark is :lock or remark.draws { is_live = false }
+        if remark.empties_field { text = "_______" }
       }
       :deliver(count) => {
         goes_on = is_live and desk.line.first_items(count).contains(ctrl_y)
