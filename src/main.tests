@@ -1,17 +1,17 @@
 // These tests run the real main on a simulated machine, with a scripted host.
-import exec { Script, ScriptStep }
-import server/scenarios { CommandResult, HostProcess, run_command, start_command, wait }
+import exec { Exec, Script, ScriptStep }
+import extra/tui
+import server/scenarios { CommandResult, run_command, start_command, wait }
 import ./keys {
   backspace, ctrl_d, ctrl_q, ctrl_u, ctrl_y, ctrl_z, end, escape, f1, f8, f9, insert, keypad_enter,
   paste_end, paste_start, right,
 }
+import ./scene {
+  Window, ballet_page, brief_lock, chatter, not_answered, not_sent, owned_page, read_page, refused,
+  show_card, unlock, with_host,
+}
 
 with scenarios
-
-const not_answered = "Not answered yet. Ctrl-Q again to hang up"
-const not_sent = "Not sent. Ctrl-Q again to hang up"
-
-const refused = "Some typing was refused"
 
 const other_table = """
   name other
@@ -26,92 +26,13 @@ const other_table = """
   """
 
 // The program `stock` takes these steps, and then exits with that code. Nothing is started yet.
-fn with_machine(steps: List<ScriptStep>, exit_code: Int, scene: fn()) {
+pub fn with_machine(steps: List<ScriptStep>, exit_code: Int, scene: fn()) {
   files: [(Str, [u8])] = [("other.table", other_table), ("bad.table", "\nbeep BEL")]
   scenarios.run(main, autostart: false, files: files, () => {
     Exec.only_scripts = true
     Exec.register("stock", Script { steps, code: exit_code })
     scene()
   })
-}
-
-// Opens a window on a host that takes these steps, and then neither answers nor ends.
-fn with_host(steps: List<ScriptStep>, scene: fn(edit Window)) {
-  with_machine(steps + [:sleep(1h)], 9, () => {
-    var window = Window.open("stock")
-    scene(edit window)
-  })
-}
-
-// Ballet is a text field of ten cells, and Owned is a numeric field of four.
-fn show_card(ballet: Str = "", owned: Str = "") -> ScriptStep {
-  :stdout("\x0cBallet \x1bT* {ballet}\nOwned \x1bN$!{owned}\x1bU")
-}
-
-fn ballet_page(text: Str) -> Text { "\x02\x1f '{text}\x03" }
-
-fn owned_page(text: Str) -> Text { "\x02\x1f!&{text}\x03" }
-
-const read_page: ScriptStep = :read_until("\x03")
-const unlock: ScriptStep = :stdout("\x1bU")
-
-// After half a second, the host locks the keyboard for a second, and draws nothing.
-const brief_lock: List<ScriptStep> = [:sleep(500ms), :stdout("\x1bL"), :sleep(1s), unlock]
-
-// The host sends this every half second.
-fn chatter(output: Str) -> List<ScriptStep> {
-  var steps = List<ScriptStep>()
-  for _ in 0..20 { steps += [:sleep(500ms), :stdout(output)] }
-  steps
-}
-
-// The program in a window that answers its queries. `shown` counts the bytes that it has drawn.
-type Window { process: HostProcess, pane: tui.Pane, shown: Size = 0 }
-
-fn Window.open(arguments: Str) -> Window {
-  process = start_command(arguments, has_terminal: true)
-  var window = Window { process, pane: tui.Pane.new(80, 24, 0) }
-  window.run_for(100ms)
-  window
-}
-
-fn Window.run_for(edit self, time: Duration) {
-  for _ in 0..5 {
-    wait(time / 5)
-    answers = @catch_up()
-    if not answers.is_empty() { @process.type_text(answers) }
-  }
-}
-
-// Draws what the program has written, and returns the answers to its queries.
-fn Window.catch_up(edit self) -> Text {
-  output = @process.terminal_output()
-  @pane.push(output.bytes[replace(edit @shown, output.size)..])
-}
-
-fn Window.press(edit self, keys: [u8]) {
-  @process.type_bytes(keys)
-  @run_for(100ms)
-}
-
-fn Window.shows(self, text: Str) -> Bool { @pane.frame(0).text().contains(text) }
-
-fn Window.line(self, row: Size) -> Text { @pane.frame(0).text().lines()[row].trim_end() }
-
-// Returns what's shown in red, from the top down.
-fn Window.red_fields(self) -> List<Text> {
-  runs = @pane.frame(0).runs().flat_map(row => row.filter(run => run.style.color is :red))
-  runs.map(run => "{run.text.trim_end()}")
-}
-
-fn Window.is_stopped(self, reason: Str) -> Bool {
-  @line(23) == " STOPPED | {reason} | Esc: back | Ctrl-Y: go on | Ctrl-Q: hang up"
-}
-
-fn Window.bells(self) -> Int { @process.terminal_output().count("\x07") }
-
-fn Window.expect_hang_up(self) {
-  expect @process.wait_for_exit(5s) == 0 and Exec.signals.first() == :hup
 }
 
 test "a form is edited locally, and the host gets one page" {
