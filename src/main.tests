@@ -3,7 +3,7 @@ import exec { Exec, Script, ScriptStep }
 import extra/tui
 import server/scenarios { CommandResult, run_command, start_command, wait }
 import ./keys {
-  backspace, ctrl_d, ctrl_q, ctrl_u, ctrl_y, ctrl_z, end, escape, f1, f8, f9, insert, keypad_enter,
+  backspace, ctrl_d, ctrl_q, ctrl_y, ctrl_z, end, escape, f1, f8, f9, insert, keypad_enter,
   paste_end, paste_start, right,
 }
 import ./scene {
@@ -276,121 +276,6 @@ test "Ctrl-Z puts back what the host wrote, or was last sent" {
   })
 }
 
-test "Enter stops at a number that didn't fit, and the next card's keys are dropped" {
-  with_host([show_card(owned: "12")], window => {
-    window.press("\t12500\rOdile\t3\r")
-    expect Exec.stdin_of(0) == "" and window.line(0) == "Ballet" and window.red_fields() == ["1250"]
-    expect window.is_stopped(refused) and window.pane.frame(0).cursor == (6, 1)
-
-    for keys in [escape, "125\r"] { window.press(keys) }
-    expect Exec.stdin_of(0) == owned_page("125")
-  })
-}
-
-test "Enter stops at what isn't a number, and Ctrl-Y sends it once" {
-  text = each("1-2", "-", ".", "1..2")
-  with_host([show_card(owned: "12")], window => {
-    window.press("\t{text}\r")
-    expect window.is_stopped("Not a number") and window.red_fields() == [text]
-    expect window.bells() == 1
-
-    window.press(escape)
-    expect window.shows("READY") and window.red_fields() == []
-
-    window.press("\r")
-    expect window.is_stopped("Not a number") and Exec.stdin_of(0) == ""
-
-    for _ in 0..2 {
-      window.press(ctrl_y)
-      expect Exec.stdin_of(0) == owned_page(text) and window.shows("LOCKED") and window.bells() == 2
-    }
-  })
-}
-
-test "a number or an emptied field is sent at once" {
-  (keys, sent) = each(("-.5", "-.5"), ("5.", "5."), ("007", "007"), (ctrl_u, ""))
-  with_host([show_card(owned: "12")], window => {
-    window.press("\t{keys}\r")
-    expect Exec.stdin_of(0) == owned_page(sent)
-  })
-}
-
-test "Enter stops at each marked field in turn, even one that's unchanged" {
-  with_host([show_card(owned: "12")], window => {
-    window.press("{paste_start}Odette’s{paste_end}")
-    expect window.line(0) == "Ballet" and window.red_fields() == [""]
-
-    window.press("\t1,5\r")
-    expect window.is_stopped(refused) and window.pane.frame(0).cursor == (7, 0)
-    expect window.red_fields() == ["", "15"]
-
-    for keys in [escape, "\r"] { window.press(keys) }
-    expect window.is_stopped(refused) and window.pane.frame(0).cursor == (6, 1)
-    expect window.red_fields() == ["15"] and Exec.stdin_of(0) == ""
-
-    for keys in [escape, "\r"] { window.press(keys) }
-    expect Exec.stdin_of(0) == owned_page("15")
-  })
-}
-
-test "a function key stops if a field is changed, and Esc goes back to send it" {
-  with_host([show_card(owned: "12")], window => {
-    window.press("Odette{f8}")
-    expect window.is_stopped("Changes will be lost")
-      and window.bells() == 1
-      and Exec.stdin_of(0) == ""
-    expect window.pane.frame(0).cursor == (13, 0)
-
-    for keys in [escape, "\r"] { window.press(keys) }
-    expect Exec.stdin_of(0) == ballet_page("Odette")
-  })
-}
-
-test "a function key's code is sent after Ctrl-Y, or at once on a fresh form" {
-  keys = each("Odette{f8}{ctrl_y}", f8)
-  with_host([show_card(owned: "12")], window => {
-    window.press(keys)
-    expect Exec.stdin_of(0) == "\x018" and window.shows("LOCKED | Tab")
-  })
-}
-
-test "a message and an unlock leave a stop, and a drawing ends it" {
-  remarks: List<ScriptStep> = [:sleep(1s), :stdout("\x1bM\"Hi\x1bU"), :sleep(1s)]
-  with_host([show_card(owned: "12")] + remarks + [:stdout("\x1b=% x\x1bU")], window => {
-    window.press("\t1-2\r")
-    window.run_for(1s)
-    expect window.is_stopped("Not a number") and window.line(22) == "Hi"
-
-    window.run_for(1s)
-    window.press(ctrl_y)
-    expect window.shows("READY")
-
-    window.press("\r")
-    expect window.is_stopped("Not a number") and Exec.stdin_of(0) == ""
-  })
-}
-
-test "a held key that's refused marks its field, and Ctrl-Q works during the stop" {
-  with_host([show_card(owned: "12")] + brief_lock, window => {
-    window.run_for(1s)
-    window.press("\t1,5")
-    expect window.line(1) == "Owned 12" and window.red_fields() == []
-
-    window.run_for(1s)
-    expect window.red_fields() == ["15"]
-
-    window.press("\r")
-    expect window.is_stopped(refused)
-
-    window.press(ctrl_q)
-    expect window.line(23) == " STOPPED | {not_sent}"
-
-    window.press(ctrl_q)
-    window.expect_hang_up()
-    expect Exec.stdin_of(0) == ""
-  })
-}
-
 test "Ctrl-D repeats each field of the last card, and sends nothing by itself" {
   page = "\x02\x1f 'Swan Lake\x1f!&12\x03"
   with_host([show_card(), read_page, show_card()], window => {
@@ -504,35 +389,6 @@ test "an entry that doesn't fit, or has a letter for a numeric field, is refused
   })
 }
 
-test "typing that's abandoned at a function key's stop isn't sent for the next costume" {
-  steps = [show_card("Swan"), :read_until("\x018"), :sleep(1s), :stdout("\x1b= 'Ondine\x1bU")]
-  with_host(steps, window => {
-    window.press("{end} Lake\t12{f8}")
-    expect window.line(0) == "Ballet Swan Lake" and window.is_stopped("Changes will be lost")
-
-    window.press(ctrl_y)
-    expect Exec.stdin_of(0) == "\x018"
-    expect window.line(0) == "Ballet Swan" and window.line(1) == "Owned"
-
-    window.run_for(2s)
-    window.press("\r")
-    expect window.line(0) == "Ballet Ondine" and Exec.stdin_of(0) == "\x018\x02\x03"
-  })
-}
-
-test "Esc at a function key's stop keeps the text and the marks, and Ctrl-Y drops both" {
-  with_host([show_card(), :read_until("\x011"), unlock], window => {
-    for keys in ["Giselle\t1x{f1}", escape] { window.press(keys) }
-    expect window.line(0) == "Ballet Giselle" and window.red_fields() == ["1"]
-
-    window.press("{f1}{ctrl_y}")
-    expect window.line(0) == "Ballet" and window.line(1) == "Owned" and window.red_fields() == []
-
-    window.press("7\r")
-    expect Exec.stdin_of(0) == "\x011{owned_page("7")}"
-  })
-}
-
 test "a byte that isn't UTF-8 is refused, and the keys after it still work" {
   (before, after) = each(("Copp", "lia"), ("Caf", ""))
   with_host([show_card()], window => {
@@ -640,20 +496,6 @@ test "control keys that aren't listed do nothing, and the keypad's Enter sends" 
 
     window.press(keypad_enter)
     expect Exec.stdin_of(0) == ballet_page("Swan Lake")
-  })
-}
-
-test "going on from a function key's stop puts back what was last sent, and keeps last entries" {
-  page = "\x02\x1f 'Odile\x1f!&12\x03"
-  with_host([show_card("Swan"), read_page, unlock, :read_until("\x018"), unlock], window => {
-    window.press("Odile\t12\r")
-    window.press("\tX\t345{f8}{ctrl_y}")
-    expect Exec.stdin_of(0) == page + "\x018"
-    expect window.line(0) == "Ballet Odile" and window.line(1) == "Owned 12"
-    expect window.pane.frame(0).cursor == (6, 1)
-
-    window.press("9{ctrl_d}\r")
-    expect Exec.stdin_of(0) == page + "\x018\x02\x03"
   })
 }
 

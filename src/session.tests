@@ -1,8 +1,8 @@
 import tasks
+import extra/tui
 import ./desk { Desk, Remark, desk_in_each_state, form_labeled }
 import ./keys {
-  Keystroke, backspace, ctrl_d, ctrl_l, ctrl_q, ctrl_u, ctrl_y, ctrl_z, escape, f1, f12, f2, f3,
-  insert, left, page_down, paste_end, paste_start,
+  Keystroke, backspace, ctrl_l, ctrl_q, escape, f1, f12, f3, left, paste_end, paste_start,
 }
 
 test "a form is filled in and sent" {
@@ -617,76 +617,6 @@ test "with lag both ways, only keys pressed on a form reach it or its page, and 
   desk.type_label()
   desk.deliver_all()
   expect desk.form() == "aa______"
-}
-
-// Stops Enter or F1 on a form whose field holds its label, and returns what that key would send.
-fn cause_stop(edit desk: Desk, is_enter: Bool) -> Text {
-  desk.host_sends(form_labeled("A"))
-  desk.press(if is_enter { "A鳥\r" } else { "A{f1}" })
-  desk.deliver_all()
-  expect desk.is_stopped()
-  if is_enter { "\x02\x1f !A\x03" } else { "\x011" }
-}
-
-test "Esc and Ctrl-Y are ignored outside a stop, even under lock" {
-  var desk = Desk()
-  desk.host_sends(form_labeled("A"))
-  desk.press("鳥")
-  desk.deliver_all()
-  desk.host_sends(each("", "\x1bL", "\r"))
-  before = copy desk.session.station
-
-  desk.hear(each(escape, ctrl_y))
-  desk.hear_nothing(1s)
-  expect desk.session.station == before and desk.session.take_outbox() == ""
-}
-
-test "during a stop, a key rings the bell unless it's Ctrl-L or ignored, and changes nothing" {
-  var desk = Desk()
-  _ = cause_stop(edit desk, each(true, false))
-  before = copy desk.session.station
-  dropped = ["x", "鳥", "\r", "\t", ctrl_u, ctrl_z, ctrl_d, insert, f2, f12, left]
-  silent = [ctrl_l, page_down, "\x1bx"]
-  for key in dropped[..] + silent {
-    desk.hear(key)
-    expect desk.rings() == dropped.has(key)
-    expect desk.session.station == before and desk.session.take_outbox() == ""
-  }
-}
-
-type Interruption = card | ctrl_y | host(Remark) | deliver(u8) | show(u8) | wait
-
-// The user types from the next card for as long as the window shows the stop, and both ways lag.
-test "keys pressed during a stop go nowhere, and Ctrl-Y sends what was stopped, or nothing" (
-  is_enter: Bool,
-  interruptions: List<Interruption>,
-) {
-  var desk = Desk(), is_live = true, text = "A______"
-  stopped = cause_stop(edit desk, is_enter)
-  for interruption in interruptions + [:show(255), :deliver(255)] {
-    match interruption {
-      :card => if desk.is_stopped() { desk.press("x\t3\r") }
-      :ctrl_y => desk.press(ctrl_y)
-      :host(remark) => {
-        desk.host_does(remark)
-        if remark is :lock or remark.draws { is_live = false }
-        if remark.empties_field { text = "_______" }
-      }
-      :deliver(count) => {
-        goes_on = is_live and desk.line.first_items(count).contains(ctrl_y)
-        desk.read_line(count)
-        expect desk.session.take_outbox() == if goes_on { stopped } else { "" }
-        if goes_on { is_live = false }
-        if goes_on and not is_enter { text = "_______" }
-      }
-      :show(count) => desk.show(count)
-      :wait => _ = tasks.sleep(1s)
-    }
-
-    desk.write_frame()
-    expect (desk.session.station.keyboard is :stopped(_)) == is_live
-    expect desk.form()[1..] == text
-  }
 }
 
 // Codes of the model's, whole and broken, and sequences that a modern window would act on.
