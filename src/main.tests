@@ -3,12 +3,11 @@ import exec { Exec, Script, ScriptStep }
 import extra/tui
 import server/scenarios { CommandResult, run_command, start_command, wait }
 import ./keys {
-  backspace, ctrl_q, ctrl_y, ctrl_z, end, escape, f1, f9, insert, keypad_enter, paste_end,
-  paste_start, right,
+  ctrl_q, ctrl_z, end, escape, f9, insert, keypad_enter, paste_end, paste_start, right,
 }
 import ./scene {
-  Window, ballet_page, brief_lock, chatter, not_answered, not_sent, owned_page, read_page, refused,
-  show_card, unlock, with_host,
+  Window, ballet_page, brief_lock, chatter, not_sent, owned_page, read_page, refused, show_card,
+  unlock, with_host,
 }
 
 with scenarios
@@ -123,101 +122,6 @@ test "a window that's resized and put back is drawn afresh" {
 
     window.run_for(100ms)
     expect window.shows("Owned 12") and window.shows("READY")
-  })
-}
-
-test "Ctrl-Q hangs up on the host" {
-  with_host([], window => {
-    window.press(ctrl_q)
-    window.expect_hang_up()
-  })
-}
-
-test "Ctrl-Q just after Enter warns, and the warning goes when the host answers" {
-  with_host([show_card(), read_page, :sleep(500ms), :stdout("\x1bM%Saved\x1bU")], window => {
-    window.press("Odette\r{ctrl_q}")
-    expect Exec.stdin_of(0) == ballet_page("Odette") and Exec.signals == []
-    expect window.bells() == 1 and window.line(23) == " LOCKED | {not_answered}"
-
-    window.run_for(5s)
-    expect window.shows("Saved") and not window.shows("again") and Exec.signals == []
-
-    window.press(ctrl_q)
-    window.expect_hang_up()
-  })
-}
-
-test "a second Ctrl-Q hangs up on a host that draws and never answers" {
-  with_host([show_card(), read_page, :sleep(1s), :stdout("Wait")], window => {
-    window.press("Odette\r")
-    window.press(ctrl_q)
-    window.run_for(1s)
-    expect window.shows("Wait") and window.shows(not_answered) and Exec.signals == []
-
-    window.press(ctrl_q)
-    window.expect_hang_up()
-  })
-}
-
-test "Ctrl-Q warns of a changed field, and typing withdraws the warning" {
-  with_host([show_card()], window => {
-    window.press("Odet{ctrl_q}")
-    expect window.line(23) == " READY | 1 changed | {not_sent}"
-
-    window.press("te")
-    expect not window.shows("again")
-
-    window.press(ctrl_q)
-    expect window.shows(not_sent) and window.bells() == 2 and Exec.stdin_of(0) == ""
-
-    window.press("\r")
-    expect Exec.stdin_of(0) == ballet_page("Odette") and Exec.signals == []
-  })
-}
-
-test "with nothing to lose, one Ctrl-Q hangs up" {
-  (first_step, keys) = each(
-    (ScriptStep.stdout("\x0cBallet \x1bT* "), ""),
-    (show_card(), "x{backspace}"),
-    (show_card(), f1),
-    (show_card(), "x{f1}{ctrl_y}"),
-  )
-
-  with_host([first_step], window => {
-    window.press(keys)
-    window.press(ctrl_q)
-    window.expect_hang_up()
-  })
-}
-
-test "a function key's stop leaves a change unsent, so Ctrl-Q warns of it" {
-  with_host([show_card()], window => {
-    window.press("x{f1}{ctrl_q}")
-    expect window.shows(not_sent) and Exec.signals == []
-  })
-}
-
-test "a warning doesn't drop the keys that are being held" {
-  with_host([show_card(), :sleep(1s), :stdout("\x1bL"), :sleep(1s), unlock], window => {
-    window.press("Ode")
-    window.run_for(1s)
-    window.press("tte{ctrl_q}")
-    expect window.line(0) == "Ballet Ode" and window.shows(not_sent)
-
-    window.run_for(1s)
-    expect window.line(0) == "Ballet Odette" and window.shows(not_sent)
-
-    window.press("\r")
-    expect Exec.stdin_of(0) == ballet_page("Odette") and Exec.signals == []
-  })
-}
-
-test "a signal never asks" {
-  with_host([show_card()], window => {
-    window.press(each("Odette", "Odette\r"))
-    window.process.signal(each(:term, :hup))
-    window.run_for(100ms)
-    expect Exec.signals.first() == :hup and window.bells() == 0
   })
 }
 

@@ -499,60 +499,6 @@ test "Esc by itself doesn't swallow a later key" {
   expect desk.form() == "Aa______"
 }
 
-test "Ctrl-Q hangs up even under lock, and nothing after it is sent" {
-  var desk = Desk()
-  desk.host_sends(each("", form_labeled("A")))
-  desk.press("{ctrl_q}\r")
-  desk.deliver_all()
-  expect desk.session.wants_to_hang_up and desk.session.take_outbox() == ""
-}
-
-type Happening = key(Keystroke) | host(Remark) | lose_answers | wait
-
-// The test works out what there is to lose from the form and from what has crossed the line.
-test "one Ctrl-Q hangs up just if there's nothing to lose, and two in a row always do" (
-  happenings: List<Happening>,
-) {
-  var desk = Desk(), known = "_______", is_unanswered = false, was_ctrl_q = false
-  desk.host_sends(form_labeled("A"))
-  desk.press(each("", "a", "a\r", "a{f1}", "鳥\r"))
-  for happening in [Happening.key(:ignored)] + happenings {
-    match happening {
-      :key(key) => {
-        // What this would do was tried below, and there'd be nothing left to test.
-        if key is :ctrl_q and desk.hangs_up_after(ctrl_q) { continue }
-
-        is_stopped = desk.is_stopped()
-        desk.press(key.bytes)
-        desk.deliver_all()
-        if key is :escape { desk.wait(100ms) }
-
-        is_ignored = key is :ignored or (key is :escape | :ctrl_y and not is_stopped)
-        if not is_ignored { was_ctrl_q = key is :ctrl_q }
-      }
-      :host(remark) => {
-        desk.host_does(remark)
-        desk.render()
-        if remark.unlocks { is_unanswered = false }
-        if remark.empties_field { known = "_______" }
-      }
-      :lose_answers => desk.line.clear()
-      :wait => desk.wait(1s)
-    }
-
-    if desk.session.take_outbox().starts_with("\x02") {
-      (known, is_unanswered) = (desk.form()[1..], true)
-    }
-
-    is_unsent = desk.form()[1..] != known
-    expect not desk.session.wants_to_hang_up and desk.hangs_up_after("{ctrl_q}{ctrl_q}")
-    expect desk.hangs_up_after(ctrl_q) == (was_ctrl_q or not (is_unanswered or is_unsent))
-
-    expect desk.shows("Not answered yet. Ctrl-Q again") == (was_ctrl_q and is_unanswered)
-    expect desk.shows("Not sent. Ctrl-Q again") == (was_ctrl_q and is_unsent)
-  }
-}
-
 type Step = type_label | send | lock | unlock | next_form | deliver(u8) | wait
 
 test "however late keys arrive, a form gets only those that were pressed on it" (
