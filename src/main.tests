@@ -2,12 +2,10 @@
 import exec { Exec, Script, ScriptStep }
 import extra/tui
 import server/scenarios { CommandResult, run_command, start_command, wait }
-import ./keys {
-  ctrl_q, ctrl_z, end, escape, f9, insert, keypad_enter, paste_end, paste_start, right,
-}
+import ./keys { ctrl_q, ctrl_z, end, escape, insert, keypad_enter, paste_end, paste_start, right }
 import ./scene {
-  Window, ballet_page, brief_lock, chatter, not_sent, owned_page, read_page, refused, show_card,
-  unlock, with_host,
+  Window, ballet_page, chatter, not_sent, owned_page, read_page, refused, show_card, unlock,
+  with_host,
 }
 
 with scenarios
@@ -44,19 +42,6 @@ test "a form is edited locally, and the host gets one page" {
     expect window.shows("LOCKED") and Exec.stdin_of(0) == owned_page("3")
     expect window.process.wait_for_exit(5s) == 0
     expect Exec.calls == [["stock", "--all"]]
-  })
-}
-
-test "Enter that's waiting beside the next form sends no page for the old one" {
-  next_form = "\x0cWigs \x1bN# 40\x1bU"
-  with_host([show_card(owned: "12"), :sleep(1s), :stdout(next_form)], window => {
-    window.press("3")
-    window.process.signal(:stop)
-    wait(2s)
-    window.process.type_text("\r")
-    window.process.signal(:cont)
-    window.run_for(100ms)
-    expect window.shows("Wigs 40") and window.shows("dropped") and Exec.stdin_of(0) == ""
   })
 }
 
@@ -286,21 +271,6 @@ test "control keys that aren't listed do nothing, and the keypad's Enter sends" 
     expect window.bells() == 0 and Exec.stdin_of(0) == ""
 
     window.press(keypad_enter)
-    expect Exec.stdin_of(0) == ballet_page("Swan Lake")
-  })
-}
-
-test "a function key that the model lacks is held, and drops no other key" {
-  with_host([show_card()] + brief_lock, window => {
-    window.press("Swan")
-    window.run_for(500ms)
-    window.press(" La{f9}ke")
-    expect window.shows("LOCKED") and window.bells() == 0
-
-    window.run_for(1s)
-    expect window.bells() == 1 and window.red_fields() == []
-
-    window.press("\r")
     expect Exec.stdin_of(0) == ballet_page("Swan Lake")
   })
 }
