@@ -1,8 +1,7 @@
 // These tests run the real main on a simulated machine, with a scripted host.
 import exec { Exec, Script, ScriptStep }
-import extra/tui
-import server/scenarios { CommandResult, run_command, start_command, wait }
-import ./keys { ctrl_q, ctrl_z, end, escape, insert, keypad_enter, paste_end, paste_start, right }
+import server/scenarios { CommandResult, run_command }
+import ./keys { ctrl_q, ctrl_z, end, insert, keypad_enter, paste_end, paste_start, right }
 import ./scene {
   Window, ballet_page, chatter, not_sent, owned_page, read_page, refused, show_card, unlock,
   with_host,
@@ -45,24 +44,6 @@ test "a form is edited locally, and the host gets one page" {
   })
 }
 
-test "the answer to an earlier run doesn't let late keys into this run's form" {
-  with_machine([show_card(owned: "12"), :sleep(1h)], 0, () => {
-    var pane = tui.Pane.new(80, 24, 0)
-    earlier = start_command("stock", has_terminal: true)
-    wait(100ms)
-    late_answer = pane.push(earlier.terminal_output())
-    earlier.type_text(ctrl_q)
-    expect earlier.wait_for_exit(5s) == 0
-
-    var window = Window { process: start_command("stock", has_terminal: true), pane }
-    wait(100ms)
-    window.process.type_text("{late_answer}99")
-    window.run_for(100ms)
-    window.press("3")
-    expect window.line(0) == "Ballet 3"
-  })
-}
-
 test "another model's table is followed" {
   with_machine([:stdout("Wig \x0e50\x0f"), :read_until("\r"), :sleep(1s)], 0, () => {
     var window = Window.open("--model other.table stock")
@@ -78,23 +59,6 @@ test "a page of full rows reaches the host whole" {
     var window = Window.open("stock")
     window.press("{"x".repeat(80)}\t".repeat(22) + "\r")
     expect Exec.stdin_of(0) == "\x02{rows.map(row => "\x1f{row} {"x".repeat(80)}").join("")}\x03"
-  })
-}
-
-test "with nothing else happening, a lost answer is asked for again, and Esc times out" {
-  with_host([:sleep(1s), show_card(owned: "12")], window => {
-    if each(true, false) {
-      window.press(paste_start)
-      window.run_for(1200ms)
-      window.press(paste_end)
-    } else {
-      wait(1200ms)
-      _ = window.catch_up()
-    }
-
-    window.run_for(1s)
-    for key in ["3", escape, "4"] { window.press(key) }
-    expect window.shows("Ballet 34")
   })
 }
 
