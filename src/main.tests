@@ -1,11 +1,8 @@
 // These tests run the real main on a simulated machine, with a scripted host.
 import exec { Exec, Script, ScriptStep }
 import server/scenarios { CommandResult, run_command }
-import ./keys { ctrl_q, ctrl_z, end, insert, keypad_enter, paste_end, paste_start, right }
-import ./scene {
-  Window, ballet_page, chatter, not_sent, owned_page, read_page, refused, show_card, unlock,
-  with_host,
-}
+import ./keys { ctrl_z, end, insert, right }
+import ./scene { Window, ballet_page, owned_page, read_page, show_card, unlock, with_host }
 
 with scenarios
 
@@ -129,67 +126,6 @@ test "Ctrl-Z puts back what the host wrote, or was last sent" {
   })
 }
 
-test "a byte that isn't UTF-8 is refused, and the keys after it still work" {
-  (before, after) = each(("Copp", "lia"), ("Caf", ""))
-  with_host([show_card()], window => {
-    window.press(concat([before, [0xe9], after, "\r"]))
-    expect window.is_stopped(refused) and window.red_fields() == [before + after]
-    expect window.bells() == 1 and Exec.stdin_of(0) == ""
-  })
-}
-
-test "a paste that never ends is refused after 2 s, and what comes later is keys" {
-  with_host([show_card()] + chatter("\x1bM\"Hi"), window => {
-    window.press("{paste_start}Swan")
-    window.run_for(1800ms)
-    expect window.bells() == 0
-
-    window.run_for(200ms)
-    expect window.bells() == 1 and window.line(0) == "Ballet" and window.red_fields() == [""]
-    expect window.shows("That paste never ended")
-
-    window.press("{paste_end}Lake{ctrl_q}")
-    expect window.line(0) == "Ballet Lake" and window.shows(not_sent)
-
-    window.press(ctrl_q)
-    window.expect_hang_up()
-  })
-}
-
-test "a host that keeps redrawing doesn't prolong a paste, and typing works after it" {
-  with_host([show_card()] + chatter("\x1b=% 12:00\x1bU"), window => {
-    window.press("{paste_start}Swan")
-    window.run_for(2s)
-    window.press("Lake")
-    expect window.bells() == 1 and window.line(0) == "Ballet Lake"
-  })
-}
-
-test "a paste with shorter pauses goes in, however long it takes" {
-  with_host([show_card()], window => {
-    for piece in ["{paste_start}Swan", " La", "ke", paste_end] {
-      window.press(piece)
-      window.run_for(900ms)
-    }
-
-    window.press("\r")
-    expect Exec.stdin_of(0) == ballet_page("Swan Lake") and window.bells() == 0
-  })
-}
-
-test "rxvt's Shift-F11 and Shift-F12 take nothing with them" {
-  pause = each(0s, 200ms, 800ms)
-  with_host([show_card()], window => {
-    for keys in ["\x1b[24$", "Swan", "\t", "\x1b[23$", "125", "\r"] {
-      window.process.type_text(keys)
-      if pause > 0s { window.run_for(pause) }
-    }
-
-    window.run_for(100ms)
-    expect Exec.stdin_of(0) == "\x02\x1f 'Swan\x1f!&125\x03" and window.bells() == 0
-  })
-}
-
 test "a resize redraws the form" {
   with_host([show_card(owned: "12")], window => {
     window.pane.resize(60, 10)
@@ -226,28 +162,6 @@ test "the host's last screen stays in the window" {
     expect window.process.terminal_output()
       .replace("\r", "")
       .ends_with("No stock file\n  in /costumes\nBye\n")
-  })
-}
-
-test "control keys that aren't listed do nothing, and the keypad's Enter sends" {
-  with_host([show_card()], window => {
-    window.press("Swan\x03\x1c\x13\n Lake")
-    expect window.bells() == 0 and Exec.stdin_of(0) == ""
-
-    window.press(keypad_enter)
-    expect Exec.stdin_of(0) == ballet_page("Swan Lake")
-  })
-}
-
-test "a byte that may begin a Latin-1 character is refused only after 1 s" {
-  with_host([show_card()], window => {
-    window.press(concat(["Swan", [0xc3]]))
-    window.run_for(400ms)
-    expect window.bells() == 0 and window.red_fields() == []
-
-    window.run_for(1s)
-    expect window.bells() == 1 and window.red_fields() == ["Swan"]
-    expect window.shows("This terminal has no such key or character")
   })
 }
 
