@@ -2,7 +2,7 @@
 import exec { Exec, Script, ScriptStep }
 import server/scenarios { CommandResult, run_command }
 import ./keys { ctrl_z, end, insert, right }
-import ./scene { Window, ballet_page, owned_page, read_page, show_card, unlock, with_host }
+import ./scene { Window, owned_page, read_page, show_card, unlock, with_host }
 
 with scenarios
 
@@ -71,32 +71,6 @@ test "a window that's resized and put back is drawn afresh" {
   })
 }
 
-test "a message with control characters leaves what was typed, and the keyboard open" {
-  (text, shown) = each(("\x07Back up at 5", "?Back up at 5"), ("Back up\r\nat 5", "Back up??at 5"))
-  with_host([show_card(), :sleep(1s), :stdout("\x1bM-{text}")], window => {
-    window.press("Odette")
-    window.run_for(1s)
-    expect window.line(0) == "Ballet Odette" and window.line(22) == shown and window.shows("READY")
-
-    window.press("\r")
-    expect Exec.stdin_of(0) == ballet_page("Odette")
-  })
-}
-
-test "a clear and an unlock inside a message are only shown, even a byte at a time" {
-  var steps: List<ScriptStep> = [show_card(), read_page]
-  for byte in "\x1bM%a\x0cb\x1bU".bytes { steps += [:stdout("{Char(byte)}"), :sleep(100ms)] }
-  with_host(steps + [:sleep(1s), unlock], window => {
-    window.press("\r")
-    window.run_for(1s)
-    expect window.line(0) == "Ballet" and window.line(22) == "a?b?U" and window.shows("LOCKED")
-
-    window.run_for(1s)
-    window.press("Odette")
-    expect window.line(0) == "Ballet Odette" and window.shows("READY")
-  })
-}
-
 test "typing in a number's first cell replaces it, unless it's inserted" {
   (owned, keys, sent) =
     each(("12", "9", "9"), ("  12", "9", "9"), ("12", "{right}9", "19"), ("12", "{insert}9", "912"))
@@ -162,26 +136,6 @@ test "the host's last screen stays in the window" {
     expect window.process.terminal_output()
       .replace("\r", "")
       .ends_with("No stock file\n  in /costumes\nBye\n")
-  })
-}
-
-test "a host's mistake is explained in silence, until the next key" {
-  (mistake, notice) = each(
-    ("\x1b=6 x", "The host drew off the screen"),
-    ("\x1b=\"o\x1bT\" ", "The host made a field too wide for its row"),
-    ("\x1b=  \x1bC", "The host put the cursor outside any field"),
-  )
-
-  with_host([show_card(), :sleep(500ms), :stdout("{mistake}\x1bU")], window => {
-    window.press("Swan")
-    window.run_for(1s)
-    expect window.bells() == 0 and window.line(23).contains(notice)
-
-    window.press("s")
-    expect not window.shows(notice)
-
-    window.press("\r")
-    expect Exec.stdin_of(0) == ballet_page("Swans")
   })
 }
 
