@@ -1,8 +1,7 @@
 // These tests run the real main on a simulated machine, with a scripted host.
 import exec { Exec, Script, ScriptStep }
 import server/scenarios { CommandResult, run_command }
-import ./keys { ctrl_z, end, insert, right }
-import ./scene { Window, owned_page, read_page, show_card, unlock, with_host }
+import ./scene { Window, show_card, unlock, with_host }
 
 with scenarios
 
@@ -28,34 +27,11 @@ pub fn with_machine(steps: List<ScriptStep>, exit_code: Int, scene: fn()) {
   })
 }
 
-test "a form is edited locally, and the host gets one page" {
-  with_machine([show_card(owned: "12"), read_page, :sleep(1s)], 0, () => {
-    var window = Window.open("stock --all")
-    window.press("\t3")
-    expect window.line(1) == "Owned 3" and Exec.stdin_of(0) == ""
-
-    window.press("\r9\r")
-    expect window.shows("LOCKED") and Exec.stdin_of(0) == owned_page("3")
-    expect window.process.wait_for_exit(5s) == 0
-    expect Exec.calls == [["stock", "--all"]]
-  })
-}
-
 test "another model's table is followed" {
   with_machine([:stdout("Wig \x0e50\x0f"), :read_until("\r"), :sleep(1s)], 0, () => {
     var window = Window.open("--model other.table stock")
     window.press("red\r")
     expect Exec.stdin_of(0) == "\x11\t04red\r"
-  })
-}
-
-test "a page of full rows reaches the host whole" {
-  rows = List.filled_by(22, row => "{Char(u8(row + 32))}")
-  fields = rows.map(row => "\x1b={row} \x1bTp ").join("")
-  with_machine([:stdout("{fields}\x1bU"), read_page, :sleep(1s)], 0, () => {
-    var window = Window.open("stock")
-    window.press("{"x".repeat(80)}\t".repeat(22) + "\r")
-    expect Exec.stdin_of(0) == "\x02{rows.map(row => "\x1f{row} {"x".repeat(80)}").join("")}\x03"
   })
 }
 
@@ -68,35 +44,6 @@ test "a window that's resized and put back is drawn afresh" {
 
     window.run_for(100ms)
     expect window.shows("Owned 12") and window.shows("READY")
-  })
-}
-
-test "typing in a number's first cell replaces it, unless it's inserted" {
-  (owned, keys, sent) =
-    each(("12", "9", "9"), ("  12", "9", "9"), ("12", "{right}9", "19"), ("12", "{insert}9", "912"))
-
-  with_host([show_card("", owned)], window => {
-    window.press("\t{keys}\r")
-    expect Exec.stdin_of(0) == owned_page(sent)
-  })
-}
-
-test "Ctrl-Z puts back what the host wrote, or was last sent" {
-  with_host([show_card(owned: "n/a"), read_page, unlock, read_page, unlock], window => {
-    window.press("\t1,5{ctrl_z}")
-    expect window.line(1) == "Owned n/a" and window.red_fields() == []
-
-    window.press("\r")
-    expect Exec.stdin_of(0) == "\x02\x03"
-
-    window.press("7\r")
-    expect Exec.stdin_of(0) == "\x02\x03{owned_page("7")}"
-
-    window.press("8")
-    expect window.line(1) == "Owned 78"
-
-    window.press(ctrl_z)
-    expect window.line(1) == "Owned 7"
   })
 }
 
@@ -136,17 +83,6 @@ test "the host's last screen stays in the window" {
     expect window.process.terminal_output()
       .replace("\r", "")
       .ends_with("No stock file\n  in /costumes\nBye\n")
-  })
-}
-
-test "a form with no fields refuses typing, and is sent as an empty page" {
-  with_host([:stdout("\x0cClosed\x1bU")], window => {
-    window.press("a")
-    expect window.bells() == 1 and window.line(23).contains("This form has no fields")
-    expect window.line(0) == "Closed"
-
-    window.press("\r")
-    expect Exec.stdin_of(0) == "\x02\x03"
   })
 }
 

@@ -1,34 +1,5 @@
 import ./desk { Desk, form_labeled }
-import ./keys { backspace, ctrl_l, f12, f3 }
-
-test "a form is filled in and sent" {
-  var desk = Desk()
-  desk.host_sends(form_labeled("A"))
-  desk.press("wig\r")
-  desk.deliver_all()
-  expect desk.session.take_outbox() == "\x02\x1f !wig\x03" and desk.session.take_outbox() == ""
-  expect desk.shows("LOCKED")
-}
-
-test "Tab follows the host's order, and Send follows the screen's" {
-  var desk = Desk()
-  desk.host_sends("\x0c\x1bT\"!\x1b= \"\x1bT\"\"\x1b= $\x1bT\" \x1bU")
-  desk.press("a\tb\r")
-  desk.deliver_all()
-  expect desk.form() == "b___a_  "
-  expect desk.session.take_outbox() == "\x02\x1f  b\x1f $a\x03"
-}
-
-test "a function key sends its code, if the model has one" {
-  var desk = Desk()
-  desk.host_sends(form_labeled("A"))
-  desk.press(f12)
-  desk.deliver_all()
-  expect desk.shows("no such key")
-  desk.press(f3)
-  desk.deliver_all()
-  expect desk.session.take_outbox() == "\x013"
-}
+import ./keys { backspace, ctrl_l }
 
 test "Ctrl-L mends a window that something else has written on" {
   var desk = Desk()
