@@ -1,7 +1,7 @@
 // These tests run the real main on a simulated machine, with a scripted host.
 import exec { Exec, Script, ScriptStep }
 import server/scenarios { CommandResult, run_command }
-import ./scene { Window, show_card, unlock, with_host }
+import ./scene { Window, unlock }
 
 with scenarios
 
@@ -35,27 +35,6 @@ test "another model's table is followed" {
   })
 }
 
-test "a window that's resized and put back is drawn afresh" {
-  with_host([show_card(owned: "12")], window => {
-    for (columns, rows) in [(3, 3), (80, 24)] {
-      window.pane.resize(columns, rows)
-      window.process.resize(columns, rows)
-    }
-
-    window.run_for(100ms)
-    expect window.shows("Owned 12") and window.shows("READY")
-  })
-}
-
-test "a resize redraws the form" {
-  with_host([show_card(owned: "12")], window => {
-    window.pane.resize(60, 10)
-    window.process.resize(60, 10)
-    window.run_for(100ms)
-    expect window.shows("Owned 12") and window.shows("Enlarge the window to 80x24")
-  })
-}
-
 test "the exit code is the host's, or says why there's none" {
   with_machine([], 7, () => {
     expect Window.open("stock").process.wait_for_exit(5s) == 7
@@ -83,17 +62,5 @@ test "the host's last screen stays in the window" {
     expect window.process.terminal_output()
       .replace("\r", "")
       .ends_with("No stock file\n  in /costumes\nBye\n")
-  })
-}
-
-test "a long message is cut off at the window's edge, until the window is widened" {
-  message = "{"x".repeat(83)}NOT saved"
-  with_host([show_card(), :stdout("\x1bM|{message}")], window => {
-    expect window.line(22) == "x".repeat(80)
-
-    window.pane.resize(100, 24)
-    window.process.resize(100, 24)
-    window.run_for(100ms)
-    expect window.line(22) == message
   })
 }

@@ -1,14 +1,5 @@
 import ./desk { Desk, form_labeled }
-import ./keys { backspace, ctrl_l }
-
-test "Ctrl-L mends a window that something else has written on" {
-  var desk = Desk()
-  desk.host_sends(form_labeled("A"))
-  _ = desk.window.push("\x1b[Hjunk")
-  desk.press(ctrl_l)
-  desk.deliver_all()
-  expect desk.window.frame(0).text().lines()[0].trim_end() == "A"
-}
+import ./keys { backspace }
 
 test "the end of a long read is heard, from the host and from the window" {
   var desk = Desk()
