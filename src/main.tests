@@ -1,7 +1,7 @@
-// These tests run the real main on a simulated machine, with a scripted host.
+// Starting and ending the real main, on a simulated machine. Each rule's tests are in rules/.
 import exec { Exec, Script, ScriptStep }
 import server/scenarios { CommandResult, run_command }
-import ./scene { Window, unlock }
+import ./scene { Window }
 
 with scenarios
 

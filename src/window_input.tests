@@ -5,6 +5,28 @@ import ./desk { Desk, Remark, desk_in_each_state, form_labeled }
 import ./keys { ctrl_q, escape, keypad_enter, left, paste_end, paste_start }
 import ./scene { ballet_page, chatter, not_sent, refused, show_card, with_host }
 
+// Returns the inputs that the bytes make at once, and those that 2 s of silence then add.
+fn inputs_for(bytes: [u8]) -> (List<Input>, List<Input>) {
+  var reader = WindowInput.new()
+  at_once = reader.hear(bytes, Clock.monotonic())
+  (at_once, reader.hear_nothing(Clock.monotonic() + 2s))
+}
+
+test inputs_for {
+  "é"                         => ([:key(:char('é'), :plain)], [])
+  escape                      => ([], [:key(:escape, :plain)])
+  "\x1b[3;60R"                => ([:answer(59, 2)], [])
+  "{paste_start}a{paste_end}" => ([:paste("a")], [])
+  "{paste_start}a"            => ([], [:unfinished_paste])
+  paste_end                   => ([], [])
+  "\x1b[I\x1b[<0;1;1M"        => ([], [])
+  [0x80]                      => ([:bad_character], [])
+  [0xc1]                      => ([:bad_character], [])
+  [0xc2]                      => ([], [:bad_character])
+  [0xc3]                      => ([], [:bad_character])
+  [0xc4]                      => ([:bad_character], [])
+}
+
 test "a key whose bytes arrive apart isn't typed as text" {
   var desk = Desk()
   desk.host_sends(form_labeled("A"))
