@@ -157,7 +157,7 @@ pub fn Station.press(edit self, key: Key) -> Transmission? {
 
   match @keyboard {
     :open => return @press_while_open(key)
-    :stopped(stop) => return @press_while_stopped(key, stop)
+    :stopped(_) => return @press_while_stopped(key)
     :locked | :opening(_) | :paused(_) => @press_while_locked(key)
   }
 
@@ -254,8 +254,8 @@ spec fn is_stopped_at_suspect(station: Station, before: Form) -> Bool {
   }
 }
 
-fn Station.press_while_stopped(edit self, key: Key, stop: Stop) -> Transmission? {
-  proved require @keyboard == :stopped(stop)
+fn Station.press_while_stopped(edit self, key: Key) -> Transmission? {
+  proved require @keyboard is :stopped(_)
 
   // Esc goes back with the text and the cursor as they were, and takes away only the mark that Send
   // stopped at.
@@ -265,18 +265,20 @@ fn Station.press_while_stopped(edit self, key: Key, stop: Stop) -> Transmission?
       and has_same_contents(@form, old @form)
       and differs_only_at_cursor(@form, old @form)
       and (every i in 0..@form.fields.size { @form.fields[i].caret == (old @form).fields[i].caret })
-      and match stop {
-        :send(_) => form.has_mark_at_cursor(@form, old @form, false)
-        :function(_) => has_same_marks(@form, old @form)
+      and if old @keyboard is :stopped(:send(_)) {
+        form.has_mark_at_cursor(@form, old @form, false)
+      } else {
+        has_same_marks(@form, old @form)
       }
   }
 
   // Ctrl-Y sends what was stopped. A function key's code leaves no typing and no mark, so none can
   // be sent later.
   claim if key is :go_on {
-    match stop {
-      :send(_) => result is some(:page(_)) and has_same_text(@form, old @form)
-      :function(code) => result == :function(code) and form.is_restored(@form, old @form)
+    if old @keyboard is :stopped(:function(code)) {
+      result == :function(code) and form.is_restored(@form, old @form)
+    } else {
+      result is some(:page(_)) and has_same_text(@form, old @form)
     }
   }
 
@@ -286,8 +288,8 @@ fn Station.press_while_stopped(edit self, key: Key, stop: Stop) -> Transmission?
   }
 
   match key {
-    :back => @go_back(stop)
-    :go_on => return @go_on(stop)
+    :back => @go_back()
+    :go_on => return @go_on()
     else => @is_ringing = true
   }
 
@@ -327,8 +329,8 @@ fn after_rules(station: Station, key: Key) -> (Station, Transmission?)? {
   var next = copy station, sent: Transmission? = none
   if station.keyboard is :open {
     sent = next.press_while_open(key)
-  } else if station.keyboard is :stopped(stop) {
-    sent = next.press_while_stopped(key, stop)
+  } else if station.keyboard is :stopped(_) {
+    sent = next.press_while_stopped(key)
   } else {
     next.press_while_locked(key)
   }
@@ -348,23 +350,19 @@ fn Station.stop(edit self, take stop: Stop) {
   @is_ringing = true
 }
 
-fn Station.go_back(edit self, stop: Stop) {
-  proved require @keyboard == :stopped(stop)
+fn Station.go_back(edit self) {
+  proved require @keyboard is :stopped(_)
 
   @notice = none
-  if stop is :send(_) { @form.set_mark(false) }
+  if @keyboard is :stopped(:send(_)) { @form.set_mark(false) }
   @keyboard = :open
 }
 
-fn Station.go_on(edit self, stop: Stop) -> Transmission {
+fn Station.go_on(edit self) -> Transmission {
   @notice = none
-  match stop {
-    :send(_) => @send_page()
-    :function(code) => {
-      @form.restore()
-      @send_code(code)
-    }
-  }
+  :stopped(:function(code)) = @keyboard else return @send_page()
+  @form.restore()
+  @send_code(code)
 }
 
 fn Station.send_page(edit self) -> Transmission {
