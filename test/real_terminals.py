@@ -2,6 +2,7 @@
 """Tries the built program's forms, keys and exit codes between real pseudo-terminals."""
 import os
 import random
+import re
 import select
 import signal
 import termios
@@ -25,6 +26,25 @@ def test_the_inventory():
     window.press(b"\t\t\t\t9\r")
     window.wait_for_unlock()
     assert b"We don't own that many" in window.drawn
+    window.press(b"\x1bOR")
+    assert window.exit_code() == 0 and window.drawn.endswith(b"The wardrobe is closed.\r\n")
+
+
+def test_the_walk_through_in_the_readme():
+    window = Window(os.path.join(os.environ["BIN"], "wardrobe"))
+    window.wait_for_unlock()
+    assert b"Odette's" in window.drawn
+
+    for keys, shown in [(b"\x15Odile's tutu\t\t\t4\r", b"Saved. 2 fields came in that page."),
+                        (b"\x1b[19~", b"Mouse"), (b"\x1b[18~", b"Odile")]:
+        start = len(window.drawn)
+        window.press(keys)
+        window.wait_for_unlock()
+
+        # Ctrl-L has every letter drawn again, but blanks may be skipped by moving the cursor.
+        window.press(b"\x0c")
+        window.wait_until(lambda: shown in re.sub(rb"\x1b\[\d+;\d+H", b" ", window.drawn[start:]))
+
     window.press(b"\x1bOR")
     assert window.exit_code() == 0 and window.drawn.endswith(b"The wardrobe is closed.\r\n")
 
